@@ -1,0 +1,33 @@
+# Notes
+
+## Open questions
+The brief is silent on these. Each says what the app does today.
+
+- **May the lead make a measure permanent while one of its problems is open?** No. The brief offers that choice for measures whose reasons have all ended. If a problem will never be fixed, close it with a note that says so.
+- **What if an open problem turns up after a measure was marked ready?** The mark is taken off, whether the problem was newly linked or reopened. Someone has to mark it again once that's closed.
+- **What is a day?** A whole 24 hours since the last closing, so everyone sees the same number in any time zone.
+- **What about a measure that was recorded by mistake, or lifted while its problem was still open?** Whoever recorded it, or the lead, withdraws it and says why. Otherwise support would go on telling shoppers something false. It never counts as put back.
+- **Is there only one lead?** There's one at first. A lead may appoint another, for a holiday or a handover, and either can then demote the other.
+
+## Rules that always hold
+
+### Who may see and do what
+- Nobody gets in without an invitation from the lead, and a visitor sees nothing.
+- **Support** sees what shoppers can't do, since when, what to tell them, and whether the cause is over. They never see a problem, a measure's own title, how to undo it, or its history, and they change nothing.
+- **Engineers** see the whole board. They record problems and measures, link them, close and reopen problems, mark a measure ready to undo, and confirm that it's been put back.
+- **The lead** does all that an engineer does, and also invites people and gives out roles.
+- Only the lead makes a measure permanent, and only the lead changes one that is.
+
+### Measures
+- Every measure is linked to at least one problem, and that problem exists.
+- A measure is left over only when it's still in place and all of its problems are closed.
+- Its days are counted from the last of those closings, and the one that has lingered longest is listed first.
+- Nobody marks a measure ready to undo, confirms it put back or makes it permanent while one of its problems is open, even from a screen that's out of date.
+- A measure that's marked ready never has an open problem.
+- A measure is only confirmed put back after it was marked ready.
+- Support is told about every measure that shoppers notice, until it's put back or withdrawn.
+
+### The record
+- No problem is closed at a time that hasn't come yet.
+- No problem or measure is ever deleted.
+- Every change to one goes in its history, under the name of whoever made it, and history is never rewritten.
