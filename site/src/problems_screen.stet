@@ -1,0 +1,64 @@
+// Every problem, and the dialog that records another.
+import editing { Draft }
+import icons { Icon }
+import locale
+import extra/data_table { DataTable }
+import widgets/dialog
+import ../../src/problems { ProblemDetails }
+import ./problem_fields { ProblemFields }
+import ./shell { Shell }
+
+view ProblemsScreen() at "/problems" in Shell {
+  live listed = await Server.problems.list()
+  live columns = [
+    data_table.column("title", "Problem", cell_class: "wrap"),
+    data_table.column("ticket", "Ticket"),
+    data_table.column("began", "Began"),
+    data_table.column("closed_at", "Closed"),
+  ]
+  live table = data_table.table(@listed, problem => problem.id, @columns)
+  var is_recording = false
+
+  <title>"Problems"</title>
+  <header>
+    <hgroup>
+      <h1>"Problems"</h1>
+      <p>"The reasons for switching things off. Close each one as soon as it's over."</p>
+    </hgroup>
+    <button class="primary" on.click={@is_recording = true}>
+      <Icon name={icons.plus}/>"Record a problem"
+    </button>
+  </header>
+  <DataTable table={@table} label="Problems" empty="No problems have been recorded.">
+    view cell(problem, field) {
+      match field {
+        "began" => "{locale.moment_date(problem.began)}"
+        "closed_at" => if problem.closed_at is some(at) { {locale.moment_date(at)} }
+        else => "{@table.cell_text(problem, field)}"
+      }
+    }
+  </DataTable>
+  if @is_recording { <NewProblemDialog on.close={@is_recording = false}/> }
+}
+
+view NewProblemDialog(on.close) {
+  var draft = Draft<ProblemDetails>.blank()
+
+  <dialog.AlertDialog aria-label="New problem" on.close={on.close()}>
+    <h2>"Record a problem"</h2>
+    <form
+      edits={edit @draft}
+      key={1}
+      on.submit={
+        _ = await Server.problems.record(form)
+        on.close()
+      }
+    >
+      <ProblemFields draft={edit @draft}/>
+      <footer>
+        <button type="button" on.click={on.close()}>"Cancel"</button>
+        <button class="primary">"Record it"</button>
+      </footer>
+    </form>
+  </dialog.AlertDialog>
+}

@@ -1,0 +1,52 @@
+// The frame around the screens of someone who has signed in.
+import avatar { Avatar }
+import icons { Icon }
+import router
+import widgets/toasts
+import ../../src/account
+import ./layout { Layout }
+
+pub view Shell(children: view()) in Layout {
+  live me = await Server.account.me()
+  live section = router.segments().first() else ""
+
+  task live { await Server.follow_changes() }
+
+  <div class="shell side">
+    <header>
+      <a class="brand" href="/"><Icon name={icons.toggle_left}/>"Still Switched Off"</a>
+      <nav>
+        if @me.role is not :support {
+          <a href="/problems" aria-current={if @section == "problems" { "page" }}>
+            <Icon name={icons.siren}/>"Problems"
+          </a>
+        }
+        if @me.role is :lead {
+          <a href="/people" aria-current={if @section == "people" { "page" }}>
+            <Icon name={icons.users}/>"People"
+          </a>
+        }
+      </nav>
+      <div class="row signed-in">
+        <a href="/account" aria-label="Your account">
+          <Avatar name={@me.name}/>
+          <span class="wide-only">{@me.name}<small>{@me.role.name}</small></span>
+        </a>
+        <button
+          class="ghost icon"
+          aria-label="Sign out"
+          title="Sign out"
+          on.click={Server.sign_out("/")}
+        >
+          <Icon name={icons.log_out}/>
+        </button>
+      </div>
+    </header>
+    <main class="flow">children()</main>
+  </div>
+  <toasts.ToastList/>
+}
+
+view Start() at "/" in Shell {
+  task go_on { router.replace("/problems") }
+}
