@@ -17,3 +17,10 @@
 fieldset[name=code] { display: contents }
 
 .columns.pair { --column-width: 12rem; --gap: 1rem }
+
+/* A record's page has its substance on the left, and its history beside that. */
+.record { --column-width: 20rem; --gap: 2.5rem; align-items: start }
+.record h2 { font-size: 1rem }
+.record-heading .row { --gap: .6rem; margin-top: .5rem }
+.prose { white-space: pre-wrap; overflow-wrap: anywhere }
+h1, dialog h2 { overflow-wrap: anywhere }

@@ -25,6 +25,17 @@ pub fn State.all_problems(self, _engineer: Engineer) -> List<(Text, Problem)> {
   @problems.all().to_list()
 }
 
-pub fn State.save_problem(edit self, _engineer: Engineer, id: Str, take problem: Problem) {
-  @problems.put(id, problem)
+pub fn State.problem(self, _engineer: Engineer, id: Str) -> Problem {
+  @problems.get(id) else fail calls.not_found("There's no such problem.")
+}
+
+// ## History
+
+// Gives the newest first, each with its own id.
+pub fn State.history_of(self, _engineer: Engineer, id: Str) -> List<(Text, Entry)> {
+  @history.all().under(id).reversed().map(row => (row.key().1, row.value()))
+}
+
+pub fn State.check_exists(self, _engineer: Engineer, id: Str) {
+  if not @problems.has(id) { fail calls.not_found() }
 }

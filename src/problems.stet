@@ -1,8 +1,10 @@
 // The problems that justify measures.
+import calls { Edit, Seen }
 import fields
 import server/backend { Tx, User }
 import ./dates
-import ./rows { Problem, Stamp }
+import ./history { Version }
+import ./rows { Problem, Prose, Stamp }
 import ./state { Engineer, State }
 
 pub type ProblemDetails = rows.ProblemDetails
@@ -31,15 +33,94 @@ export query list(user: User, db: State) -> List<ListedProblem> {
   listed.reversed()
 }
 
+pub data ProblemPage {
+  version: Version,
+  details: ProblemDetails,
+  began: Moment,
+  closed_at: Moment?,
+  history: List<history.Line>,
+}
+
+export query one(user: User, db: State, id: Text) -> ProblemPage {
+  engineer = Engineer.reading(user)
+  problem = db.problem(engineer, id)
+  ProblemPage {
+    version: Version { id, revision: problem.revision },
+    details: problem.details,
+    began: problem.began(),
+    closed_at: problem.closed_at,
+    history: history.lines(db, engineer, id),
+  }
+}
+
 // Returns the new problem's id.
 export mutation record(edit db: State, edit tx: Tx, details: ProblemDetails) -> Text {
   engineer = Engineer.changing(tx)
   dates.check_past(details.began, tx.now, "began")
   id = tx.new_id()
-  db.save_problem(engineer, id, Problem {
-    details,
-    recorded: Stamp { user_id: engineer.id, at: tx.now },
-  })
-
+  recorded = Stamp { user_id: engineer.id, at: tx.now }
+  db.save_problem(edit tx, id, Problem { details, recorded }, :recorded)
   id
+}
+
+export mutation update(
+  edit db: State,
+  edit tx: Tx,
+  id: Text,
+  change: Edit<ProblemDetails>,
+) -> ProblemDetails {
+  var problem = db.problem(Engineer.changing(tx), id)
+  details = change.over(problem.details)
+  if details == problem.details { return details }
+
+  dates.check_past(details.began, tx.now, "began")
+  problem.details = details
+  if problem.closed_at is some(ended) and problem.began() > ended {
+    fail calls.invalid("It can't have begun after it was closed.", field: "began")
+  }
+
+  db.save_problem(edit tx, id, problem, :edited)
+  details
+}
+
+// A measure's days are counted from `ended`, so it can be given for a problem that's closed late.
+export mutation close(
+  edit db: State,
+  edit tx: Tx,
+  seen: Seen<Version>,
+  ended: Moment? = none,
+  note: Prose = "",
+) {
+  id = seen.value.id
+  var problem = db.problem(Engineer.changing(tx), id)
+  if not problem.is_open() {
+    fail calls.invalid("Someone has already closed this problem.")
+  }
+
+  seen.check_unchanged(Version { id, revision: problem.revision })
+
+  dates.check_past(ended, tx.now, "ended")
+  if ended is some(typed) and typed < problem.began() {
+    fail calls.invalid(
+      "That's before it began. If it began earlier, edit it first.",
+      field: "ended",
+    )
+  }
+
+  closed_at = ended else tx.now
+  problem.closed_at = closed_at
+  db.save_problem(edit tx, id, problem, :closed(closed_at), note: note)
+}
+
+export mutation reopen(edit db: State, edit tx: Tx, seen: Seen<Version>, note: Prose = "") {
+  id = seen.value.id
+  var problem = db.problem(Engineer.changing(tx), id)
+  if problem.is_open() {
+    fail calls.invalid("Someone has already reopened this problem.")
+  }
+
+  seen.check_unchanged(Version { id, revision: problem.revision })
+
+  problem.closed_at = none
+  db.save_problem(edit tx, id, problem, :reopened, note: note)
 }

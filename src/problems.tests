@@ -1,11 +1,11 @@
 import test_tabs { css }
 import server/scenarios { anonymous, kill, start }
+import ./helpers { close_problem, engineer, open_problem, reopen_problem }
 import ./main { play }
-import ./people { invited }
 
 test "a problem is recorded once, even if it's sent again after a crash" with scenarios {
   play(() => {
-    (ann, _) = invited("ann", :engineer)
+    ann = engineer("ann")
     same_call = ann.with_header("idempotency-key", "k1")
     recording = Server.problems.record(ProblemDetails { title: "PayPal is down" })
     id = same_call.send(recording)
@@ -20,7 +20,7 @@ test "a problem is recorded once, even if it's sent again after a crash" with sc
 test "a problem is recorded from the page, but not with an impossible date"
     with scenarios, test_tabs {
   play(() => {
-    tab = invited("ann", :engineer).0.open_tab("/problems")
+    tab = engineer("ann").open_tab("/problems")
     expect tab.is_visible("No problems have been recorded.")
     tab.click("Record a problem")
     tab.type("What's wrong?", "PayPal is down")
@@ -32,6 +32,65 @@ test "a problem is recorded from the page, but not with an impossible date"
     expect tab.is_visible("That's too long ago. Check the year.")
     tab.type("Began, if not just now", "2027-02-27T08:00")
     tab.click("Record it")
+    tab.visit("/problems")
     expect tab.has_text(css("tbody tr", showing: "PayPal is down"), "Feb 27, 2027")
+  })
+}
+
+test "a problem is edited, closed and reopened, and its history says who did what"
+    with scenarios, test_tabs {
+  play(() => {
+    tab = engineer("bo").open_tab("/problems/{open_problem(engineer("ann"), "PayPal is slow")}")
+    tab.click("Edit")
+    tab.type("What's wrong?", "PayPal is down")
+    tab.click("Save")
+    expect tab.texts(css("h1")) == ["PayPal is down"]
+
+    tab.click("Close problem")
+    tab.type("Ended, if not just now", "2027-02-27T08:00")
+    tab.type("Note", "They fixed it.")
+    tab.click("Close it")
+    tab.click("Reopen")
+    tab.click("Reopen it")
+    tab.type("Add a note", "Waiting for their support.")
+    tab.click("Add note")
+
+    expect tab.texts(css(".history .what")) == [
+      "bo added a note",
+      "bo reopened it",
+      "bo closed it, as of Feb 27, 2027, 8:00 AM",
+      "bo edited it",
+      "ann recorded it",
+    ]
+    expect tab.texts(css(".history .note")) == ["Waiting for their support.", "They fixed it."]
+  })
+}
+
+test "a problem can't end in the future, or before it began" with scenarios {
+  play(() => {
+    ann = engineer("ann")
+    id = open_problem(ann, "PayPal is down")
+    saved = ann.send(Server.problems.one(id))
+    expect ann.send(Server.problems.close(Seen.of(saved.version), Clock.now() + 1h, "")) fails e
+      and e.message == "That time hasn't come yet."
+    expect ann.send(Server.problems.close(Seen.of(saved.version), saved.began - 1m, "")) fails f
+      and f.message.starts_with("That's before it began.")
+
+    close_problem(ann, id, ago: 48h)
+    later = ProblemDetails { ..saved.details, began: each(some(Clock.now() - 1h), none) }
+    expect ann.send(Server.problems.update(id, Edit.of(saved.details, later))) fails g
+      and g.message == "It can't have begun after it was closed."
+  })
+}
+
+test "a late Close doesn't move a closing, or undo a newer Reopen" with scenarios {
+  play(() => {
+    (ann, bo) = (engineer("ann"), engineer("bo"))
+    id = open_problem(ann, "PayPal is down")
+    late_close = Server.problems.close(Seen.of(bo.send(Server.problems.one(id)).version), none, "")
+    close_problem(ann, id)
+    expect bo.send(late_close) fails e and e.message == "Someone has already closed this problem."
+    reopen_problem(ann, id)
+    expect bo.send(late_close) fails f and f.code == "changed_elsewhere"
   })
 }

@@ -20,8 +20,20 @@ pub data ProblemDetails {
   began: Moment? = none,
 }
 
-// Something that has gone wrong, and may justify some measures until it's closed.
-pub data Problem { details: ProblemDetails, recorded: Stamp, closed_at: Moment? = none }
+// Something that has gone wrong, and may justify some measures until it's closed. `revision` goes
+// up each time that it's saved.
+pub data Problem {
+  details: ProblemDetails,
+  recorded: Stamp,
+  closed_at: Moment? = none,
+  revision: Int = 0,
+}
 
 pub fn Problem.began(self) -> Moment { @details.began else @recorded.at }
 pub fn Problem.is_open(self) -> Bool { @closed_at is none }
+
+// A closing has the time that the problem ended, which may be before anyone said so.
+pub type Event = recorded | edited | noted | closed(ended: Moment) | reopened
+
+// One line in the history of a problem or a measure.
+pub data Entry { stamp: Stamp, event: Event, note: Prose = "" }

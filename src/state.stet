@@ -1,7 +1,7 @@
 // What the server saves. Rows are held in memory, and each change is synced to a log on disk before
 // the reply is sent. rules.stet has what every change has to follow, and access.stet says who may
 // see and do what.
-part access, rules
+part access, rules, saving
 
 import calls
 import server/backend { Tx, User }
@@ -10,13 +10,16 @@ import server/saved_state
 import server/store
 import ./roles
 import ./roles { Role }
-import ./rows { Problem, UserName }
+import ./rows { Entry, Event, Problem, Prose, Stamp, UserName }
 
 // All but the names are private to this module, so an export can only reach them by access.stet.
 pub type State {
   // By user id. Show these to others, and not email addresses.
   pub names: store.Table<Text, UserName> = store.Table(),
   problems: store.Table<Text, Problem> = store.Table(),  // by id
+
+  // By the id of a problem or a measure, and then the entry's own, which keeps them in order.
+  history: store.Table<(Text, Text), Entry> = store.Table(),
 }
 
 pub State is store.Tables

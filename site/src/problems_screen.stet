@@ -1,11 +1,9 @@
 // Every problem, and the dialog that records another.
-import editing { Draft }
 import icons { Icon }
 import locale
 import extra/data_table { DataTable }
-import widgets/dialog
-import ../../src/problems { ProblemDetails }
-import ./problem_fields { ProblemFields }
+import ../../src/problems
+import ./problem_forms { NewProblemDialog }
 import ./shell { Shell }
 
 view ProblemsScreen() at "/problems" in Shell {
@@ -32,6 +30,7 @@ view ProblemsScreen() at "/problems" in Shell {
   <DataTable table={@table} label="Problems" empty="No problems have been recorded.">
     view cell(problem, field) {
       match field {
+        "title" => <a class="row-link" href="/problems/{problem.id}">{problem.title}</a>
         "began" => "{locale.moment_date(problem.began)}"
         "closed_at" => if problem.closed_at is some(at) { {locale.moment_date(at)} }
         else => "{@table.cell_text(problem, field)}"
@@ -39,26 +38,4 @@ view ProblemsScreen() at "/problems" in Shell {
     }
   </DataTable>
   if @is_recording { <NewProblemDialog on.close={@is_recording = false}/> }
-}
-
-view NewProblemDialog(on.close) {
-  var draft = Draft<ProblemDetails>.blank()
-
-  <dialog.AlertDialog aria-label="New problem" on.close={on.close()}>
-    <h2>"Record a problem"</h2>
-    <form
-      edits={edit @draft}
-      key={1}
-      on.submit={
-        _ = await Server.problems.record(form)
-        on.close()
-      }
-    >
-      <ProblemFields draft={edit @draft}/>
-      <footer>
-        <button type="button" on.click={on.close()}>"Cancel"</button>
-        <button class="primary">"Record it"</button>
-      </footer>
-    </form>
-  </dialog.AlertDialog>
 }

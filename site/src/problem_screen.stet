@@ -1,0 +1,94 @@
+// One problem, where an engineer closes it or reopens it.
+import calls
+import icons { Icon }
+import locale
+import ../../src/problems { ProblemPage }
+import ./forms { FormButtons, FormDialog, TextArea }
+import ./history_list { History }
+import ./layout { Field }
+import ./problem_forms { EditProblemDialog }
+import ./shell { Shell }
+
+view ProblemScreen(id: Text) at "/problems/{id}" in Shell {
+  live problem = await Server.problems.one(id)
+  live details = @problem.details
+
+  <title>{@details.title}</title>
+  <header>
+    <div class="record-heading">
+      <h1>{@details.title}</h1>
+      <p class="row muted">
+        <ProblemBadge is_open={@problem.closed_at is none}/>
+        if not @details.ticket.is_blank() { <code>{@details.ticket}</code> }
+        <span>
+          "Began {locale.date_time(@problem.began)}"
+          if @problem.closed_at is some(ended) { " · Closed {locale.date_time(ended)}" }
+        </span>
+      </p>
+    </div>
+    <Actions problem={@problem}/>
+  </header>
+  <div class="columns record">
+    <div class="wide stack">
+      if not @details.description.is_blank() { <p class="prose">{@details.description}</p> }
+    </div>
+    <History id={id} lines={@problem.history}/>
+  </div>
+}
+
+pub view ProblemBadge(is_open: Bool) {
+  if is_open {
+    <span class="badge danger">"Open"</span>
+  } else {
+    <span class="badge">"Closed"</span>
+  }
+}
+
+type Asking = nothing | editing | closing | reopening
+
+view Actions(problem: ProblemPage) {
+  live decision = calls.deciding_on(problem.version)
+  var asking = Asking.nothing
+
+  fn dismiss() { @asking = :nothing }
+
+  <div class="row">
+    <button class="ghost" on.click={@asking = :editing}><Icon name={icons.pencil}/>"Edit"</button>
+    if problem.closed_at is none {
+      <button class="primary" on.click={@asking = :closing}>"Close problem"</button>
+    } else {
+      <button on.click={@asking = :reopening}>"Reopen"</button>
+    }
+  </div>
+  match @asking {
+    :nothing => {}
+    :editing => <EditProblemDialog
+      id={problem.version.id}
+      details={problem.details}
+      on.close={dismiss()}
+    />
+    :closing => <FormDialog title="Is this problem over?" on.close={dismiss()}>
+      <form
+        on.submit={
+          await Server.problems.close(@decision.seen, form)
+          dismiss()
+        }
+      >
+        <Field label="Ended, if not just now" name="ended" type="datetime-local"/>
+        <TextArea label="Note" name="note" placeholder="What fixed it?" autofocus/>
+        <FormButtons accept="Close it" on.cancel={dismiss()}/>
+      </form>
+    </FormDialog>
+    :reopening => <FormDialog title="Is this problem back?" on.close={dismiss()}>
+      <form
+        on.submit={
+          await Server.problems.reopen(@decision.seen, form)
+          dismiss()
+        }
+      >
+        <TextArea label="Note" name="note" placeholder="What happened?" autofocus/>
+        <FormButtons accept="Reopen it" on.cancel={dismiss()}/>
+      </form>
+    </FormDialog>
+  }
+}

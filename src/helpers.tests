@@ -1,0 +1,24 @@
+// What the scenes share. Each of these makes the calls that the page would, from an up-to-date
+// screen.
+import calls { Seen }
+import server/scenarios { TestClient }
+import ./people { invited }
+import ./problems { ProblemDetails }
+
+pub fn engineer(name: Str) -> TestClient { invited(name, :engineer).0 }
+
+pub fn days(count: Int) -> Duration { 24h * count }
+
+// Returns the problem's id. It began long enough ago that a scene can close it in the past.
+pub fn open_problem(who: TestClient, title: Str, ago: Duration = days(100)) -> Text {
+  who.send(Server.problems.record(ProblemDetails { title, began: Clock.now() - ago }))
+}
+
+pub fn close_problem(who: TestClient, id: Str, ago: Duration? = none) {
+  seen = Seen.of(who.send(Server.problems.one(id)).version)
+  who.send(Server.problems.close(seen, ago.map(length => Clock.now() - length), ""))
+}
+
+pub fn reopen_problem(who: TestClient, id: Str) {
+  who.send(Server.problems.reopen(Seen.of(who.send(Server.problems.one(id)).version), ""))
+}
