@@ -29,6 +29,16 @@ pub fn State.problem(self, _engineer: Engineer, id: Str) -> Problem {
   @problems.get(id) else fail calls.not_found("There's no such problem.")
 }
 
+// ## Measures
+
+pub fn State.all_measures(self, _engineer: Engineer) -> List<(Text, Measure)> {
+  @measures.all().to_list()
+}
+
+pub fn State.measure(self, _engineer: Engineer, id: Str) -> Measure {
+  @measures.get(id) else fail calls.not_found("There's no such measure.")
+}
+
 // ## History
 
 // Gives the newest first, each with its own id.
@@ -37,5 +47,5 @@ pub fn State.history_of(self, _engineer: Engineer, id: Str) -> List<(Text, Entry
 }
 
 pub fn State.check_exists(self, _engineer: Engineer, id: Str) {
-  if not @problems.has(id) { fail calls.not_found() }
+  if not @problems.has(id) and not @measures.has(id) { fail calls.not_found() }
 }

@@ -13,6 +13,7 @@ test "each role can use only its own routes" with scenarios {
     :shared("/_calls/account/join"),
     :shared("/_calls/reset/*"),
     :shared("/_calls/problems/*"),
+    :shared("/_calls/measures/*"),
     :shared("/_calls/history/*"),
   ])
 }

@@ -2,6 +2,8 @@
 // screen.
 import calls { Seen }
 import server/scenarios { TestClient }
+import ./links { Choice }
+import ./measures { MeasureDetails }
 import ./people { invited }
 import ./problems { ProblemDetails }
 
@@ -21,4 +23,10 @@ pub fn close_problem(who: TestClient, id: Str, ago: Duration? = none) {
 
 pub fn reopen_problem(who: TestClient, id: Str) {
   who.send(Server.problems.reopen(Seen.of(who.send(Server.problems.one(id)).version), ""))
+}
+
+// Returns the measure's id.
+pub fn record_measure(who: TestClient, title: Str, problem_ids: List<Text>) -> Text {
+  details = MeasureDetails { title, area: :payments }
+  who.send(Server.measures.record(details, Choice { problem_ids }))
 }

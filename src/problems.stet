@@ -1,11 +1,13 @@
 // The problems that justify measures.
 import calls { Edit, Seen }
 import fields
+import text_search
 import server/backend { Tx, User }
 import ./dates
 import ./history { Version }
 import ./rows { Problem, Prose, Stamp }
 import ./state { Engineer, State }
+import ./summaries { Summary, summarize }
 
 pub type ProblemDetails = rows.ProblemDetails
 
@@ -19,9 +21,24 @@ pub data ListedProblem {
 
 pub ListedProblem is fields.Fields
 
-// The open problems come first, and then those that were closed most recently.
 export query list(user: User, db: State) -> List<ListedProblem> {
-  var listed = db.all_problems(Engineer.reading(user)).map(((id, problem)) => ListedProblem {
+  open_first(db, Engineer.reading(user))
+}
+
+const max_suggestions = 20
+
+// Suggests problems to link a measure to, leaving out those that it's already `linked` to.
+export query search(user: User, db: State, typed: Text, linked: List<Text>) -> List<ListedProblem> {
+  var found = open_first(db, Engineer.reading(user))
+  found.retain(problem => not linked.has(problem.id))
+  found.retain(problem => text_search.contains("{problem.title} {problem.ticket}", typed.trim()))
+  found.truncate(max_suggestions)
+  found
+}
+
+// The open problems come first, and then those that were closed most recently.
+fn open_first(db: State, engineer: Engineer) -> List<ListedProblem> {
+  var listed = db.all_problems(engineer).map(((id, problem)) => ListedProblem {
     id,
     title: problem.details.title,
     ticket: problem.details.ticket,
@@ -38,6 +55,7 @@ pub data ProblemPage {
   details: ProblemDetails,
   began: Moment,
   closed_at: Moment?,
+  measures: List<Summary>,
   history: List<history.Line>,
 }
 
@@ -49,6 +67,9 @@ export query one(user: User, db: State, id: Text) -> ProblemPage {
     details: problem.details,
     began: problem.began(),
     closed_at: problem.closed_at,
+    measures: db.all_measures(engineer)
+      .filter(((_, measure)) => measure.is_linked_to(id))
+      .map(((measure_id, measure)) => summarize(db, engineer, measure_id, measure)),
     history: history.lines(db, engineer, id),
   }
 }

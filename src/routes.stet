@@ -4,6 +4,7 @@ import server/http
 import ./account
 import ./account_mail
 import ./history
+import ./measures
 import ./people
 import ./problems
 import ./reset
@@ -20,6 +21,7 @@ pub fn config() -> http.Config {
 pub fn add(edit router: backend.Router) {
   account.add_routes(edit router)
   history.add_routes(edit router)
+  measures.add_routes(edit router)
   people.add_routes(edit router)
   problems.add_routes(edit router)
   reset.add_routes(edit router)

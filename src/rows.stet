@@ -1,4 +1,5 @@
 // The rows that the server saves. A form shows the message that follows each `where`.
+import ../share/areas { Area }
 
 pub type UserName = Text
   where not it.is_blank() and it.char_count() <= 100, "Enter a name of up to 100 characters."
@@ -31,6 +32,32 @@ pub data Problem {
 
 pub fn Problem.began(self) -> Moment { @details.began else @recorded.at }
 pub fn Problem.is_open(self) -> Bool { @closed_at is none }
+
+// What support is told. `shoppers_cannot` ends the sentence "Shoppers can't…".
+pub data Notice { shoppers_cannot: Title, advice: Prose = "" }
+
+// What an engineer writes about a measure. `notice` is none if shoppers can't tell that it's there,
+// and `since` is none if it was recorded as it was taken.
+pub data MeasureDetails {
+  title: Title,
+  area: Area,
+  undo_steps: Prose = "",
+  notice: Notice? = none,
+  since: Moment? = none,
+}
+
+pub data Link { problem_id: Text, made: Stamp }
+
+// A temporary workaround. `revision` goes up each time that it's saved.
+pub data Measure { details: MeasureDetails, recorded: Stamp, links: List<Link>, revision: Int = 0 }
+  // With no problems at all, it would never have a last closing, and so would never come up.
+  where links.size >= 1
+
+pub fn Measure.in_place_since(self) -> Moment { @details.since else @recorded.at }
+
+pub fn Measure.is_linked_to(self, problem_id: Str) -> Bool {
+  @links.any(link => link.problem_id == problem_id)
+}
 
 // A closing has the time that the problem ended, which may be before anyone said so.
 pub type Event = recorded | edited | noted | closed(ended: Moment) | reopened

@@ -9,13 +9,14 @@ pub State is saved_state.Stored {
 
   fn rules(before: State, after: State, edit tx: saved_state.Tx) {
     // A new table won't compile until it's listed here, as a reminder to give it rules.
-    State { names, problems, history } = after
+    State { names, problems, measures, history } = after
     is_lead = tx.role >= Role.lead.rank()
 
     only_own_name = names.all_changes(before.names, (id, _, _) => id == tx.user_id)
     tx.guard_rule("only the lead sets someone else's name", is_lead or only_own_name)
 
     is_board_unchanged = problems.all_changes(before.problems, (_, _, _) => false)
+      and measures.all_changes(before.measures, (_, _, _) => false)
       and history.all_changes(before.history, (_, _, _) => false)
     kept_engineers_only = tx.keeps_rule(
       "support changes nothing on the board",
@@ -46,14 +47,26 @@ pub State is saved_state.Stored {
     kept_history = tx.keeps_rule("history is only added to, in one's own name", is_only_added_to)
     proved require kept_history
   }
+
+  // These run after every change too, and a new release tests them on all the rows that it finds.
+  fn invariants(before: State, after: State, edit checks: saved_state.Checks) {
+    links_exist = after.measures.all_new_values(
+      before.measures,
+      measure => measure.links,
+      links => links.all(link => after.problems.has(link.problem_id)),
+    )
+    checks.guard_rule("a measure's problems exist", links_exist)
+  }
 }
 
 fn deletes_nothing(before: State, after: State) -> Bool {
   after.problems.all_changes(before.problems, (_, _, problem) => problem is not none)
+    and after.measures.all_changes(before.measures, (_, _, measure) => measure is not none)
 }
 
 fn records_changes(before: State, after: State) -> Bool {
   after.problems.all_changes(before.problems, (id, _, _) => has_new_entry(before, after, id))
+    and after.measures.all_changes(before.measures, (id, _, _) => has_new_entry(before, after, id))
 }
 
 fn has_new_entry(before: State, after: State, id: Str) -> Bool {

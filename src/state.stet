@@ -10,13 +10,14 @@ import server/saved_state
 import server/store
 import ./roles
 import ./roles { Role }
-import ./rows { Entry, Event, Problem, Prose, Stamp, UserName }
+import ./rows { Entry, Event, Measure, Problem, Prose, Stamp, UserName }
 
 // All but the names are private to this module, so an export can only reach them by access.stet.
 pub type State {
   // By user id. Show these to others, and not email addresses.
   pub names: store.Table<Text, UserName> = store.Table(),
   problems: store.Table<Text, Problem> = store.Table(),  // by id
+  measures: store.Table<Text, Measure> = store.Table(),  // by id
 
   // By the id of a problem or a measure, and then the entry's own, which keeps them in order.
   history: store.Table<(Text, Text), Entry> = store.Table(),

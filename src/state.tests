@@ -1,6 +1,6 @@
 // These tests break each rule on purpose. The mutations never do, so nothing else would notice if
 // one were weakened or removed.
-import ./rows { ProblemDetails, Stamp }
+import ./rows { Link, MeasureDetails, ProblemDetails, Stamp }
 
 const now = Moment.from_seconds(1_800_000_000)
 
@@ -12,12 +12,22 @@ fn problem(closed_at: Moment? = none) -> Problem {
   }
 }
 
+fn measure(problem_ids: List<Text>) -> Measure {
+  recorded = Stamp { user_id: "ann", at: now - 48h }
+  Measure {
+    details: MeasureDetails { title: "Hid PayPal", area: :payments },
+    recorded,
+    links: problem_ids.map(problem_id => Link { problem_id, made: recorded }),
+  }
+}
+
 fn entry_by(user_id: Str) -> Entry { Entry { stamp: Stamp { user_id, at: now }, event: :edited } }
 
 fn sample() -> State {
   var db = State {}
   db.problems.put("open", problem())
   db.problems.put("closed", problem(closed_at: now - 24h))
+  db.measures.put("needed", measure(["closed", "open"]))
   db.history.put(("open", "1"), entry_by("ann"))
   db
 }
@@ -25,6 +35,11 @@ fn sample() -> State {
 // Saves a problem with an entry in its history, but with none of the mutations' checks.
 fn force_problem(edit db: State, id: Str, forced: Problem) {
   db.problems.put(id, forced)
+  db.history.put((id, "2"), entry_by("ann"))
+}
+
+fn force_measure(edit db: State, id: Str, forced: Measure) {
+  db.measures.put(id, forced)
   db.history.put((id, "2"), entry_by("ann"))
 }
 
@@ -58,10 +73,13 @@ test "no problem is closed at a time that hasn't come" {
 
 test "nothing is deleted" {
   expect broken_rule(:lead, db => db.problems.remove("open")) == "nothing is deleted"
+  expect broken_rule(:lead, db => db.measures.remove("needed")) == "nothing is deleted"
 }
 
 test "every change goes in the history" {
   expect broken_rule(:lead, db => db.problems.put(each("closed", "new"), problem()))
+    == "every change goes in the history"
+  expect broken_rule(:lead, db => db.measures.put(each("needed", "new"), measure(["open"])))
     == "every change goes in the history"
 }
 
@@ -72,4 +90,10 @@ test "history is only added to, in one's own name" {
   expect broken_rule(:lead, db => db.history.remove(("open", "1"))) == rule
   rewritten = Entry { ..entry_by("ann"), note: "It wasn't me." }
   expect broken_rule(:lead, db => db.history.put(("open", "1"), rewritten)) == rule
+}
+
+test "a measure's problems exist" {
+  expect broken_rule(:engineer, db => force_measure(edit db, "new", measure(["open"]))) == ""
+  expect broken_rule(:engineer, db => force_measure(edit db, "new", measure(["open", "unknown"])))
+    == "a measure's problems exist"
 }

@@ -4,6 +4,8 @@ import calls { CallError }
 import site
 import ./layout { Entrance }
 import ./account_screen
+import ./measure_forms
+import ./measure_screen
 import ./people_screen
 import ./problem_screen
 import ./problems_screen

@@ -31,9 +31,34 @@ view ProblemScreen(id: Text) at "/problems/{id}" in Shell {
   <div class="columns record">
     <div class="wide stack">
       if not @details.description.is_blank() { <p class="prose">{@details.description}</p> }
+      <Measures problem={@problem}/>
     </div>
     <History id={id} lines={@problem.history}/>
   </div>
+}
+
+view Measures(problem: ProblemPage) {
+  <section class="stack">
+    <div class="row">
+      <h2>"Measures taken for it"</h2>
+      <a class="button small end" href="/problems/{problem.version.id}/new-measure">
+        <Icon name={icons.plus}/>"Record a measure for it"
+      </a>
+    </div>
+    if problem.measures.is_empty() {
+      <p class="empty">"Nothing has been switched off for this problem."</p>
+    }
+    <ul class="list measures">
+      for measure in problem.measures {
+        <li>
+          <div>
+            <a href="/measures/{measure.id}">{measure.title}</a>
+            <small>{measure.area.label}</small>
+          </div>
+        </li>
+      }
+    </ul>
+  </section>
 }
 
 pub view ProblemBadge(is_open: Bool) {

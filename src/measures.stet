@@ -1,0 +1,59 @@
+// Recording measures, and looking them up.
+import calls { Edit }
+import server/backend { Tx, User }
+import ./dates
+import ./history
+import ./links
+import ./rows { Measure, Stamp }
+import ./state { Engineer, State }
+import ./summaries { Summary, summarize }
+
+pub type MeasureDetails = rows.MeasureDetails
+
+pub data MeasurePage { summary: Summary, details: MeasureDetails, history: List<history.Line> }
+
+export query one(user: User, db: State, id: Text) -> MeasurePage {
+  engineer = Engineer.reading(user)
+  measure = db.measure(engineer, id)
+  MeasurePage {
+    summary: summarize(db, engineer, id, measure),
+    details: measure.details,
+    history: history.lines(db, engineer, id),
+  }
+}
+
+// Returns the new measure's id.
+export mutation record(
+  edit db: State,
+  edit tx: Tx,
+  details: MeasureDetails,
+  choice: links.Choice,
+) -> Text {
+  recorded = Stamp { user_id: Engineer.changing(tx).id, at: tx.now }
+  dates.check_past(details.since, tx.now, "since")
+  measure = Measure {
+    details,
+    recorded,
+    links: links.make(edit db, edit tx, choice, details.since),
+  }
+
+  id = tx.new_id()
+  db.save_measure(edit tx, id, measure, :recorded)
+  id
+}
+
+export mutation update(
+  edit db: State,
+  edit tx: Tx,
+  id: Text,
+  change: Edit<MeasureDetails>,
+) -> MeasureDetails {
+  var measure = db.measure(Engineer.changing(tx), id)
+  details = change.over(measure.details)
+  if details == measure.details { return details }
+
+  dates.check_past(details.since, tx.now, "since")
+  measure.details = details
+  db.save_measure(edit tx, id, measure, :edited)
+  details
+}

@@ -1,0 +1,78 @@
+import test_tabs { css, role }
+import server/scenarios
+import ./helpers { engineer, open_problem, record_measure }
+import ./links { Choice }
+import ./main { play }
+import ./problems
+
+test "a measure is recorded with a known problem and a new one" with scenarios, test_tabs {
+  play(() => {
+    ann = engineer("ann")
+    _ = (open_problem(ann, "PayPal is down"), open_problem(ann, "Coupons are abused"))
+    tab = ann.open_tab("/measures/new")
+    tab.type("What did you change?", "Hid PayPal")
+    tab.type("Part of checkout", "Payments")
+    tab.type("How to put it back", "Turn on checkout.paypal.")
+    tab.type("Shoppers can't…", "pay with PayPal")
+    tab.click("Record it")
+    expect tab.is_visible("Pick the problem that needs this, or name a new one.")
+
+    tab.type("Problems that need it", "paypal")
+    expect tab.texts(role(:option)).filter(text => text.contains("Coupons")).is_empty()
+    tab.click(role(:option, "PayPal is down"))
+    tab.type("Or a problem that isn't recorded yet", "Refunds are stuck")
+    tab.click("Record it")
+    expect tab.texts(css("h1")) == ["Hid PayPal"]
+    expect tab.texts(css(".reasons a")) == ["PayPal is down", "Refunds are stuck"]
+    expect tab.is_visible("Turn on checkout.paypal.")
+    expect tab.is_visible("Shoppers can't pay with PayPal")
+  })
+}
+
+test "a measure that's recorded from a problem's page is linked to it" with scenarios, test_tabs {
+  play(() => {
+    ann = engineer("ann")
+    problem = open_problem(ann, "The database is slow")
+    _ = record_measure(ann, "Hid PayPal", [open_problem(ann, "PayPal is down")])
+    tab = ann.open_tab("/problems/{problem}")
+    expect tab.is_visible("Nothing has been switched off for this problem.")
+    tab.click("Record a measure for it")
+    tab.type("What did you change?", "Doubled the timeout")
+    tab.type("Part of checkout", "Other")
+    tab.click("Shoppers will notice, so tell support")
+    tab.click("Record it")
+    expect tab.is_visible("Nothing, since shoppers don't notice it.")
+    tab.click("The database is slow")
+    expect tab.texts(css(".measures a")) == ["Doubled the timeout"]
+  })
+}
+
+test "an edit doesn't overwrite a colleague's" with scenarios, test_tabs {
+  play(() => {
+    (ann, bo) = (engineer("ann"), engineer("bo"))
+    id = record_measure(ann, "Hid PayPal", [open_problem(ann, "PayPal is down")])
+    before = bo.send(Server.measures.one(id)).details
+    tab = ann.open_tab("/measures/{id}")
+    tab.click("Edit")
+    tab.type("How to put it back", "Flip the flag.")
+    tab.click("Save")
+    expect tab.texts(css(".undo-steps")) == ["Flip the flag."]
+
+    late = Edit.of(before, MeasureDetails { ..before, undo_steps: "Ask Bo." })
+    expect bo.send(Server.measures.update(id, late)) fails e and e.code == "changed_elsewhere"
+  })
+}
+
+test "a measure's problems have to exist, and each is linked once" with scenarios {
+  play(() => {
+    ann = engineer("ann")
+    problem = open_problem(ann, "PayPal is down")
+    details = MeasureDetails { title: "Hid PayPal", area: :payments }
+    unknown = Choice { problem_ids: [problem, "nothing"], new_problem: "Never saved" }
+    expect ann.send(Server.measures.record(details, unknown)) fails e and e.kind is :not_found
+    expect ann.send(Server.problems.list()).size == 1
+
+    id = record_measure(ann, "Hid PayPal", [problem, problem])
+    expect ann.send(Server.measures.one(id)).summary.reasons.size == 1
+  })
+}

@@ -1,0 +1,42 @@
+// A measure as the engineers' screens show it.
+import ../share/areas { Area }
+import ./account
+import ./history { Version }
+import ./rows { Link, Measure }
+import ./state { Engineer, State }
+
+// One of the problems that a measure is linked to.
+pub data Reason { key id: Text, title: Text, began: Moment, closed_at: Moment?, linked_by: Text }
+
+pub data Summary {
+  key id: Text,
+  version: Version,
+  title: Text,
+  area: Area,
+  shoppers_cannot: Text?,
+  in_place_since: Moment,
+  reasons: List<Reason>,
+}
+
+pub fn summarize(db: State, engineer: Engineer, id: Str, measure: Measure) -> Summary {
+  Summary {
+    id,
+    version: Version { id, revision: measure.revision },
+    title: measure.details.title,
+    area: measure.details.area,
+    shoppers_cannot: measure.details.notice?.shoppers_cannot,
+    in_place_since: measure.in_place_since(),
+    reasons: measure.links.map(link => reason(db, engineer, link)),
+  }
+}
+
+pub fn reason(db: State, engineer: Engineer, link: Link) -> Reason {
+  problem = db.problem(engineer, link.problem_id)
+  Reason {
+    id: link.problem_id,
+    title: problem.details.title,
+    began: problem.began(),
+    closed_at: problem.closed_at,
+    linked_by: account.name_of(db, link.made.user_id),
+  }
+}
