@@ -3,6 +3,11 @@
 /* The page is a calm blue, so that amber can mean just one thing: a measure that's left over. */
 @palette { color: #2f4b8f; gray: cool }
 
+:root {
+  --lingering: light-dark(#f0a020, #e09a2b);
+  --lingering-text: light-dark(#9a5200, #f3b95f);
+}
+
 .entrance { max-width: 28rem; padding-top: 10vh }
 .entrance > hgroup { display: grid; justify-items: center; gap: .25rem; text-align: center }
 .entrance > hgroup svg { width: 3rem; height: 3rem; color: var(--primary-text) }

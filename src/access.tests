@@ -14,6 +14,7 @@ test "each role can use only its own routes" with scenarios {
     :shared("/_calls/reset/*"),
     :shared("/_calls/problems/*"),
     :shared("/_calls/measures/*"),
+    :shared("/_calls/board/*"),
     :shared("/_calls/history/*"),
   ])
 }

@@ -1,4 +1,4 @@
-// Times that people type, for something that they're recording after it happened.
+// Counting days, and checking the times that people type.
 import calls
 
 // The start of the year 2000. Anything earlier is a slip in typing the year.
@@ -17,3 +17,20 @@ pub fn check_past(typed: Moment?, now: Moment, field: Str) {
     fail calls.invalid("That's too long ago. Check the year.", field: field)
   }
 }
+
+// Counts the whole days from `since` to `now`. It's 0 if the server's clock has been set back.
+pub fn whole_days(since: Moment, now: Moment) -> Int {
+  spec elapsed = max(0, now.micros() - since.micros())
+  claim result * 86_400_000_000 <= elapsed < (result + 1) * 86_400_000_000
+
+  max(0, (now - since) / 24h)
+}
+
+// The board ranks by the time of the last closing, and this shows that its days are then in order.
+pub proof fn earlier_has_more_days(earlier: Moment, later: Moment, now: Moment) {
+  claim if earlier <= later { whole_days(earlier, now) >= whole_days(later, now) >= 0 }
+}
+
+expect whole_days(earliest, earliest + 24h - 1s) == 0
+expect whole_days(earliest, earliest + 24h) == 1
+expect whole_days(earliest + 48h, earliest) == 0

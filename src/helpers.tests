@@ -6,6 +6,7 @@ import ./links { Choice }
 import ./measures { MeasureDetails }
 import ./people { invited }
 import ./problems { ProblemDetails }
+import ./rows { Notice }
 
 pub fn engineer(name: Str) -> TestClient { invited(name, :engineer).0 }
 
@@ -26,7 +27,13 @@ pub fn reopen_problem(who: TestClient, id: Str) {
 }
 
 // Returns the measure's id.
-pub fn record_measure(who: TestClient, title: Str, problem_ids: List<Text>) -> Text {
-  details = MeasureDetails { title, area: :payments }
+pub fn record_measure(
+  who: TestClient,
+  title: Str,
+  problem_ids: List<Text>,
+  shoppers_cannot: Str = "",
+) -> Text {
+  notice = if shoppers_cannot.is_empty() { none } else { some(Notice { shoppers_cannot }) }
+  details = MeasureDetails { title, area: :payments, notice }
   who.send(Server.measures.record(details, Choice { problem_ids }))
 }

@@ -1,6 +1,6 @@
 // Recording measures, and looking them up.
 import calls { Edit }
-import server/backend { Tx, User }
+import server/backend { Now, Tx, User }
 import ./dates
 import ./history
 import ./links
@@ -12,11 +12,11 @@ pub type MeasureDetails = rows.MeasureDetails
 
 pub data MeasurePage { summary: Summary, details: MeasureDetails, history: List<history.Line> }
 
-export query one(user: User, db: State, id: Text) -> MeasurePage {
+export query one(user: User, db: State, now: Now, id: Text) -> MeasurePage {
   engineer = Engineer.reading(user)
   measure = db.measure(engineer, id)
   MeasurePage {
-    summary: summarize(db, engineer, id, measure),
+    summary: summarize(db, engineer, id, measure, now),
     details: measure.details,
     history: history.lines(db, engineer, id),
   }

@@ -2,7 +2,7 @@
 import calls { Edit, Seen }
 import fields
 import text_search
-import server/backend { Tx, User }
+import server/backend { Now, Tx, User }
 import ./dates
 import ./history { Version }
 import ./rows { Problem, Prose, Stamp }
@@ -59,7 +59,7 @@ pub data ProblemPage {
   history: List<history.Line>,
 }
 
-export query one(user: User, db: State, id: Text) -> ProblemPage {
+export query one(user: User, db: State, now: Now, id: Text) -> ProblemPage {
   engineer = Engineer.reading(user)
   problem = db.problem(engineer, id)
   ProblemPage {
@@ -69,7 +69,7 @@ export query one(user: User, db: State, id: Text) -> ProblemPage {
     closed_at: problem.closed_at,
     measures: db.all_measures(engineer)
       .filter(((_, measure)) => measure.is_linked_to(id))
-      .map(((measure_id, measure)) => summarize(db, engineer, measure_id, measure)),
+      .map(((measure_id, measure)) => summarize(db, engineer, measure_id, measure, now)),
     history: history.lines(db, engineer, id),
   }
 }

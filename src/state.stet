@@ -1,7 +1,7 @@
 // What the server saves. Rows are held in memory, and each change is synced to a log on disk before
 // the reply is sent. rules.stet has what every change has to follow, and access.stet says who may
 // see and do what.
-part access, rules, saving
+part access, left_over, rules, saving
 
 import calls
 import server/backend { Tx, User }
@@ -10,7 +10,7 @@ import server/saved_state
 import server/store
 import ./roles
 import ./roles { Role }
-import ./rows { Entry, Event, Measure, Problem, Prose, Stamp, UserName }
+import ./rows { Entry, Event, Link, Measure, Problem, Prose, Stamp, UserName }
 
 // All but the names are private to this module, so an export can only reach them by access.stet.
 pub type State {

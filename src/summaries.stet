@@ -1,12 +1,16 @@
 // A measure as the engineers' screens show it.
 import ../share/areas { Area }
 import ./account
+import ./dates
 import ./history { Version }
 import ./rows { Link, Measure }
 import ./state { Engineer, State }
 
 // One of the problems that a measure is linked to.
 pub data Reason { key id: Text, title: Text, began: Moment, closed_at: Moment?, linked_by: Text }
+
+// How long a measure has been left over. `since` is the last closing of its problems.
+pub data Lingering { since: Moment, days: Int }
 
 pub data Summary {
   key id: Text,
@@ -16,9 +20,10 @@ pub data Summary {
   shoppers_cannot: Text?,
   in_place_since: Moment,
   reasons: List<Reason>,
+  lingering: Lingering?,
 }
 
-pub fn summarize(db: State, engineer: Engineer, id: Str, measure: Measure) -> Summary {
+pub fn summarize(db: State, engineer: Engineer, id: Str, measure: Measure, now: Moment) -> Summary {
   Summary {
     id,
     version: Version { id, revision: measure.revision },
@@ -27,6 +32,8 @@ pub fn summarize(db: State, engineer: Engineer, id: Str, measure: Measure) -> Su
     shoppers_cannot: measure.details.notice?.shoppers_cannot,
     in_place_since: measure.in_place_since(),
     reasons: measure.links.map(link => reason(db, engineer, link)),
+    lingering: db.left_over_since(measure)
+      .map(since => Lingering { since, days: dates.whole_days(since, now) }),
   }
 }
 

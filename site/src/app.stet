@@ -4,6 +4,7 @@ import calls { CallError }
 import site
 import ./layout { Entrance }
 import ./account_screen
+import ./board_screen
 import ./measure_forms
 import ./measure_screen
 import ./people_screen

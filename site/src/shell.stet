@@ -12,11 +12,22 @@ pub view Shell(children: view()) in Layout {
 
   task live { await Server.follow_changes() }
 
+  // Days go by with nothing being saved, and a board may be left open on a wall.
+  task keep_days_current {
+    loop {
+      await sleep(5m)
+      Server.refresh()
+    }
+  }
+
   <div class="shell side">
     <header>
       <a class="brand" href="/"><Icon name={icons.toggle_left}/>"Still Switched Off"</a>
       <nav>
         if @me.role is not :support {
+          <a href="/board" aria-current={if @section == "board" { "page" }}>
+            <Icon name={icons.hourglass}/>"Board"
+          </a>
           <a href="/problems" aria-current={if @section == "problems" { "page" }}>
             <Icon name={icons.siren}/>"Problems"
           </a>
@@ -48,5 +59,5 @@ pub view Shell(children: view()) in Layout {
 }
 
 view Start() at "/" in Shell {
-  task go_on { router.replace("/problems") }
+  task go_on { router.replace("/board") }
 }

@@ -1,0 +1,102 @@
+// The board, which ranks the measures that are left over, above those that are still needed.
+import icons { Icon }
+import locale
+import ../../src/board { Board }
+import ../../src/summaries { Lingering, Summary }
+import ./shell { Shell }
+
+view BoardScreen() at "/board" in Shell {
+  live current = await Server.board.current()
+  live longest = @current.left_over.first()?.lingering?.days else 0
+
+  <title>"Board"</title>
+  <header>
+    <hgroup>
+      <h1>"What's still switched off?"</h1>
+      <p>"A measure is left over once every problem that justified it has been closed."</p>
+    </hgroup>
+    <a class="button primary" href="/measures/new"><Icon name={icons.plus}/>"Record a measure"</a>
+  </header>
+  <Figures current={@current} longest={@longest}/>
+
+  <section class="stack">
+    <h2>"Left over, longest first"</h2>
+    if @current.left_over.is_empty() {
+      <p class="empty"><Icon name={icons.circle_check}/>"Nothing has outlived its reasons."</p>
+    }
+    <ol class="left-over">
+      for measure in @current.left_over {
+        lingering = measure.lingering else continue
+        <LeftOverRow measure={measure} lingering={lingering} longest={@longest}/>
+      }
+    </ol>
+  </section>
+
+  <section class="stack">
+    <h2>"Still needed"</h2>
+    if @current.needed.is_empty() { <p class="empty">"No open problem needs a measure."</p> }
+    <ul class="list needed">
+      for measure in @current.needed { <NeededRow measure={measure}/> }
+    </ul>
+  </section>
+}
+
+view Figures(current: Board, longest: Int) {
+  <dl class="stats">
+    <div><dt>"Left over"</dt><dd>{current.left_over.size}</dd></div>
+    <div>
+      <dt>"Of those, shoppers notice"</dt>
+      <dd>{current.left_over.count(measure => measure.shoppers_cannot is not none)}</dd>
+    </div>
+    <div>
+      <dt>"Longest lingering"</dt>
+      <dd>
+        if current.left_over.is_empty() { "–" } else { {longest.with_noun("day", "days")} }
+      </dd>
+    </div>
+    <div><dt>"Still needed"</dt><dd>{current.needed.size}</dd></div>
+  </dl>
+}
+
+view LeftOverRow(measure: Summary, lingering: Lingering, longest: Int) {
+  live last_reason = measure.reasons.first_where(reason => reason.closed_at == lingering.since)
+
+  <li tabindex="-1">
+    <p class="days">
+      <strong>{lingering.days}</strong>
+      if lingering.days == 1 { " day" } else { " days" }
+    </p>
+    <div class="about">
+      <Heading measure={measure}/>
+      if @last_reason is some(reason) {
+        <small class="last-reason muted">
+          "Last closed: {reason.title}, on {locale.moment_date(lingering.since)}"
+        </small>
+      }
+    </div>
+    <div class="bar" style.width="{100 * lingering.days / max(longest, 1)}%"></div>
+  </li>
+}
+
+view NeededRow(measure: Summary) {
+  <li>
+    <div class="about"><Heading measure={measure}/></div>
+    <div class="open-problems">
+      for reason in measure.reasons if reason.closed_at is none {
+        <a href="/problems/{reason.id}"><Icon name={icons.siren}/>{reason.title}</a>
+      }
+    </div>
+  </li>
+}
+
+view Heading(measure: Summary) {
+  <a class="title" href="/measures/{measure.id}">{measure.title}</a>
+  <p class="effect">
+    <span class="muted">"{measure.area.label} · "</span>
+    if measure.shoppers_cannot is some(effect) {
+      "Shoppers can't {effect}"
+    } else {
+      <span class="muted">"Shoppers don't notice"</span>
+    }
+  </p>
+}
