@@ -39,6 +39,36 @@ pub fn State.measure(self, _engineer: Engineer, id: Str) -> Measure {
   @measures.get(id) else fail calls.not_found("There's no such measure.")
 }
 
+pub fn Engineer.may_edit(self, measure: Measure) -> Bool {
+  measure.status is not :permanent or @role is :lead
+}
+
+pub fn State.measure_to_edit(self, engineer: Engineer, id: Str) -> Measure {
+  measure = @measure(engineer, id)
+  if not engineer.may_edit(measure) {
+    fail calls.forbidden("This measure is permanent, so only the lead can change it.")
+  }
+
+  measure
+}
+
+// Returns why the engineer can't take this step now, or none if they can. The screens ask this too,
+// so they offer only what the server would allow.
+pub fn State.step_refusal(
+  self,
+  engineer: Engineer,
+  measure: Measure,
+  step: Step,
+) -> steps.Refusal? {
+  is_needed = @open_problem_of(measure) is not none
+  steps.refusal(step, measure.status, engineer.as_decider(measure), is_needed)
+}
+
+fn Engineer.as_decider(self, measure: Measure) -> Decider {
+  if @role is :lead { return :lead }
+  if @id == measure.recorded.user_id { :recorder } else { :colleague }
+}
+
 // ## History
 
 // Gives the newest first, each with its own id.

@@ -15,6 +15,7 @@ test "each role can use only its own routes" with scenarios {
     :shared("/_calls/problems/*"),
     :shared("/_calls/measures/*"),
     :shared("/_calls/board/*"),
+    :shared("/_calls/decisions/*"),
     :shared("/_calls/history/*"),
   ])
 }

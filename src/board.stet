@@ -7,8 +7,9 @@ pub data Board { left_over: List<Summary>, needed: List<Summary> }
 
 export query current(user: User, db: State, now: Now) -> Board {
   engineer = Engineer.reading(user)
-  in_place =
-    db.all_measures(engineer).map(((id, measure)) => summarize(db, engineer, id, measure, now))
+  in_place = db.all_measures(engineer)
+    .filter(((_, measure)) => measure.status.is_on_board())
+    .map(((id, measure)) => summarize(db, engineer, id, measure, now))
   Board {
     left_over: ranked(in_place),
     needed: in_place.filter(measure => measure.lingering is none).reversed(),

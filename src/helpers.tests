@@ -1,12 +1,14 @@
 // What the scenes share. Each of these makes the calls that the page would, from an up-to-date
 // screen.
-import calls { Seen }
+import calls { ExportCall, Seen }
 import server/scenarios { TestClient }
+import ./decisions { Step }
 import ./links { Choice }
 import ./measures { MeasureDetails }
 import ./people { invited }
 import ./problems { ProblemDetails }
 import ./rows { Notice }
+import ./summaries { Summary }
 
 pub fn engineer(name: Str) -> TestClient { invited(name, :engineer).0 }
 
@@ -36,4 +38,23 @@ pub fn record_measure(
   notice = if shoppers_cannot.is_empty() { none } else { some(Notice { shoppers_cannot }) }
   details = MeasureDetails { title, area: :payments, notice }
   who.send(Server.measures.record(details, Choice { problem_ids }))
+}
+
+// Records a measure whose only problem was closed three days ago, and returns its id.
+pub fn left_over_measure(who: TestClient, title: Str, shoppers_cannot: Str = "") -> Text {
+  problem = open_problem(who, "An old problem")
+  id = record_measure(who, title, [problem], shoppers_cannot: shoppers_cannot)
+  close_problem(who, problem, ago: days(3))
+  id
+}
+
+pub fn summary(who: TestClient, id: Str) -> Summary { who.send(Server.measures.one(id)).summary }
+
+// Makes the call without sending it, so that a scene can let it go out of date.
+pub fn deciding(who: TestClient, id: Str, step: Step, note: Str = "Because.") -> ExportCall<()> {
+  Server.decisions.take_step(Seen.of(summary(who, id).version), step, note)
+}
+
+pub fn decide(who: TestClient, id: Str, step: Step, note: Str = "Because.") {
+  who.send(deciding(who, id, step, note: note))
 }

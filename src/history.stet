@@ -7,7 +7,7 @@ import ./state { Engineer, State }
 
 // A problem or a measure at one point in its history. The page passes this back with a decision,
 // which is refused if the record has changed since. A note doesn't count as a change.
-pub data Version { id: Text, revision: Int }
+pub data Version { id: Text, revision: Text }
 
 // `as_of` is when a problem ended, if it was closed later than that.
 pub data Line { key id: Text, who: Text, what: Text, at: Moment, as_of: Moment?, note: Text }
@@ -17,25 +17,36 @@ pub fn lines(db: State, engineer: Engineer, id: Str) -> List<Line> {
   db.history_of(engineer, id).map(((entry_id, entry)) => Line {
     id: entry_id,
     who: account.name_of(db, entry.stamp.user_id),
-    what: describe(entry.event),
+    what: describe(db, engineer, entry.event),
     at: entry.stamp.at,
     as_of: if entry.event is :closed(ended) and ended != entry.stamp.at { ended } else { none },
     note: entry.note,
   })
 }
 
-fn describe(event: Event) -> Text {
+fn describe(db: State, engineer: Engineer, event: Event) -> Text {
   match event {
     :recorded => "recorded it"
     :edited => "edited it"
     :noted => "added a note"
     :closed(_) => "closed it"
     :reopened => "reopened it"
+    :step(:mark_ready) => "marked it ready to undo"
+    :step(:unmark) => "took off its ready mark"
+    :step(:put_back) => "confirmed that it's put back"
+    :step(:make_permanent) => "accepted it as permanent"
+    :step(:withdraw) => "withdrew it"
+    :step(:reinstate) => "returned it to the board"
+    :needed_again(id) => "took off its ready mark, since {title_of(db, engineer, id)} is open"
   }
+}
+
+fn title_of(db: State, engineer: Engineer, problem_id: Str) -> Text {
+  "“{db.problem(engineer, problem_id).details.title}”"
 }
 
 export mutation add_note(edit db: State, edit tx: Tx, id: Text, note: Prose) {
   db.check_exists(Engineer.changing(tx), id)
   if note.is_blank() { fail calls.invalid("Write a note first.", field: "note") }
-  db.add_entry(edit tx, id, :noted, note)
+  _ = db.add_entry(edit tx, id, :noted, note)
 }

@@ -21,9 +21,8 @@ pub fn make(edit db: State, edit tx: Tx, choice: Choice, began: Moment?) -> List
   }
 
   if choice.new_problem is some(title) {
-    problem_id = tx.new_id()
     problem = Problem { details: ProblemDetails { title, began }, recorded: made }
-    db.save_problem(edit tx, problem_id, problem, :recorded)
+    problem_id = db.add_problem(edit tx, problem)
     links.push(Link { problem_id, made })
   }
 

@@ -10,7 +10,12 @@ import ./summaries { Summary, summarize }
 
 pub type MeasureDetails = rows.MeasureDetails
 
-pub data MeasurePage { summary: Summary, details: MeasureDetails, history: List<history.Line> }
+pub data MeasurePage {
+  summary: Summary,
+  details: MeasureDetails,
+  may_edit: Bool,
+  history: List<history.Line>,
+}
 
 export query one(user: User, db: State, now: Now, id: Text) -> MeasurePage {
   engineer = Engineer.reading(user)
@@ -18,6 +23,7 @@ export query one(user: User, db: State, now: Now, id: Text) -> MeasurePage {
   MeasurePage {
     summary: summarize(db, engineer, id, measure, now),
     details: measure.details,
+    may_edit: engineer.may_edit(measure),
     history: history.lines(db, engineer, id),
   }
 }
@@ -37,9 +43,7 @@ export mutation record(
     links: links.make(edit db, edit tx, choice, details.since),
   }
 
-  id = tx.new_id()
-  db.save_measure(edit tx, id, measure, :recorded)
-  id
+  db.add_measure(edit tx, measure)
 }
 
 export mutation update(
@@ -48,7 +52,7 @@ export mutation update(
   id: Text,
   change: Edit<MeasureDetails>,
 ) -> MeasureDetails {
-  var measure = db.measure(Engineer.changing(tx), id)
+  var measure = db.measure_to_edit(Engineer.changing(tx), id)
   details = change.over(measure.details)
   if details == measure.details { return details }
 

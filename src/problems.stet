@@ -78,10 +78,8 @@ export query one(user: User, db: State, now: Now, id: Text) -> ProblemPage {
 export mutation record(edit db: State, edit tx: Tx, details: ProblemDetails) -> Text {
   engineer = Engineer.changing(tx)
   dates.check_past(details.began, tx.now, "began")
-  id = tx.new_id()
   recorded = Stamp { user_id: engineer.id, at: tx.now }
-  db.save_problem(edit tx, id, Problem { details, recorded }, :recorded)
-  id
+  db.add_problem(edit tx, Problem { details, recorded })
 }
 
 export mutation update(
@@ -144,4 +142,5 @@ export mutation reopen(edit db: State, edit tx: Tx, seen: Seen<Version>, note: P
 
   problem.closed_at = none
   db.save_problem(edit tx, id, problem, :reopened, note: note)
+  db.unmark_all_needed(edit tx)
 }

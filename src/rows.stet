@@ -21,13 +21,13 @@ pub data ProblemDetails {
   began: Moment? = none,
 }
 
-// Something that has gone wrong, and may justify some measures until it's closed. `revision` goes
-// up each time that it's saved.
+// Something that has gone wrong, and may justify some measures until it's closed. `revision` is the
+// id of the history entry for its last change.
 pub data Problem {
   details: ProblemDetails,
   recorded: Stamp,
   closed_at: Moment? = none,
-  revision: Int = 0,
+  revision: Text = "",
 }
 
 pub fn Problem.began(self) -> Moment { @details.began else @recorded.at }
@@ -48,8 +48,27 @@ pub data MeasureDetails {
 
 pub data Link { problem_id: Text, made: Stamp }
 
-// A temporary workaround. `revision` goes up each time that it's saved.
-pub data Measure { details: MeasureDetails, recorded: Stamp, links: List<Link>, revision: Int = 0 }
+// What has been decided about a measure. Whether it's left over isn't saved, since that follows
+// from its problems.
+pub type Status = in_place | ready | put_back | permanent | withdrawn
+
+pub fn Status.is_on_board(self) -> Bool { self is :in_place | :ready }
+
+// steps.stet says where each of these leads, and who may take it.
+pub type Step = mark_ready | unmark | put_back | make_permanent | withdraw | reinstate
+
+pub data Decision { stamp: Stamp, note: Prose }
+
+// A temporary workaround. `decision` is the one that gave it its status, if any did, and `revision`
+// is the id of the history entry for its last change.
+pub data Measure {
+  details: MeasureDetails,
+  recorded: Stamp,
+  links: List<Link>,
+  status: Status = :in_place,
+  decision: Decision? = none,
+  revision: Text = "",
+}
   // With no problems at all, it would never have a last closing, and so would never come up.
   where links.size >= 1
 
@@ -59,8 +78,14 @@ pub fn Measure.is_linked_to(self, problem_id: Str) -> Bool {
   @links.any(link => link.problem_id == problem_id)
 }
 
-// A closing has the time that the problem ended, which may be before anyone said so.
-pub type Event = recorded | edited | noted | closed(ended: Moment) | reopened
+pub type Event =
+  | recorded
+  | edited
+  | noted
+  | closed(ended: Moment)  // The problem may have ended some time before anyone said so.
+  | reopened
+  | step(Step)
+  | needed_again(problem_id: Text)  // That open problem took off the measure's ready mark.
 
 // One line in the history of a problem or a measure.
 pub data Entry { stamp: Stamp, event: Event, note: Prose = "" }

@@ -24,6 +24,30 @@ pub State is saved_state.Stored {
     )
     proved require kept_engineers_only
 
+    kept_permanent = tx.keeps_rule(
+      "only the lead makes a measure permanent, or changes one that is",
+      is_lead or leaves_permanent_alone(before, after),
+    )
+    proved require kept_permanent
+
+    kept_withdrawal = tx.keeps_rule(
+      "only the lead withdraws someone else's measure",
+      is_lead or withdraws_only_own(before, after, tx.user_id),
+    )
+    proved require kept_withdrawal
+
+    kept_while_needed = tx.keeps_rule(
+      "a measure isn't marked ready, put back or made permanent while a problem is open",
+      decides_only_left_over(before, after),
+    )
+    proved require kept_while_needed
+
+    kept_order = tx.keeps_rule(
+      "a measure is marked ready before it's put back",
+      puts_back_only_ready(before, after),
+    )
+    proved require kept_order
+
     is_closed_in_past = problems.all_new_values(
       before.problems,
       problem => problem.closed_at,
@@ -56,7 +80,65 @@ pub State is saved_state.Stored {
       links => links.all(link => after.problems.has(link.problem_id)),
     )
     checks.guard_rule("a measure's problems exist", links_exist)
+
+    kept_ready = checks.keeps_rule(
+      "a measure that's marked ready has no open problem",
+      keeps_ready_safe(before, after),
+    )
+    proved require kept_ready
   }
+}
+
+fn leaves_permanent_alone(before: State, after: State) -> Bool {
+  after.measures.all_changes(before.measures, (_, was, is_now) => {
+    was?.status != :permanent and is_now?.status != :permanent
+  })
+}
+
+fn withdraws_only_own(before: State, after: State, user_id: Str) -> Bool {
+  after.measures.all_changes(before.measures, (_, was, is_now) => {
+    is_now?.status != :withdrawn or was?.status == :withdrawn or was?.recorded.user_id == user_id
+  })
+}
+
+fn decides_only_left_over(before: State, after: State) -> Bool {
+  after.measures.all_changes(before.measures, (_, was, is_now) => {
+    measure = is_now else return true
+    is_decided = measure.status is :ready | :put_back | :permanent and was?.status != measure.status
+    not is_decided or after.are_all_closed(measure.links)
+  })
+}
+
+fn puts_back_only_ready(before: State, after: State) -> Bool {
+  after.measures.all_changes(before.measures, (_, was, is_now) => {
+    is_now?.status != :put_back or was?.status == :ready or was?.status == :put_back
+  })
+}
+
+// This can be broken from either side: by marking or linking a measure, or by reopening a problem.
+fn keeps_ready_safe(before: State, after: State) -> Bool {
+  after.measures.all_new_values(
+    before.measures,
+    measure => (measure.status, measure.links),
+    ((status, links)) => status is not :ready or after.are_all_closed(links),
+  )
+    and after.problems.all_changes(before.problems, (_, was, is_now) => {
+      is_reopened = was?.closed_at is not none and is_now?.closed_at is none
+      not is_reopened or after.are_all_ready_safe()
+    })
+}
+
+fn State.are_all_ready_safe(self) -> Bool {
+  @measures.all()
+    .values()
+    .all(measure => measure.status is not :ready or @are_all_closed(measure.links))
+}
+
+// The mutations don't use this, so one slip can't change both them and the rules that check them.
+fn State.are_all_closed(self, links: [Link]) -> Bool {
+  links.all(
+    link => @problems.get(link.problem_id) is some(problem) and problem.closed_at is not none
+  )
 }
 
 fn deletes_nothing(before: State, after: State) -> Bool {
@@ -65,10 +147,14 @@ fn deletes_nothing(before: State, after: State) -> Bool {
 }
 
 fn records_changes(before: State, after: State) -> Bool {
-  after.problems.all_changes(before.problems, (id, _, _) => has_new_entry(before, after, id))
-    and after.measures.all_changes(before.measures, (id, _, _) => has_new_entry(before, after, id))
+  after.problems.all_changes(before.problems, (id, _, problem) => {
+    is_new_entry(before, after, id, problem?.revision else "")
+  })
+    and after.measures.all_changes(before.measures, (id, _, measure) => {
+      is_new_entry(before, after, id, measure?.revision else "")
+    })
 }
 
-fn has_new_entry(before: State, after: State, id: Str) -> Bool {
-  after.history.count_under(id) > before.history.count_under(id)
+fn is_new_entry(before: State, after: State, id: Str, entry_id: Str) -> Bool {
+  after.history.has((id, entry_id)) and not before.history.has((id, entry_id))
 }

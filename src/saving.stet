@@ -1,6 +1,14 @@
 // The only ways to write to the private tables. Each says in the history what was done.
 part of state
 
+// Returns the new problem's id.
+pub fn State.add_problem(edit self, edit tx: Tx, take problem: Problem) -> Text {
+  id = tx.new_id()
+  problem.revision = @add_entry(edit tx, id, :recorded, "")
+  @problems.insert(id, problem)
+  id
+}
+
 pub fn State.save_problem(
   edit self,
   edit tx: Tx,
@@ -9,9 +17,16 @@ pub fn State.save_problem(
   event: Event,
   note: Prose = "",
 ) {
-  problem.revision += 1
+  problem.revision = @add_entry(edit tx, id, event, note)
   @problems.put(id, problem)
-  @add_entry(edit tx, id, event, note)
+}
+
+// Returns the new measure's id.
+pub fn State.add_measure(edit self, edit tx: Tx, take measure: Measure) -> Text {
+  id = tx.new_id()
+  measure.revision = @add_entry(edit tx, id, :recorded, "")
+  @measures.insert(id, measure)
+  id
 }
 
 pub fn State.save_measure(
@@ -22,12 +37,43 @@ pub fn State.save_measure(
   event: Event,
   note: Prose = "",
 ) {
-  measure.revision += 1
+  measure.revision = @add_entry(edit tx, id, event, note)
   @measures.put(id, measure)
-  @add_entry(edit tx, id, event, note)
 }
 
-pub fn State.add_entry(edit self, edit tx: Tx, id: Str, event: Event, note: Prose) {
+// Takes the ready mark off each measure that has an open problem.
+pub fn State.unmark_all_needed(edit self, edit tx: Tx) {
+  ids = @measures.all().keys()
+  for done, id in ids {
+    invariant every i in 0..done { @is_marked_safely(ids[i]) }
+    invariant every key: (Text, Text) {
+      if (old @history).row(key) is not none { @history.row(key) is not none }
+    }
+
+    @unmark_if_needed(edit tx, id)
+  }
+}
+
+spec fn State.is_marked_safely(self, id: Str) -> Bool {
+  if @measures.row(id) is some(measure) and measure.status is :ready {
+    every link in measure.links { @closing_of(link) is not none }
+  }
+}
+
+pub fn State.unmark_if_needed(edit self, edit tx: Tx, id: Str) {
+  var measure = @measures.get(id) else return
+  if measure.status is not :ready { return }
+  problem_id = @open_problem_of(measure) else return
+  measure.status = :in_place
+  measure.decision = none
+  @save_measure(edit tx, id, measure, :needed_again(problem_id))
+}
+
+// Adds a line to the history of the problem or measure that has this id, and returns the line's
+// own.
+pub fn State.add_entry(edit self, edit tx: Tx, id: Str, event: Event, note: Prose) -> Text {
+  entry_id = tx.new_id()
   stamp = Stamp { user_id: tx.user_id, at: tx.now }
-  @history.insert((id, tx.new_id()), Entry { stamp, event, note })
+  @history.insert((id, entry_id), Entry { stamp, event, note })
+  entry_id
 }

@@ -10,7 +10,8 @@ import server/saved_state
 import server/store
 import ./roles
 import ./roles { Role }
-import ./rows { Entry, Event, Link, Measure, Problem, Prose, Stamp, UserName }
+import ./rows { Entry, Event, Link, Measure, Problem, Prose, Stamp, Step, UserName }
+import ./steps { Decider }
 
 // All but the names are private to this module, so an export can only reach them by access.stet.
 pub type State {

@@ -1,6 +1,6 @@
 // These tests break each rule on purpose. The mutations never do, so nothing else would notice if
 // one were weakened or removed.
-import ./rows { Link, MeasureDetails, ProblemDetails, Stamp }
+import ./rows { Link, MeasureDetails, ProblemDetails, Stamp, Status }
 
 const now = Moment.from_seconds(1_800_000_000)
 
@@ -12,12 +12,13 @@ fn problem(closed_at: Moment? = none) -> Problem {
   }
 }
 
-fn measure(problem_ids: List<Text>) -> Measure {
-  recorded = Stamp { user_id: "ann", at: now - 48h }
+fn measure(problem_ids: List<Text>, status: Status = :in_place, by: Str = "ann") -> Measure {
+  recorded = Stamp { user_id: by, at: now - 48h }
   Measure {
     details: MeasureDetails { title: "Hid PayPal", area: :payments },
     recorded,
     links: problem_ids.map(problem_id => Link { problem_id, made: recorded }),
+    status,
   }
 }
 
@@ -28,18 +29,22 @@ fn sample() -> State {
   db.problems.put("open", problem())
   db.problems.put("closed", problem(closed_at: now - 24h))
   db.measures.put("needed", measure(["closed", "open"]))
+  db.measures.put("left over", measure(["closed"]))
+  db.measures.put("bo's", measure(["closed"], by: "bo"))
+  db.measures.put("ready", measure(["closed"], :ready))
+  db.measures.put("permanent", measure(["closed"], :permanent))
   db.history.put(("open", "1"), entry_by("ann"))
   db
 }
 
 // Saves a problem with an entry in its history, but with none of the mutations' checks.
 fn force_problem(edit db: State, id: Str, forced: Problem) {
-  db.problems.put(id, forced)
+  db.problems.put(id, Problem { ..forced, revision: "2" })
   db.history.put((id, "2"), entry_by("ann"))
 }
 
 fn force_measure(edit db: State, id: Str, forced: Measure) {
-  db.measures.put(id, forced)
+  db.measures.put(id, Measure { ..forced, revision: "2" })
   db.history.put((id, "2"), entry_by("ann"))
 }
 
@@ -96,4 +101,41 @@ test "a measure's problems exist" {
   expect broken_rule(:engineer, db => force_measure(edit db, "new", measure(["open"]))) == ""
   expect broken_rule(:engineer, db => force_measure(edit db, "new", measure(["open", "unknown"])))
     == "a measure's problems exist"
+}
+
+fn broken_by_saving(role: Role, id: Str, forced: Measure) -> Text {
+  broken_rule(role, db => force_measure(edit db, id, forced))
+}
+
+test "only the lead makes a measure permanent, or changes one that is" {
+  (id, status) =
+    each(("left over", Status.permanent), ("new", Status.permanent), ("permanent", Status.in_place))
+  expect broken_by_saving(:lead, id, measure(["closed"], status)) == ""
+  expect broken_by_saving(:engineer, id, measure(["closed"], status))
+    == "only the lead makes a measure permanent, or changes one that is"
+}
+
+test "only the lead withdraws someone else's measure" {
+  expect broken_by_saving(:engineer, "left over", measure(["closed"], :withdrawn)) == ""
+  expect broken_by_saving(:lead, "bo's", measure(["closed"], :withdrawn, by: "bo")) == ""
+  expect broken_by_saving(:engineer, "bo's", measure(["closed"], :withdrawn, by: each("ann", "bo")))
+    == "only the lead withdraws someone else's measure"
+}
+
+test "nothing is decided while a problem is open" {
+  status = each(Status.ready, Status.put_back, Status.permanent)
+  expect broken_by_saving(:lead, "needed", measure(["closed", "open"], status))
+    == "a measure isn't marked ready, put back or made permanent while a problem is open"
+}
+
+test "a measure is marked ready before it's put back" {
+  expect broken_by_saving(:lead, "ready", measure(["closed"], :put_back)) == ""
+  expect broken_by_saving(:lead, "left over", measure(["closed"], :put_back))
+    == "a measure is marked ready before it's put back"
+}
+
+test "a measure that's marked ready has no open problem" {
+  rule = "a measure that's marked ready has no open problem"
+  expect broken_by_saving(:lead, "ready", measure(["closed", "open"], :ready)) == rule
+  expect broken_rule(:lead, db => force_problem(edit db, "closed", problem())) == rule
 }

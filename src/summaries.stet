@@ -1,9 +1,10 @@
 // A measure as the engineers' screens show it.
 import ../share/areas { Area }
+import ../share/standing { Standing }
 import ./account
 import ./dates
 import ./history { Version }
-import ./rows { Link, Measure }
+import ./rows { Link, Measure, Status, Step }
 import ./state { Engineer, State }
 
 // One of the problems that a measure is linked to.
@@ -12,6 +13,10 @@ pub data Reason { key id: Text, title: Text, began: Moment, closed_at: Moment?, 
 // How long a measure has been left over. `since` is the last closing of its problems.
 pub data Lingering { since: Moment, days: Int }
 
+// The decision that gave a measure its standing.
+pub data Decided { by: Text, at: Moment, note: Text }
+
+// `steps` are those that this engineer may take now.
 pub data Summary {
   key id: Text,
   version: Version,
@@ -21,9 +26,13 @@ pub data Summary {
   in_place_since: Moment,
   reasons: List<Reason>,
   lingering: Lingering?,
+  standing: Standing,
+  decided: Decided?,
+  steps: List<Step>,
 }
 
 pub fn summarize(db: State, engineer: Engineer, id: Str, measure: Measure, now: Moment) -> Summary {
+  left_over_since = db.left_over_since(measure)
   Summary {
     id,
     version: Version { id, revision: measure.revision },
@@ -32,9 +41,27 @@ pub fn summarize(db: State, engineer: Engineer, id: Str, measure: Measure, now: 
     shoppers_cannot: measure.details.notice?.shoppers_cannot,
     in_place_since: measure.in_place_since(),
     reasons: measure.links.map(link => reason(db, engineer, link)),
-    lingering: db.left_over_since(measure)
-      .map(since => Lingering { since, days: dates.whole_days(since, now) }),
+    lingering: left_over_since.map(since => Lingering {
+      since,
+      days: dates.whole_days(since, now),
+    }),
+    standing: standing_of(measure.status, is_left_over: left_over_since is not none),
+    decided: measure.decision.map(decision => Decided {
+      by: account.name_of(db, decision.stamp.user_id),
+      at: decision.stamp.at,
+      note: decision.note,
+    }),
+    steps: Step.all.filter(step => db.step_refusal(engineer, measure, step) is none),
   }
+}
+
+table standing_of(status: Status, is_left_over: Bool) -> Standing {
+  :in_place  | true  => :left_over
+  :in_place  | false => :needed
+  :ready     | _     => :ready
+  :put_back  | _     => :put_back
+  :permanent | _     => :permanent
+  :withdrawn | _     => :withdrawn
 }
 
 pub fn reason(db: State, engineer: Engineer, link: Link) -> Reason {

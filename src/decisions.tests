@@ -1,0 +1,110 @@
+// These call the server directly, as a screen that's out of date would, or someone with no page.
+import calls { Edit }
+import server/scenarios
+import ./account { signed_in }
+import ./helpers {
+  close_problem, decide, deciding, engineer, left_over_measure, open_problem, record_measure,
+  reopen_problem, summary,
+}
+import ./main { play }
+import ./measures { MeasureDetails }
+import ./people { invited }
+import ./board
+
+test "a measure is put back in two steps, and then leaves the board" with scenarios {
+  play(() => {
+    (ann, bo) = (engineer("ann"), engineer("bo"))
+    id = left_over_measure(ann, "Hid PayPal")
+    expect decide(bo, id, :put_back) fails e
+      and e.message == "“Hid PayPal” is in place, and isn't marked ready to undo."
+    decide(bo, id, :mark_ready)
+    expect ann.send(Server.board.current()).left_over.map(it => it.standing) == [:ready]
+    decide(ann, id, :put_back)
+    expect summary(ann, id).standing == :put_back and summary(ann, id).lingering is none
+    current = ann.send(Server.board.current())
+    expect current.left_over.is_empty() and current.needed.is_empty()
+  })
+}
+
+test "nothing is decided while one of a measure's problems is open" with scenarios {
+  play(() => {
+    (ann, lead) = (engineer("ann"), signed_in("lead"))
+    (paypal, bank) = (open_problem(ann, "PayPal is down"), open_problem(ann, "The bank is down"))
+    id = record_measure(ann, "Hid PayPal", [bank, paypal])
+    close_problem(ann, paypal)
+    expect decide(lead, id, each(Step.mark_ready, Step.put_back, Step.make_permanent)) fails e
+      and e.message
+        == "“Hid PayPal” is still needed. ann linked it to “The bank is down”, which is open."
+  })
+}
+
+test "reopening a problem takes the ready mark off its measures, and changes no others"
+    with scenarios {
+  play(() => {
+    ann = engineer("ann")
+    problem = open_problem(ann, "PayPal is down")
+    ids = ["first", "second", "undone"].map(title => record_measure(ann, title, [problem]))
+      + [left_over_measure(ann, "unrelated")]
+    close_problem(ann, problem)
+    for id in ids { decide(ann, id, :mark_ready) }
+    decide(ann, ids[2], :put_back)
+    late_confirmation = deciding(ann, ids[0], :put_back)
+
+    reopen_problem(engineer("bo"), problem)
+    expect ids.map(id => summary(ann, id).standing) == [:needed, :needed, :put_back, :ready]
+    expect ann.send(late_confirmation) fails e and e.message.contains("is still needed")
+    close_problem(ann, problem)
+    expect summary(ann, ids[0]).standing == :left_over
+  })
+}
+
+test "only the lead makes a measure permanent, or changes one that is" with scenarios {
+  play(() => {
+    (ann, lead) = (engineer("ann"), signed_in("lead"))
+    id = left_over_measure(ann, "Hid PayPal")
+    expect decide(ann, id, :make_permanent) fails e and e.kind is :forbidden
+    expect decide(lead, id, :make_permanent, note: " ") fails f and f.message.starts_with("Say why")
+    decide(lead, id, :make_permanent)
+
+    details = ann.send(Server.measures.one(id)).details
+    renaming =
+      Server.measures.update(id, Edit.of(details, MeasureDetails { ..details, title: "Hid cards" }))
+    expect ann.send(renaming) fails g and g.kind is :forbidden
+    expect decide(ann, id, :reinstate) fails h and h.kind is :forbidden
+    _ = lead.send(renaming)
+    decide(lead, id, :reinstate)
+    expect summary(ann, id).standing == :left_over
+  })
+}
+
+test "a lead who has been demoted can't decide from the screen that they had open" with scenarios {
+  play(() => {
+    (ann, ann_id) = invited("ann", :lead)
+    keeping = deciding(ann, left_over_measure(ann, "Hid PayPal"), :make_permanent)
+    signed_in("lead").send(Server.people.set_role(ann_id, each(:engineer, :support)))
+    expect ann.send(keeping) fails e and e.kind is :forbidden
+  })
+}
+
+test "a measure is withdrawn only by whoever recorded it or the lead" with scenarios {
+  play(() => {
+    (ann, bo) = (engineer("ann"), engineer("bo"))
+    id = record_measure(ann, "Hid PayPal", [open_problem(ann, "PayPal is down")])
+    expect decide(bo, id, :withdraw) fails e and e.kind is :forbidden
+    decide(if each(true, false) { copy ann } else { signed_in("lead") }, id, :withdraw)
+    expect summary(ann, id).standing == :withdrawn
+  })
+}
+
+test "a late step doesn't undo a colleague's newer one" with scenarios {
+  play(() => {
+    (ann, bo) = (engineer("ann"), engineer("bo"))
+    id = left_over_measure(ann, "Hid PayPal")
+    late = deciding(ann, id, :mark_ready)
+    decide(bo, id, :mark_ready)
+    expect ann.send(late) fails e
+      and e.message == "bo has already marked “Hid PayPal” ready to undo."
+    decide(bo, id, :unmark)
+    expect ann.send(late) fails f and f.code == "changed_elsewhere"
+  })
+}
