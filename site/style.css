@@ -32,3 +32,7 @@ h1, dialog h2 { overflow-wrap: anywhere }
 
 .long-form { max-width: 40rem }
 .picker { display: grid; gap: .375rem; margin: 0; padding: 0; border: 0 }
+
+.undo-steps { padding: .75rem 1rem; border-radius: var(--radius); background: var(--muted) }
+.step-buttons { --gap: .25rem; flex-wrap: nowrap }
+.freed p, .freed ul { margin-block: .25rem }

@@ -1,5 +1,6 @@
 // These call the server directly, as a screen that's out of date would, or someone with no page.
 import calls { Edit }
+import test_tabs { css, role, wait }
 import server/scenarios
 import ./account { signed_in }
 import ./helpers {
@@ -106,5 +107,103 @@ test "a late step doesn't undo a colleague's newer one" with scenarios {
       and e.message == "bo has already marked “Hid PayPal” ready to undo."
     decide(bo, id, :unmark)
     expect ann.send(late) fails f and f.code == "changed_elsewhere"
+  })
+}
+
+// ## Through the page
+
+test "an engineer marks a measure ready on the board, and confirms it put back"
+    with scenarios, test_tabs {
+  play(() => {
+    ann = engineer("ann")
+    id = left_over_measure(ann, "Hid PayPal")
+    tab = engineer("bo").open_tab("/board")
+    expect not tab.is_visible("More for Hid PayPal")
+    tab.click("Mark ready to undo: Hid PayPal")
+    expect tab.is_visible("Marked by bo")
+    tab.click("More for Hid PayPal")
+    expect tab.texts(role(:menuitem)) == ["Not ready after all"]
+    tab.click("Not ready after all")
+    tab.click("Mark ready to undo: Hid PayPal")
+    tab.click("Confirm put back: Hid PayPal")
+    tab.click("Yes, it's back")
+    expect tab.is_visible("Nothing has outlived its reasons.")
+    expect tab.is_visible("Put back: Hid PayPal")
+
+    tab.visit("/measures/{id}")
+    expect tab.texts(css(".verdict p")) == ["Put back. bo said so on Mar 1, 2027."]
+    tab.click("Return to the board: Hid PayPal")
+    tab.click("Return it")
+    expect tab.texts(css(".verdict p"))
+      == ["Left over for 3 days. The last of its problems was closed on Feb 26, 2027."]
+  })
+}
+
+test "the lead makes a measure permanent, and an engineer then has no buttons for it"
+    with scenarios, test_tabs {
+  play(() => {
+    ann = engineer("ann")
+    id = left_over_measure(ann, "Hid PayPal")
+    tab = signed_in("lead").open_tab("/board")
+    tab.click("More for Hid PayPal")
+    tab.click("Make permanent")
+    tab.click("Make it permanent")
+    expect tab.is_visible("Say why, for whoever wonders later.")
+    tab.type("Why is it staying?", "Nobody missed it.")
+    tab.click("Make it permanent")
+    expect tab.is_visible("Nothing has outlived its reasons.")
+
+    anns = ann.open_tab("/measures/{id}")
+    expect anns.texts(css(".verdict p"))
+      == ["Permanent. Lead said so on Mar 1, 2027.", "“Nobody missed it.”"]
+    expect anns.count(css(".verdict button")) == 0 and not anns.is_visible("Edit")
+  })
+}
+
+test "someone who is about to confirm is stopped when a problem is reopened"
+    with scenarios, test_tabs {
+  play(() => {
+    (ann, bo) = (engineer("ann"), engineer("bo"))
+    id = left_over_measure(ann, "Hid PayPal")
+    decide(ann, id, :mark_ready)
+    tab = ann.open_tab("/board")
+    tab.click("Confirm put back: Hid PayPal")
+    reopen_problem(bo, summary(bo, id).reasons[0].id)
+    wait(2s)
+    expect tab.is_visible("Stop. One of its problems is now open, so it's needed again.")
+    for _ in 0..2 { tab.click("Yes, it's back") }
+    expect tab.has_text(css("dialog"), "“Hid PayPal” is still needed.")
+    expect summary(ann, id).standing == :needed
+  })
+}
+
+test "a step whose reply is lost is taken once" with scenarios, test_tabs {
+  play(() => {
+    ann = engineer("ann")
+    id = left_over_measure(ann, "Hid PayPal")
+    tab = ann.open_tab("/measures/{id}")
+    tab.set_network(:lost_reply(1))
+    tab.click("Mark ready to undo: Hid PayPal")
+    wait(1m)
+    expect tab.texts(css(".history .what")) == ["ann marked it ready to undo", "ann recorded it"]
+    expect not tab.has_text(css("body"), "already")
+  })
+}
+
+test "closing a problem first lists the measures that it will leave over"
+    with scenarios, test_tabs {
+  play(() => {
+    ann = engineer("ann")
+    (paypal, bank, past) =
+      (open_problem(ann, "PayPal"), open_problem(ann, "Bank"), open_problem(ann, "Past"))
+    close_problem(ann, past)
+    _ = record_measure(ann, "Hid PayPal", [paypal, past])
+    _ = record_measure(ann, "Hid wallets", [paypal, bank])
+    decide(ann, record_measure(ann, "A duplicate", [paypal]), :withdraw)
+    tab = ann.open_tab("/problems/{paypal}")
+    tab.click("Close problem")
+    expect tab.texts(css(".freed li")) == ["Hid PayPal"]
+    tab.click("Close it")
+    expect tab.texts(css(".measures .badge")) == ["Left over", "Still needed", "Withdrawn"]
   })
 }

@@ -12,6 +12,7 @@
 .about { flex: 1 1 13rem; min-width: 0; overflow-wrap: anywhere }
 .title { font-size: 1.05rem; font-weight: 600; color: inherit; text-decoration: none }
 .title:hover { text-decoration: underline }
+.marked { display: grid; justify-items: center; gap: .15rem; margin: 0 }
 .effect { margin: 0 }
 
 .needed > li { flex-wrap: wrap }

@@ -3,11 +3,15 @@ import icons { Icon }
 import locale
 import ../../src/board { Board }
 import ../../src/summaries { Lingering, Summary }
+import ./badges { StandingBadge }
 import ./shell { Shell }
+import ./step_buttons { StepButtons }
+import ./step_dialog { Question, StepDialog }
 
 view BoardScreen() at "/board" in Shell {
   live current = await Server.board.current()
   live longest = @current.left_over.first()?.lingering?.days else 0
+  var question: Question? = none
 
   <title>"Board"</title>
   <header>
@@ -27,7 +31,9 @@ view BoardScreen() at "/board" in Shell {
     <ol class="left-over">
       for measure in @current.left_over {
         lingering = measure.lingering else continue
-        <LeftOverRow measure={measure} lingering={lingering} longest={@longest}/>
+        <LeftOverRow measure={measure} lingering={lingering} longest={@longest}>
+          <StepButtons measure={measure} question={edit @question}/>
+        </LeftOverRow>
       }
     </ol>
   </section>
@@ -39,6 +45,9 @@ view BoardScreen() at "/board" in Shell {
       for measure in @current.needed { <NeededRow measure={measure}/> }
     </ul>
   </section>
+  if @question is some(asked) {
+    <StepDialog question={asked} on.close={@question = none}/>
+  }
 }
 
 view Figures(current: Board, longest: Int) {
@@ -58,7 +67,7 @@ view Figures(current: Board, longest: Int) {
   </dl>
 }
 
-view LeftOverRow(measure: Summary, lingering: Lingering, longest: Int) {
+view LeftOverRow(measure: Summary, lingering: Lingering, longest: Int, children: view()) {
   live last_reason = measure.reasons.first_where(reason => reason.closed_at == lingering.since)
 
   <li tabindex="-1">
@@ -74,6 +83,12 @@ view LeftOverRow(measure: Summary, lingering: Lingering, longest: Int) {
         </small>
       }
     </div>
+    if measure.standing is :ready and measure.decided is some(decided) {
+      <p class="marked">
+        <StandingBadge standing={:ready}/><small class="muted">"Marked by {decided.by}"</small>
+      </p>
+    }
+    children()
     <div class="bar" style.width="{100 * lingering.days / max(longest, 1)}%"></div>
   </li>
 }

@@ -2,24 +2,36 @@
 import icons { Icon }
 import locale
 import ../../src/measures { MeasureDetails }
+import ../../src/summaries { Summary }
+import ./badges { StandingBadge }
 import ./history_list { History }
 import ./reasons_list { Reasons }
 import ./shell { Shell }
+import ./step_buttons { StepButtons }
+import ./step_dialog { Question, StepDialog }
 
 view MeasureScreen(id: Text) at "/measures/{id}" in Shell {
   live page = await Server.measures.one(id)
   live measure = @page.summary
+  var question: Question? = none
 
   <title>{@measure.title}</title>
   <header>
     <div class="record-heading">
       <h1>{@measure.title}</h1>
       <p class="row muted">
+        <StandingBadge standing={@measure.standing}/>
         <span>"{@measure.area.label} · Taken {locale.date_time(@measure.in_place_since)}"</span>
       </p>
     </div>
-    <a class="button ghost" href="/measures/{id}/edit"><Icon name={icons.pencil}/>"Edit"</a>
+    if @page.may_edit {
+      <a class="button ghost" href="/measures/{id}/edit"><Icon name={icons.pencil}/>"Edit"</a>
+    }
   </header>
+  <div class="verdict" class.lingering={@measure.lingering is not none} tabindex="-1">
+    <Verdict measure={@measure}/>
+    <StepButtons measure={@measure} question={edit @question}/>
+  </div>
   <div class="columns record">
     <div class="wide stack">
       <Reasons measure={@measure}/>
@@ -27,6 +39,39 @@ view MeasureScreen(id: Text) at "/measures/{id}" in Shell {
     </div>
     <History id={id} lines={@page.history}/>
   </div>
+  if @question is some(asked) {
+    <StepDialog question={asked} on.close={@question = none}/>
+  }
+}
+
+// Says in a sentence or two where the measure stands.
+view Verdict(measure: Summary) {
+  <div>
+    if measure.lingering is some(lingering) {
+      <p>
+        <strong>"Left over for {length_of(lingering.days)}."</strong>
+        " The last of its problems was closed on {locale.moment_date(lingering.since)}."
+      </p>
+    }
+    if measure.standing is :needed {
+      open_count = measure.reasons.count(reason => reason.closed_at is none)
+      <p>
+        <strong>"Still needed."</strong>
+        " It has {open_count.with_noun("open problem", "open problems")}."
+      </p>
+    }
+    if measure.standing is not :needed | :left_over and measure.decided is some(decided) {
+      <p>
+        <strong>"{measure.standing.label}."</strong>
+        " {decided.by} said so on {locale.moment_date(decided.at)}."
+      </p>
+      if not decided.note.is_blank() { <p class="prose muted">"“{decided.note}”"</p> }
+    }
+  </div>
+}
+
+fn length_of(days: Int) -> Text {
+  if days == 0 { "less than a day" } else { days.with_noun("day", "days") }
 }
 
 view Details(details: MeasureDetails) {

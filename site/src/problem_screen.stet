@@ -3,6 +3,7 @@ import calls
 import icons { Icon }
 import locale
 import ../../src/problems { ProblemPage }
+import ./badges { ProblemBadge, StandingBadge }
 import ./forms { FormButtons, FormDialog, TextArea }
 import ./history_list { History }
 import ./layout { Field }
@@ -55,18 +56,11 @@ view Measures(problem: ProblemPage) {
             <a href="/measures/{measure.id}">{measure.title}</a>
             <small>{measure.area.label}</small>
           </div>
+          <StandingBadge standing={measure.standing}/>
         </li>
       }
     </ul>
   </section>
-}
-
-pub view ProblemBadge(is_open: Bool) {
-  if is_open {
-    <span class="badge danger">"Open"</span>
-  } else {
-    <span class="badge">"Closed"</span>
-  }
 }
 
 type Asking = nothing | editing | closing | reopening
@@ -99,6 +93,7 @@ view Actions(problem: ProblemPage) {
           dismiss()
         }
       >
+        <Freed problem={problem}/>
         <Field label="Ended, if not just now" name="ended" type="datetime-local"/>
         <TextArea label="Note" name="note" placeholder="What fixed it?" autofocus/>
         <FormButtons accept="Close it" on.cancel={dismiss()}/>
@@ -111,9 +106,33 @@ view Actions(problem: ProblemPage) {
           dismiss()
         }
       >
+        if problem.measures.any(measure => measure.standing is :ready) {
+          <p class="alert warning">"Its measures will no longer be marked ready to undo."</p>
+        }
         <TextArea label="Note" name="note" placeholder="What happened?" autofocus/>
         <FormButtons accept="Reopen it" on.cancel={dismiss()}/>
       </form>
     </FormDialog>
+  }
+}
+
+// The measures for which this is the last open problem.
+view Freed(problem: ProblemPage) {
+  live freed = problem.measures.filter(measure => {
+    measure.standing is :needed
+      and measure.reasons.all(
+        reason => reason.id == problem.version.id or reason.closed_at is not none
+      )
+  })
+
+  if not @freed.is_empty() {
+    <div class="freed">
+      <p>
+        "Closing it leaves {@freed.size.with_noun("measure", "measures")} with no reason to stay:"
+      </p>
+      <ul>
+        for measure in @freed { <li>{measure.title}</li> }
+      </ul>
+    </div>
   }
 }

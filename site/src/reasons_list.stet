@@ -1,7 +1,7 @@
 // The problems that a measure is linked to.
 import locale
 import ../../src/summaries { Reason, Summary }
-import ./problem_screen { ProblemBadge }
+import ./badges { ProblemBadge }
 
 pub view Reasons(measure: Summary) {
   <section class="stack">
