@@ -7,3 +7,5 @@ pub table Standing | label: Str      | tone: Literal {
   put_back         | "Put back"      | "success"
   withdrawn        | "Withdrawn"     | "muted"
 }
+
+pub fn Standing.is_on_board(self) -> Bool { self is :left_over | :ready | :needed }

@@ -52,6 +52,15 @@ pub fn State.measure_to_edit(self, engineer: Engineer, id: Str) -> Measure {
   measure
 }
 
+pub fn State.measure_to_link(self, engineer: Engineer, id: Str) -> Measure {
+  measure = @measure(engineer, id)
+  if not measure.status.is_on_board() {
+    fail calls.invalid("This measure has left the board, so its problems can't be changed.")
+  }
+
+  measure
+}
+
 // Returns why the engineer can't take this step now, or none if they can. The screens ask this too,
 // so they offer only what the server would allow.
 pub fn State.step_refusal(

@@ -16,6 +16,7 @@ test "each role can use only its own routes" with scenarios {
     :shared("/_calls/measures/*"),
     :shared("/_calls/board/*"),
     :shared("/_calls/decisions/*"),
+    :shared("/_calls/links/*"),
     :shared("/_calls/history/*"),
   ])
 }

@@ -31,6 +31,8 @@ fn describe(db: State, engineer: Engineer, event: Event) -> Text {
     :noted => "added a note"
     :closed(_) => "closed it"
     :reopened => "reopened it"
+    :linked(ids) => "linked it to {ids.map(id => title_of(db, engineer, id)).join(" and ")}"
+    :unlinked(id) => "unlinked it from {title_of(db, engineer, id)}"
     :step(:mark_ready) => "marked it ready to undo"
     :step(:unmark) => "took off its ready mark"
     :step(:put_back) => "confirmed that it's put back"

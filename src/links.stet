@@ -1,6 +1,7 @@
 // The links between a measure and the problems that need it.
-import calls
+import calls { Seen }
 import server/backend { Tx }
+import ./history { Version }
 import ./rows { Link, Problem, ProblemDetails, Stamp, Title }
 import ./state { Engineer, State }
 
@@ -31,4 +32,39 @@ pub fn make(edit db: State, edit tx: Tx, choice: Choice, began: Moment?) -> List
   }
 
   links
+}
+
+// This takes no Seen, since another reason for a measure is true whatever else has changed.
+export mutation add(edit db: State, edit tx: Tx, id: Text, choice: Choice) {
+  var measure = db.measure_to_link(Engineer.changing(tx), id)
+  added =
+    make(edit db, edit tx, choice, none).filter(link => not measure.is_linked_to(link.problem_id))
+  if added.is_empty() { return }
+
+  measure.links.extend(added)
+  db.save_links(edit tx, id, measure, :linked(added.map(link => link.problem_id)))
+}
+
+// A link as someone saw it. If its problem has been reopened since, they have to look again.
+pub data ShownLink { measure: Version, problem_id: Text, is_open: Bool }
+
+export mutation remove(edit db: State, edit tx: Tx, seen: Seen<ShownLink>) {
+  (engineer, id, problem_id) = (Engineer.changing(tx), seen.value.measure.id, seen.value.problem_id)
+  var measure = db.measure_to_link(engineer, id)
+  if not measure.is_linked_to(problem_id) { return }
+
+  is_open = db.problem(engineer, problem_id).is_open()
+  seen.check_unchanged(ShownLink {
+    measure: Version { id, revision: measure.revision },
+    problem_id,
+    is_open,
+  })
+
+  others = measure.links.filter(link => link.problem_id != problem_id)
+  if others.is_empty() {
+    fail calls.invalid("That's this measure's only problem. Link the right one first.")
+  }
+
+  measure.links = others
+  db.save_links(edit tx, id, measure, :unlinked(problem_id))
 }

@@ -6,6 +6,7 @@ import ./account_mail
 import ./board
 import ./decisions
 import ./history
+import ./links
 import ./measures
 import ./people
 import ./problems
@@ -25,6 +26,7 @@ pub fn add(edit router: backend.Router) {
   board.add_routes(edit router)
   decisions.add_routes(edit router)
   history.add_routes(edit router)
+  links.add_routes(edit router)
   measures.add_routes(edit router)
   people.add_routes(edit router)
   problems.add_routes(edit router)

@@ -84,6 +84,8 @@ pub type Event =
   | noted
   | closed(ended: Moment)  // The problem may have ended some time before anyone said so.
   | reopened
+  | linked(problem_ids: List<Text>)
+  | unlinked(problem_id: Text)
   | step(Step)
   | needed_again(problem_id: Text)  // That open problem took off the measure's ready mark.
 

@@ -41,6 +41,12 @@ pub fn State.save_measure(
   @measures.put(id, measure)
 }
 
+// Saves a measure whose links have changed, which may cost it its ready mark.
+pub fn State.save_links(edit self, edit tx: Tx, id: Str, take measure: Measure, event: Event) {
+  @save_measure(edit tx, id, measure, event)
+  @unmark_if_needed(edit tx, id)
+}
+
 // Takes the ready mark off each measure that has an open problem.
 pub fn State.unmark_all_needed(edit self, edit tx: Tx) {
   ids = @measures.all().keys()
@@ -60,7 +66,7 @@ spec fn State.is_marked_safely(self, id: Str) -> Bool {
   }
 }
 
-pub fn State.unmark_if_needed(edit self, edit tx: Tx, id: Str) {
+fn State.unmark_if_needed(edit self, edit tx: Tx, id: Str) {
   var measure = @measures.get(id) else return
   if measure.status is not :ready { return }
   problem_id = @open_problem_of(measure) else return

@@ -1,0 +1,115 @@
+import tasks
+import test_tabs { css, role, wait }
+import server/scenarios { TestClient }
+import ./helpers {
+  close_problem, days, decide, deciding, engineer, left_over_measure, open_problem, record_measure,
+  reopen_problem, summary,
+}
+import ./main { play }
+import ./measures
+
+fn linking(id: Str, problem_id: Text) -> calls.ExportCall<()> {
+  Server.links.add(id, Choice { problem_ids: [problem_id] })
+}
+
+fn unlinking(who: TestClient, id: Str, problem_id: Str) -> calls.ExportCall<()> {
+  measure = summary(who, id)
+  is_open = measure.reasons.any(reason => reason.id == problem_id and reason.closed_at is none)
+  Server.links.remove(Seen.of(ShownLink { measure: measure.version, problem_id, is_open }))
+}
+
+test "marking it ready is refused if a colleague has since linked an open problem"
+    with scenarios, test_tabs {
+  play(() => {
+    (ann, bo) = (engineer("ann"), engineer("bo"))
+    id = left_over_measure(ann, "Hid PayPal")
+    tab = ann.open_tab("/board")
+    tab.set_network(:late_request(5s), only: "/_calls/decisions/take_step")
+    tab.click("Mark ready to undo: Hid PayPal")
+    bo.send(linking(id, open_problem(bo, "Refunds are stuck")))
+    wait(10s)
+    refusal = "“Hid PayPal” is still needed. bo linked it to “Refunds are stuck”, which is open."
+    expect tab.has_text(css("body"), refusal)
+    expect tab.texts(css(".needed .title")) == ["Hid PayPal"]
+  })
+}
+
+test "linking an open problem takes off the ready mark, and a closed one doesn't"
+    with scenarios, test_tabs {
+  play(() => {
+    ann = engineer("ann")
+    id = left_over_measure(ann, "Hid PayPal")
+    close_problem(ann, open_problem(ann, "Refunds were stuck"), ago: days(1))
+    decide(ann, id, :mark_ready)
+    tab = engineer("bo").open_tab("/measures/{id}")
+    tab.click("Link a problem")
+    tab.type("Problems that need it", "e")
+    expect tab.texts(role(:option)) == ["Refunds were stuck (closed)"]
+    tab.click(role(:option, "Refunds were stuck (closed)"))
+    tab.click("Link it")
+    expect summary(ann, id).standing == :ready and summary(ann, id).lingering?.days == 1
+
+    tab.click("Link a problem")
+    tab.type("Or a problem that isn't recorded yet", "It's down again")
+    tab.click("Link it")
+    expect tab.texts(css(".verdict p")) == ["Still needed. It has 1 open problem."]
+    expect tab.texts(css(".history .what"))[..2] == [
+      "bo took off its ready mark, since “It's down again” is open",
+      "bo linked it to “It's down again”",
+    ]
+  })
+}
+
+test "whoever wins a race to mark and to link, the measure ends up needed" with scenarios {
+  play(() => {
+    (ann, bo, cy) = (engineer("ann"), engineer("bo"), engineer("cy"))
+    (id, problem) = (left_over_measure(ann, "Hid PayPal"), open_problem(bo, "Refunds are stuck"))
+    racers = [
+      (copy ann, deciding(ann, id, :mark_ready)),
+      (bo, linking(id, problem)),
+      (cy, linking(id, problem)),
+    ]
+    first = each(0..3)
+    _ = tasks.map_index(3, i => racers[(first + i) % 3].0.post_call(racers[(first + i) % 3].1))
+    expect summary(ann, id).standing == :needed and summary(ann, id).reasons.size == 2
+    expect ann.send(Server.measures.one(id)).history.count(line => line.what.starts_with("linked"))
+      == 1
+  })
+}
+
+test "a wrong link is removed, but never the last one" with scenarios, test_tabs {
+  play(() => {
+    ann = engineer("ann")
+    (paypal, depot) = (open_problem(ann, "PayPal is down"), open_problem(ann, "The depot is shut"))
+    id = record_measure(ann, "Hid PayPal", [paypal, depot])
+    close_problem(ann, paypal, ago: days(5))
+    tab = ann.open_tab("/measures/{id}")
+    tab.click("Unlink The depot is shut")
+    tab.click("Unlink it")
+    expect tab.has_text(css(".verdict"), "Left over for 5 days.")
+    expect not tab.is_visible("Unlink PayPal is down")
+    expect ann.send(unlinking(ann, id, paypal)) fails e and e.message.contains("only problem")
+  })
+}
+
+test "a problem that has been reopened isn't unlinked unseen" with scenarios {
+  play(() => {
+    ann = engineer("ann")
+    (id, problem) = (left_over_measure(ann, "Hid PayPal"), open_problem(ann, "Refunds are stuck"))
+    ann.send(linking(id, problem))
+    close_problem(ann, problem)
+    late = unlinking(ann, id, problem)
+    reopen_problem(engineer("bo"), problem)
+    expect ann.send(late) fails e and e.code == "changed_elsewhere"
+  })
+}
+
+test "a measure that has been put back can't be linked to a problem" with scenarios {
+  play(() => {
+    ann = engineer("ann")
+    id = left_over_measure(ann, "Hid PayPal")
+    for step in [rows.Step.mark_ready, :put_back] { decide(ann, id, step) }
+    expect ann.send(linking(id, open_problem(ann, "It's down again"))) fails e
+      and e.message.contains("has left the board")
+  })
+}
