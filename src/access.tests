@@ -2,8 +2,12 @@ import server/access_test { Customer }
 import server/scenarios { anonymous }
 import server/two_worlds
 import ./account { signed_in }
+import ./helpers { engineer }
+import ./links { Choice }
 import ./main { play }
+import ./measures { MeasureDetails }
 import ./people { invited }
+import ./rows { Notice }
 
 // This finds each export by itself, and fails if a role can use one that isn't listed for it below.
 // The whole team works on one board, so its rows are shared.
@@ -18,6 +22,7 @@ test "each role can use only its own routes" with scenarios {
     :shared("/_calls/decisions/*"),
     :shared("/_calls/links/*"),
     :shared("/_calls/history/*"),
+    :shared("/_calls/shoppers/*"),
   ])
 }
 
@@ -36,9 +41,31 @@ test "only the lead can tell what someone's email address is" with scenarios {
   })
 }
 
+test "support can't tell what a problem is, what was done about it, or how to undo that"
+    with scenarios {
+  set_time_limit(5m)
+  two_worlds.run(play, worlds => {
+    (ann, (sam, _)) = (engineer("ann"), invited("sam", :support))
+    _ = worlds.secretly_either(
+      owner: ann,
+      outsiders: [sam, anonymous()],
+      () => ann.post_call(recording_secret("fraud checks")),
+      () => ann.post_call(recording_secret("stock checks")),
+    )
+  })
+}
+
+// Records a measure and its problem, with `secret` in all that support isn't meant to read.
+fn recording_secret(secret: Str) -> calls.ExportCall<Text> {
+  notice = Notice { shoppers_cannot: "use coupons" }
+  details = MeasureDetails { title: secret, area: :other, undo_steps: secret, notice }
+  Server.measures.record(details, Choice { problem_ids: [], new_problem: secret })
+}
+
 // What support may use comes after `except`, so that a route that's added later is refused too.
 const not_for_support = """
   /_calls/* except /_calls/account/* /_calls/reset/* /_calls/session /_calls/sign_out
+  /_calls/shoppers/limits
   """
 
 // This is called for each of two engineers, on one server.

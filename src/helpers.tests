@@ -58,3 +58,8 @@ pub fn deciding(who: TestClient, id: Str, step: Step, note: Str = "Because.") ->
 pub fn decide(who: TestClient, id: Str, step: Step, note: Str = "Because.") {
   who.send(deciding(who, id, step, note: note))
 }
+
+pub fn put_back(who: TestClient, id: Str) {
+  decide(who, id, :mark_ready)
+  decide(who, id, :put_back)
+}

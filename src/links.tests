@@ -2,8 +2,8 @@ import tasks
 import test_tabs { css, role, wait }
 import server/scenarios { TestClient }
 import ./helpers {
-  close_problem, days, decide, deciding, engineer, left_over_measure, open_problem, record_measure,
-  reopen_problem, summary,
+  close_problem, days, decide, deciding, engineer, left_over_measure, open_problem, put_back,
+  record_measure, reopen_problem, summary,
 }
 import ./main { play }
 import ./measures
@@ -108,7 +108,7 @@ test "a measure that has been put back can't be linked to a problem" with scenar
   play(() => {
     ann = engineer("ann")
     id = left_over_measure(ann, "Hid PayPal")
-    for step in [rows.Step.mark_ready, :put_back] { decide(ann, id, step) }
+    put_back(ann, id)
     expect ann.send(linking(id, open_problem(ann, "It's down again"))) fails e
       and e.message.contains("has left the board")
   })

@@ -1,13 +1,14 @@
 // What the server saves. Rows are held in memory, and each change is synced to a log on disk before
 // the reply is sent. rules.stet has what every change has to follow, and access.stet says who may
 // see and do what.
-part access, left_over, rules, saving
+part access, left_over, notices, rules, saving
 
 import calls
 import server/backend { Tx, User }
 import server/members
 import server/saved_state
 import server/store
+import ../share/areas { Area }
 import ./roles
 import ./roles { Role }
 import ./rows { Entry, Event, Link, Measure, Problem, Prose, Stamp, Step, UserName }

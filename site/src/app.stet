@@ -11,6 +11,7 @@ import ./people_screen
 import ./problem_screen
 import ./problems_screen
 import ./reset_screens
+import ./shoppers_screen
 import ./sign_in { SignInForm }
 
 // The page's settings, which an ordinary app leaves as they are.

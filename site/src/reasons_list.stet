@@ -74,6 +74,7 @@ view ReasonRow(measure: Summary, reason: Reason) {
 
 view LinkDialog(measure: Summary, on.close) {
   <FormDialog title="What else needs this measure?" on.close={on.close()}>
+    // allow(unchecked-edit): the form only adds links, and shows none that it would replace.
     <form
       on.submit={
         await Server.links.add(measure.id, form)

@@ -33,6 +33,9 @@ pub view Shell(children: view()) in Layout {
             <Icon name={icons.siren}/>"Problems"
           </a>
         }
+        <a href="/shoppers" aria-current={if @section == "shoppers" { "page" }}>
+          <Icon name={icons.headset}/>"Shoppers"
+        </a>
         if @me.role is :lead {
           <a href="/people" aria-current={if @section == "people" { "page" }}>
             <Icon name={icons.users}/>"People"
@@ -60,6 +63,11 @@ pub view Shell(children: view()) in Layout {
   <toasts.ToastList/>
 }
 
+// Sends each person to the screen that they use most.
 view Start() at "/" in Shell {
-  task go_on { router.replace("/board") }
+  live me = await Server.account.me()
+
+  task go_on {
+    router.replace(if @me.role is :support { "/shoppers" } else { "/board" })
+  }
 }

@@ -1,0 +1,55 @@
+// All that support may know about the measures. It has no id, since those count the hidden rows.
+part of state
+
+// What support can expect to happen next.
+pub type Outlook = problem_open | cause_over | permanent | back_on(at: Moment)
+
+pub data ShownNotice {
+  area: Area,
+  shoppers_cannot: Text,
+  advice: Text,
+  since: Moment,
+  outlook: Outlook,
+}
+
+// Anyone who is signed in may read these.
+pub fn State.notices(self, _user: User) -> List<ShownNotice> {
+  claim result == @measures.entries().filter_map(((_, measure)) => @notice_of(measure))
+
+  @measures.all().to_list().filter_map(((_, measure)) => @notice_of(measure))
+}
+
+fn State.notice_of(self, measure: Measure) -> ShownNotice? {
+  // Support hears of each measure that shoppers meet, and is never told that it's back on.
+  claim if measure.details.notice is some(written)
+      and measure.status is :in_place | :ready | :permanent {
+    result is some(shown)
+      and shown.shoppers_cannot == written.shoppers_cannot
+      and shown.outlook is not :back_on(_)
+  }
+
+  // Support is never told that shoppers can't do something that they can.
+  claim if measure.status is :put_back | :withdrawn and result is some(shown) {
+    shown.outlook is :back_on(_)
+  }
+
+  notice = try measure.details.notice
+  outlook: Outlook = match measure.status {
+    :in_place | :ready => if @open_problem_of(measure) is none {
+      :cause_over
+    } else {
+      :problem_open
+    }
+    :permanent => :permanent
+    :put_back => :back_on(try measure.decision?.stamp.at)
+    :withdrawn => return none
+  }
+
+  ShownNotice {
+    area: measure.details.area,
+    shoppers_cannot: notice.shoppers_cannot,
+    advice: notice.advice,
+    since: measure.in_place_since(),
+    outlook,
+  }
+}

@@ -1,0 +1,81 @@
+import test_tabs { css, wait }
+import server/scenarios
+import ./account { signed_in }
+import ./helpers {
+  days, decide, engineer, left_over_measure, open_problem, put_back, record_measure,
+}
+import ./links { Choice }
+import ./main { play }
+import ./measures { MeasureDetails }
+import ./people { invited }
+import ./rows { Notice }
+
+test "support sees what's off now, what's back and what's gone for good" with scenarios, test_tabs {
+  play(() => {
+    (ann, tab) = (engineer("ann"), invited("sam", :support).0.open_tab("/"))
+    expect tab.is_visible("Nothing that shoppers notice is switched off for now.")
+    expect tab.texts(css("nav a")) == ["Shoppers"]
+
+    problem = open_problem(ann, "A secret")
+    _ = record_measure(ann, "needed", [problem], shoppers_cannot: "use coupons")
+    _ = record_measure(ann, "unnoticed", [problem])
+    _ = left_over_measure(ann, "left over", shoppers_cannot: "pay with PayPal")
+    decide(ann, left_over_measure(ann, "ready", shoppers_cannot: "pick up"), :mark_ready)
+    decide(ann, left_over_measure(ann, "mistaken", shoppers_cannot: "sign in"), :withdraw)
+    decide(
+      signed_in("lead"),
+      left_over_measure(ann, "kept", shoppers_cannot: "pay by check"),
+      :make_permanent,
+    )
+    put_back(ann, left_over_measure(ann, "undone", shoppers_cannot: "save a card"))
+    wait(2s)
+
+    expect tab.texts(css(".off-now h3"))
+      == ["Can't pick up", "Can't pay with PayPal", "Can't use coupons"]
+    expect tab.texts(css(".off-now .status"))
+      == ["Cause is over, not yet back", "Cause is over, not yet back", "Problem is ongoing"]
+    expect tab.texts(css(".back-on li div")) == ["Shoppers can save a card again"]
+    expect tab.texts(css(".permanent h3")) == ["Can't pay by check"]
+
+    tab.type("Search", "PAYPAL pay")
+    expect tab.texts(css("h3")) == ["Can't pay with PayPal"]
+    for address in ["/board", "/problems", "/problems/{problem}", "/measures/new"] {
+      tab.visit(address)
+      expect tab.is_visible("Only engineers and the lead can use the board.")
+    }
+  })
+}
+
+test "support copies what to tell a shopper" with scenarios, test_tabs {
+  play(() => {
+    notice = Notice { shoppers_cannot: "pay with PayPal", advice: "Please pay by card." }
+    details = MeasureDetails {
+      title: "Hid PayPal",
+      area: :payments,
+      notice,
+      since: Clock.now() - days(9),
+    }
+
+    _ = engineer("ann")
+      .send(Server.measures.record(details, Choice { problem_ids: [], new_problem: "Timeouts" }))
+    tab = invited("sam", :support).0.open_tab("/shoppers")
+    expect tab.is_visible("Since Feb 20, 2027")
+    tab.click("Copy the reply for “pay with PayPal”")
+    expect tab.copied() == "Please pay by card."
+  })
+}
+
+test "something is only back once all its measures are, and is then listed for a week"
+    with test_tabs, scenarios {
+  play(() => {
+    ann = engineer("ann")
+    put_back(ann, left_over_measure(ann, "Hid the button", shoppers_cannot: "pay with PayPal"))
+    other = left_over_measure(ann, "Blocked the API", shoppers_cannot: "Pay with Paypal ")
+    expect ann.send(Server.shoppers.limits()).back_on.is_empty()
+    put_back(ann, other)
+    wait(days(7) - 1h)
+    expect not ann.send(Server.shoppers.limits()).back_on.is_empty()
+    wait(2h)
+    expect ann.send(Server.shoppers.limits()).back_on.is_empty()
+  })
+}
