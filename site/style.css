@@ -36,3 +36,4 @@ h1, dialog h2 { overflow-wrap: anywhere }
 .undo-steps { padding: .75rem 1rem; border-radius: var(--radius); background: var(--muted) }
 .step-buttons { --gap: .25rem; flex-wrap: nowrap }
 .freed p, .freed ul { margin-block: .25rem }
+small.under { display: block; color: var(--muted-foreground); font-weight: normal }

@@ -1,6 +1,9 @@
 // Recording measures, and looking them up.
 import calls { Edit }
+import fields
 import server/backend { Now, Tx, User }
+import ../share/areas { Area }
+import ../share/standing { Standing }
 import ./dates
 import ./history
 import ./links
@@ -9,6 +12,37 @@ import ./state { Engineer, State }
 import ./summaries { Summary, summarize }
 
 pub type MeasureDetails = rows.MeasureDetails
+
+// `days` is how long it has been left over, if it is.
+pub data ListedMeasure {
+  key id: Text,
+  title: Text,
+  shoppers_cannot: Text?,
+  standing: Standing,
+  area: Area,
+  taken: Moment,
+  days: Int?,
+}
+
+pub ListedMeasure is fields.Fields
+
+export query list(user: User, db: State, now: Now) -> List<ListedMeasure> {
+  engineer = Engineer.reading(user)
+  db.all_measures(engineer)
+    .map(((id, measure)) => listed(summarize(db, engineer, id, measure, now)))
+}
+
+fn listed(measure: Summary) -> ListedMeasure {
+  ListedMeasure {
+    id: measure.id,
+    title: measure.title,
+    shoppers_cannot: measure.shoppers_cannot,
+    standing: measure.standing,
+    area: measure.area,
+    taken: measure.in_place_since,
+    days: measure.lingering?.days,
+  }
+}
 
 pub data MeasurePage {
   summary: Summary,

@@ -1,8 +1,9 @@
-import test_tabs { css, role }
+import test_tabs { css, role, wait }
 import server/scenarios
 import ./helpers { engineer, open_problem, record_measure }
 import ./links { Choice }
 import ./main { play }
+import ./sample { busy_team }
 import ./problems
 
 test "a measure is recorded with a known problem and a new one" with scenarios, test_tabs {
@@ -74,5 +75,30 @@ test "a measure's problems have to exist, and each is linked once" with scenario
 
     id = record_measure(ann, "Hid PayPal", [problem, problem])
     expect ann.send(Server.measures.one(id)).summary.reasons.size == 1
+  })
+}
+
+test "the table has every measure, with its status and days, and can be narrowed"
+    with scenarios, test_tabs {
+  play(() => {
+    tab = busy_team().engineer.open_tab("/measures?sort=title")
+    expect tab.texts(css("tbody a")) == [
+      "Cut stock checks to one retry",
+      "Disabled guest checkout",
+      "Dropped PayPal Credit",
+      "Hid Save for later",
+      "Hid the PayPal button",
+      "Removed next-day delivery",
+      "Turned off coupon codes",
+    ]
+    expect tab.texts(css("tbody .badge")) == [
+      "Ready to undo", "Still needed", "Permanent", "Put back", "Left over", "Left over",
+      "Left over",
+    ]
+    expect tab.texts(css("tbody td:last-child")) == ["18", "", "", "", "47", "4", "18"]
+
+    tab.type(css("input[type=search]"), "guest")
+    wait(1s)
+    expect tab.texts(css("tbody a")) == ["Disabled guest checkout"]
   })
 }

@@ -10,14 +10,15 @@ import ./problems
 // Returns someone whom the lead has invited, and their account's id.
 pub fn invited(name: Str, role: Role = :support) -> (TestClient, Text) {
   (lead, since) = (signed_in("lead"), checkpoint())
-  lead.send(Server.people.invite(name, "{name}@example.com", role))
+  lead.send(Server.people.invite(name, "{name.lower_ascii()}@example.com", role))
   anonymous().send(Server.reset.set_password(mailed_code(name, since), "a-password"))
   (signed_in(name), id_of(lead, name))
 }
 
 fn id_of(lead: TestClient, name: Str) -> Text {
   everyone = lead.send(Server.people.list())
-  copy (everyone.first_where(it => it.email == "{name}@example.com") else panic("not listed")).id
+  copy (everyone.first_where(it => it.email == "{name.lower_ascii()}@example.com")
+    else panic("not listed")).id
 }
 
 test "the lead invites an engineer, moves them to support, and disables them"

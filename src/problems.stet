@@ -11,12 +11,15 @@ import ./summaries { Summary, summarize }
 
 pub type ProblemDetails = rows.ProblemDetails
 
+// `in_place` counts its measures that are still on the board.
 pub data ListedProblem {
   key id: Text,
   title: Text,
   ticket: Text,
+  is_open: Bool,
   began: Moment,
   closed_at: Moment?,
+  in_place: Int,
 }
 
 pub ListedProblem is fields.Fields
@@ -38,16 +41,30 @@ export query search(user: User, db: State, typed: Text, linked: List<Text>) -> L
 
 // The open problems come first, and then those that were closed most recently.
 fn open_first(db: State, engineer: Engineer) -> List<ListedProblem> {
+  in_place = count_in_place(db, engineer)
   var listed = db.all_problems(engineer).map(((id, problem)) => ListedProblem {
     id,
     title: problem.details.title,
     ticket: problem.details.ticket,
+    is_open: problem.is_open(),
     began: problem.began(),
     closed_at: problem.closed_at,
+    in_place: in_place.get(id) else 0,
   })
 
-  listed.sort_by(problem => (problem.closed_at is none, problem.closed_at else problem.began))
+  listed.sort_by(problem => (problem.is_open, problem.closed_at else problem.began))
   listed.reversed()
+}
+
+// Counts the measures that are on the board, by problem id.
+fn count_in_place(db: State, engineer: Engineer) -> Map<Text, Int> {
+  var counts = Map<Text, Int>()
+  for (_, measure) in db.all_measures(engineer) {
+    if not measure.status.is_on_board() { continue }
+    for link in measure.links { counts.get_or_insert(link.problem_id, 0) += 1 }
+  }
+
+  counts
 }
 
 pub data ProblemPage {

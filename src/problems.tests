@@ -2,6 +2,7 @@ import test_tabs { css }
 import server/scenarios { anonymous, kill, start }
 import ./helpers { close_problem, engineer, open_problem, reopen_problem }
 import ./main { play }
+import ./sample { busy_team }
 
 test "a problem is recorded once, even if it's sent again after a crash" with scenarios {
   play(() => {
@@ -92,5 +93,21 @@ test "a late Close doesn't move a closing, or undo a newer Reopen" with scenario
     expect bo.send(late_close) fails e and e.message == "Someone has already closed this problem."
     reopen_problem(ann, id)
     expect bo.send(late_close) fails f and f.code == "changed_elsewhere"
+  })
+}
+
+test "the table has open problems first, and counts the measures that each has in place"
+    with scenarios, test_tabs {
+  play(() => {
+    tab = busy_team().engineer.open_tab("/problems")
+    expect tab.texts(css("tbody a")) == [
+      "Card testing from a botnet",
+      "The Leeds depot is flooded",
+      "The orders database is overloaded",
+      "A leaked staff coupon is being resold",
+      "PayPal is timing out at capture",
+    ]
+    expect tab.texts(css("tbody .badge")) == ["Open", "Closed", "Closed", "Closed", "Closed"]
+    expect tab.texts(css("tbody td:last-child")) == ["1", "1", "3", "1", "1"]
   })
 }

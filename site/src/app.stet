@@ -7,6 +7,7 @@ import ./account_screen
 import ./board_screen
 import ./measure_forms
 import ./measure_screen
+import ./measures_screen
 import ./people_screen
 import ./problem_screen
 import ./problems_screen

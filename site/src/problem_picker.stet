@@ -27,6 +27,6 @@ pub view ProblemPicker(initial: List<Option> = [], linked: List<Text> = []) {
 
 fn option_for(problem: problems.ListedProblem) -> Option {
   ticket = if problem.ticket.is_blank() { "" } else { " · {problem.ticket}" }
-  state = if problem.closed_at is none { "" } else { " (closed)" }
+  state = if problem.is_open { "" } else { " (closed)" }
   Option { value: problem.id, label: "{problem.title}{ticket}{state}" }
 }

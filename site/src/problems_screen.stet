@@ -1,8 +1,9 @@
 // Every problem, and the dialog that records another.
 import icons { Icon }
 import locale
-import extra/data_table { DataTable }
+import extra/data_table { DataTable, FilterOption }
 import ../../src/problems
+import ./badges { ProblemBadge }
 import ./problem_forms { NewProblemDialog }
 import ./shell { Shell }
 
@@ -10,9 +11,14 @@ view ProblemsScreen() at "/problems" in Shell {
   live listed = await Server.problems.list()
   live columns = [
     data_table.column("title", "Problem", cell_class: "wrap"),
+    data_table.column("is_open", "Status", options: [
+      FilterOption { value: "true", label: "Open" },
+      FilterOption { value: "false", label: "Closed" },
+    ]),
     data_table.column("ticket", "Ticket"),
     data_table.column("began", "Began"),
     data_table.column("closed_at", "Closed"),
+    data_table.column("in_place", "Measures in place"),
   ]
   live table = data_table.table(@listed, problem => problem.id, @columns)
   var is_recording = false
@@ -31,6 +37,7 @@ view ProblemsScreen() at "/problems" in Shell {
     view cell(problem, field) {
       match field {
         "title" => <a class="row-link" href="/problems/{problem.id}">{problem.title}</a>
+        "is_open" => <ProblemBadge is_open={problem.is_open}/>
         "began" => "{locale.moment_date(problem.began)}"
         "closed_at" => if problem.closed_at is some(at) { {locale.moment_date(at)} }
         else => "{@table.cell_text(problem, field)}"

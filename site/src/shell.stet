@@ -29,6 +29,9 @@ pub view Shell(children: view()) in Layout {
           <a href="/board" aria-current={if @section == "board" { "page" }}>
             <Icon name={icons.hourglass}/>"Board"
           </a>
+          <a href="/measures" aria-current={if @section == "measures" { "page" }}>
+            <Icon name={icons.toggle_left}/>"Measures"
+          </a>
           <a href="/problems" aria-current={if @section == "problems" { "page" }}>
             <Icon name={icons.siren}/>"Problems"
           </a>
