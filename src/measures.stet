@@ -48,6 +48,7 @@ pub data MeasurePage {
   summary: Summary,
   details: MeasureDetails,
   may_edit: Bool,
+  now: Moment,
   history: List<history.Line>,
 }
 
@@ -58,6 +59,7 @@ export query one(user: User, db: State, now: Now, id: Text) -> MeasurePage {
     summary: summarize(db, engineer, id, measure, now),
     details: measure.details,
     may_edit: engineer.may_edit(measure),
+    now,
     history: history.lines(db, engineer, id),
   }
 }

@@ -1,6 +1,6 @@
 import test_tabs { css, role, wait }
 import server/scenarios
-import ./helpers { engineer, open_problem, record_measure }
+import ./helpers { close_problem, days, engineer, open_problem, record_measure }
 import ./links { Choice }
 import ./main { play }
 import ./sample { busy_team }
@@ -100,5 +100,38 @@ test "the table has every measure, with its status and days, and can be narrowed
     tab.type(css("input[type=search]"), "guest")
     wait(1s)
     expect tab.texts(css("tbody a")) == ["Disabled guest checkout"]
+  })
+}
+
+// The drawing starts 100 days ago, so a day is one percent of it.
+test "the timeline shows each problem, and the measure lingering from the last closing"
+    with scenarios, test_tabs {
+  play(() => {
+    ann = engineer("ann")
+    (paypal, bank) =
+      (open_problem(ann, "PayPal", ago: days(100)), open_problem(ann, "Bank", ago: days(70) - 1h))
+    details = MeasureDetails {
+      title: "Hid PayPal",
+      area: :payments,
+      since: Clock.now() - days(90) + 1h,
+    }
+
+    id = ann.send(Server.measures.record(details, Choice { problem_ids: [paypal, bank] }))
+    close_problem(ann, paypal, ago: days(25) - 1h)
+    close_problem(ann, bank, ago: days(60) - 1h)
+
+    tab = ann.open_tab("/measures/{id}")
+    bars = [
+      ".track:nth-of-type(1) .closed",
+      ".track:nth-of-type(2) .closed",
+      ".in-place",
+      ".bar.lingering",
+    ]
+    expect bars.map(bar => tab.attribute(css(bar), "style") else "") == [
+      "left: 0%; right: 25%;",
+      "left: 30%; right: 60%;",
+      "left: 10%; right: 0%;",
+      "left: 75%; right: 0%;",
+    ]
   })
 }

@@ -9,6 +9,7 @@ import ./reasons_list { Reasons }
 import ./shell { Shell }
 import ./step_buttons { StepButtons }
 import ./step_dialog { Question, StepDialog }
+import ./timeline { Timeline }
 
 view MeasureScreen(id: Text) at "/measures/{id}" in Shell {
   live page = await Server.measures.one(id)
@@ -32,6 +33,7 @@ view MeasureScreen(id: Text) at "/measures/{id}" in Shell {
     <Verdict measure={@measure}/>
     <StepButtons measure={@measure} question={edit @question}/>
   </div>
+  <Timeline measure={@measure} now={@page.now}/>
   <div class="columns record">
     <div class="wide stack">
       <Reasons measure={@measure}/>
