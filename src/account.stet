@@ -1,5 +1,6 @@
 // Joining, signing in, and a user's own account.
-import calls
+import calls { Edit }
+import unicode
 import server/backend { Password, Session, User }
 import ../share/joining { anyone_may_join }
 import ./account_mail
@@ -11,10 +12,28 @@ pub type UserName = rows.UserName
 
 pub fn name_of(db: State, user_id: Str) -> Text { db.names.get(user_id) else "" }
 
-pub data Me { name: Text, role: Role }
+pub data Me { name: UserName, role: Role }
 
 export query me(user: User, db: State) -> Me {
-  Me { name: name_of(db, user.id), role: roles.with_rank(user.role) }
+  Me {
+    name: db.names.get(user.id) else panic("each account has a name"),
+    role: roles.with_rank(user.role),
+  }
+}
+
+// The first lead starts out called "Lead", which says little in a history.
+export mutation rename(user: User, edit db: State, change: Edit<UserName>) -> UserName {
+  name = change.over(db.names.get(user.id) else fail calls.not_found())
+  if is_someone_elses(db, user.id, name) { fail calls.invalid("Someone else goes by that name.") }
+  db.names.put(user.id, name)
+  name
+}
+
+// Histories go by name, so taking a colleague's would pass one's own changes off as theirs.
+fn is_someone_elses(db: State, user_id: Str, name: Str) -> Bool {
+  db.names.all()
+    .to_list()
+    .any(((id, other)) => id != user_id and unicode.name_key(other) == unicode.name_key(name))
 }
 
 // The page calls this twice: the first call mails a code, and the second brings it. Without that, a

@@ -64,3 +64,17 @@ test "nobody joins without the code that was mailed to their address" with scena
     expect anonymous().send(Server.account.sign_in("bo@example.com", "a-password")) fails _
   })
 }
+
+test "the first lead gives themselves a name, but not a colleague's" with scenarios, test_tabs {
+  play(() => {
+    lead = signed_in("lead")
+    tab = lead.open_tab("/account")
+    _ = invited("ann")
+    tab.type("Your name", "ANN")
+    tab.click("Change name")
+    expect tab.is_visible("Someone else goes by that name.")
+    tab.type("Your name", "Marta")
+    tab.click("Change name")
+    expect lead.send(Server.account.me()).name == "Marta"
+  })
+}

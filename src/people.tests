@@ -34,9 +34,11 @@ test "the lead invites an engineer, moves them to support, and disables them"
 
     ann = signed_in("ann")
     expect ann.send(Server.problems.list()).is_empty()
-    office.click("Make ann@example.com support")
+    office.click("Change ann@example.com")
+    office.click("Make support")
     expect ann.send(Server.problems.list()) fails e and e.kind is :forbidden
-    office.click("Disable ann@example.com")
+    office.click("Change ann@example.com")
+    office.click("Disable")
     expect ann.send(Server.account.me()) fails e and e.kind is :signed_out
   })
 }
