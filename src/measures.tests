@@ -42,7 +42,7 @@ test "a measure that's recorded from a problem's page is linked to it" with scen
     tab.type("Part of checkout", "Other")
     tab.click("Shoppers will notice, so tell support")
     tab.click("Record it")
-    expect tab.is_visible("Nothing, since shoppers don't notice it.")
+    expect tab.is_visible("Shoppers don't notice it, so support isn't told.")
     tab.click("The database is slow")
     expect tab.texts(css(".measures a")) == ["Doubled the timeout"]
   })

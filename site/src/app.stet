@@ -12,6 +12,7 @@ import ./people_screen
 import ./problem_screen
 import ./problems_screen
 import ./reset_screens
+import ./shell { Shell }
 import ./shoppers_screen
 import ./sign_in { SignInForm }
 
@@ -20,12 +21,14 @@ const config = site.Config {}
 
 // This takes a screen's place if there's no such address, or if a query that the screen awaits is
 // refused.
-view ErrorPage(error: CallError) at else in Entrance {
+view ErrorPage(error: CallError) at else in Shell {
   // If a session has just ended, the layout is already offering a sign-in.
   if error.kind is :signed_out and not Server.session_ended {
-    <SignInForm/>
+    <Entrance><SignInForm/></Entrance>
   } else {
-    <h1>{error.message}</h1>
-    <a href="/">"Go to the start"</a>
+    <div class="empty refusal">
+      <h1>{error.message}</h1>
+      <a class="button" href="/">"Go to the start"</a>
+    </div>
   }
 }

@@ -15,7 +15,7 @@
 .marked { display: grid; justify-items: center; gap: .15rem; margin: 0 }
 .effect { margin: 0 }
 
-.needed > li { flex-wrap: wrap }
+.needed > li { flex-wrap: wrap; align-items: center }
 .open-problems { display: grid; flex: 0 1 20rem; gap: .2rem; overflow-wrap: anywhere }
 .open-problems a { display: flex; align-items: center; gap: .4rem; text-decoration: none }
 .open-problems a:hover { text-decoration: underline }

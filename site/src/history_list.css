@@ -1,5 +1,5 @@
-.note-form { display: grid; grid-template-columns: 1fr auto; gap: .5rem; align-items: start }
-.note-form textarea { width: 100%; min-height: 0 }
+.note-form { display: grid; padding-bottom: .5rem; grid-template-columns: 1fr auto; gap: .5rem; align-items: start }
+.note-form textarea { width: 100%; min-height: 0; resize: none }
 
 .history { margin: 0; padding: 0; list-style: none }
 .history li { position: relative; margin: 0 0 0 .3rem; padding: 0 0 1rem 1.1rem; border-left: 1px solid var(--border) }

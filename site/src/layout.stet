@@ -15,7 +15,7 @@ pub view Layout(children: view()) {
 }
 
 // Goes around the screens that someone may see before they've signed in.
-pub view Entrance(children: view()) in Layout {
+pub view Entrance(children: view()) {
   <main class="flow entrance">
     <hgroup>
       <Icon name={icons.toggle_left}/>

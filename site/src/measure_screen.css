@@ -4,4 +4,5 @@
 }
 .verdict > :first-child { flex: 1 1 18rem }
 .verdict p { margin: 0 }
+.verdict.lingering :global(button:not(.primary, .ghost, [role=menuitem])) { border: 1px solid var(--lingering); background: var(--card) }
 .verdict.lingering { border-color: var(--lingering); background: color-mix(in srgb, var(--lingering) 12%, var(--card)) }

@@ -86,12 +86,12 @@ view Details(details: MeasureDetails) {
     }
   </section>
   <section class="stack">
-    <h2>"What support is told"</h2>
+    <h2>"What it means for shoppers"</h2>
     if details.notice is some(notice) {
       <p><strong>"Shoppers can't {notice.shoppers_cannot}"</strong></p>
       if not notice.advice.is_blank() { <p class="prose">{notice.advice}</p> }
     } else {
-      <p class="muted">"Nothing, since shoppers don't notice it."</p>
+      <p class="muted">"Shoppers don't notice it, so support isn't told."</p>
     }
   </section>
 }

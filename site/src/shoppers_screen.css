@@ -1,5 +1,3 @@
-header input { width: 17rem; max-width: 100% }
-
 .notices { display: grid; grid-template-columns: repeat(auto-fill, minmax(min(19rem, 100%), 1fr)); gap: 1rem; padding: 0; list-style: none }
 .notices:empty { display: none }
 .notices > li { display: flex; flex-direction: column; gap: .5rem; margin: 0; overflow-wrap: anywhere }
@@ -9,4 +7,4 @@ header input { width: 17rem; max-width: 100% }
 .area { display: flex; align-items: center; gap: .4rem; font-size: .85rem }
 .advice { display: flex; align-items: start; gap: .5rem; padding: .6rem .4rem .6rem .8rem; border-radius: var(--radius); background: var(--muted) }
 .advice p { flex: 1 }
-.notices .outlook { display: flex; flex-wrap: wrap; align-items: center; justify-content: space-between; gap: .25rem 1rem; margin-top: auto; padding-top: .25rem }
+.notices .outlook { display: grid; justify-items: start; gap: .15rem; margin-top: auto; padding-top: .25rem }

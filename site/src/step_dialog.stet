@@ -9,26 +9,37 @@ import ./forms { FormButtons, FormDialog, TextArea }
 // `measure` is as it was when its button was pressed.
 pub data Question { measure: Summary, step: Step }
 
-data Wording { title: Text, detail: Text, note_label: Text = "Note", accept: Text, done: Text }
+// `for_support` is only shown for a measure that shoppers notice.
+data Wording {
+  title: Text,
+  detail: Text,
+  for_support: Text,
+  note_label: Text = "Note",
+  accept: Text,
+  done: Text,
+}
 
 fn wording_of(step: Step) -> Wording {
   match step {
     :put_back => Wording {
       title: "Has this been put back?",
-      detail: "Confirm only once it's live, since support will be told that it works again.",
+      detail: "Confirm only once the change is live.",
+      for_support: "Support will be told that it works again.",
       accept: "Yes, it's back",
       done: "Put back",
     }
     :make_permanent => Wording {
       title: "Accept this as permanent?",
-      detail: "It leaves the board, and support will be told that it isn't coming back.",
+      detail: "It leaves the board, and only a lead can then change it.",
+      for_support: "Support will be told that it isn't coming back.",
       note_label: "Why is it staying?",
       accept: "Make it permanent",
       done: "Made permanent",
     }
     :withdraw => Wording {
       title: "Withdraw this measure?",
-      detail: "This is for one that was recorded by mistake, or was lifted before its problems ended. Support stops seeing it.",
+      detail: "This is for one that was recorded by mistake, or was lifted before its problems ended.",
+      for_support: "Support will stop seeing it.",
       note_label: "Why?",
       accept: "Withdraw it",
       done: "Withdrawn",
@@ -36,6 +47,7 @@ fn wording_of(step: Step) -> Wording {
     :reinstate => Wording {
       title: "Return this to the board?",
       detail: "This is for a measure that turns out to be in place after all, or is no longer meant to stay.",
+      for_support: "Support will be told that it's switched off for now.",
       accept: "Return it",
       done: "Back on the board",
     }
@@ -71,7 +83,10 @@ pub view StepDialog(question: Question, on.close) {
           and not page.details.undo_steps.is_blank() {
         <p class="prose undo-steps">{page.details.undo_steps}</p>
       }
-      <p class="muted">{@wording.detail}</p>
+      <p class="muted">
+        {@wording.detail}
+        if @measure.shoppers_cannot is not none { " {@wording.for_support}" }
+      </p>
       <TextArea label={@wording.note_label} name="note" autofocus/>
       <FormButtons accept={@wording.accept} on.cancel={on.close()}/>
     </form>

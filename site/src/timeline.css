@@ -1,4 +1,4 @@
-.timeline { display: grid; grid-template-columns: fit-content(38%) 1fr; align-items: center; gap: .4rem 1rem; font-size: .9rem }
+.timeline { display: grid; grid-template-columns: fit-content(38%) 1fr; align-items: center; gap: .4rem 1rem; margin-top: 2rem; font-size: .9rem }
 .name { overflow: hidden; text-overflow: ellipsis; white-space: nowrap }
 .track { position: relative; height: .75rem; overflow: hidden; border-radius: 3px; background: var(--muted) }
 .axis { grid-column: 2; display: flex; justify-content: space-between }
