@@ -55,7 +55,7 @@ pub fn State.measure_to_edit(self, engineer: Engineer, id: Str) -> Measure {
 pub fn State.measure_to_link(self, engineer: Engineer, id: Str) -> Measure {
   measure = @measure(engineer, id)
   if not measure.status.is_on_board() {
-    fail calls.invalid("This measure has left the board, so its problems can't be changed.")
+    fail calls.invalid("This measure has left the board. If it's needed again, record a new one.")
   }
 
   measure

@@ -1,5 +1,6 @@
 // These call the server directly, as a screen that's out of date would, or someone with no page.
 import calls { Edit }
+import tasks
 import test_tabs { css, role, wait }
 import server/scenarios
 import ./account { signed_in }
@@ -11,6 +12,8 @@ import ./main { play }
 import ./measures { MeasureDetails }
 import ./people { invited }
 import ./board
+import ./problems
+import ../share/standing { Standing }
 
 test "a measure is put back in two steps, and then leaves the board" with scenarios {
   play(() => {
@@ -205,5 +208,41 @@ test "closing a problem first lists the measures that it will leave over"
     expect tab.texts(css(".freed li")) == ["Hid PayPal"]
     tab.click("Close it")
     expect tab.texts(css(".measures .badge")) == ["Left over", "Still needed", "Withdrawn"]
+  })
+}
+
+test "a reopening and the ready marks that it takes off are saved together, even in a crash"
+    with scenarios {
+  set_time_limit(5m)
+  play(() => {
+    ann = engineer("ann")
+    id = left_over_measure(ann, "Hid PayPal")
+    decide(ann, id, :mark_ready)
+    problem = ann.send(Server.problems.one(summary(ann, id).reasons[0].id))
+    reopening = Server.problems.reopen(Seen.of(problem.version), "")
+    same_call = ann.with_header("idempotency-key", "reopening")
+    _ = simulate(() => same_call.post_call(reopening))
+
+    after = summary(ann, id)
+    expect after.standing
+      == if after.reasons[0].closed_at is none { Standing.needed } else { :ready }
+    same_call.send(reopening)
+    expect summary(ann, id).standing == :needed
+  })
+}
+
+test "of two people who decide at once, only one does" with scenarios {
+  play(() => {
+    (ann, lead) = (engineer("ann"), signed_in("lead"))
+    id = left_over_measure(ann, "Hid PayPal")
+    decide(ann, id, :mark_ready)
+    racers = [
+      (copy ann, deciding(ann, id, :put_back)),
+      (copy lead, deciding(lead, id, :make_permanent)),
+    ]
+    replies = tasks.map_index(2, i => racers[i].0.post_call(racers[i].1))
+    expect replies.count(reply => reply.status() == 200) == 1
+    expect summary(ann, id).standing
+      == if replies[0].status() == 200 { Standing.put_back } else { :permanent }
   })
 }

@@ -18,7 +18,7 @@ view ProblemsScreen() at "/problems" in Shell {
     data_table.column("ticket", "Ticket"),
     data_table.column("began", "Began"),
     data_table.column("closed_at", "Closed"),
-    data_table.column("in_place", "Measures in place"),
+    data_table.column("in_place", "Measures on the board"),
   ]
   live table = data_table.table(@listed, problem => problem.id, @columns)
   var is_recording = false
