@@ -2,6 +2,7 @@ import test_tabs { css, wait }
 import server/scenarios
 import ./helpers { close_problem, days, engineer, open_problem, record_measure, reopen_problem }
 import ./main { play }
+import ./sample { busy_team }
 
 test "an empty board says so" with scenarios, test_tabs {
   play(() => {
@@ -59,5 +60,17 @@ test "a board that's left open follows colleagues and the clock" with scenarios,
     close_problem(ann, problem)
     wait(2s)
     expect tab.texts(css(".days strong")) == ["0"]
+  })
+}
+
+test "a measure that's permanent or put back isn't on the board" with scenarios, test_tabs {
+  play(() => {
+    tab = busy_team().engineer.open_tab("/board")
+    expect tab.texts(css(".days strong")) == ["47", "18", "18", "4"]
+    expect tab.texts(css(".needed .title")) == ["Disabled guest checkout"]
+    expect tab.texts(css(".stats dd")) == ["4", "3", "47 days", "1"]
+    tab.click("Confirm put back: Cut stock checks to one retry")
+    expect tab.has_text(css("dialog"), "Turn the flag back on")
+    expect not tab.has_text(css("dialog"), "Support will be told")
   })
 }

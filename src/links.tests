@@ -48,6 +48,7 @@ test "linking an open problem takes off the ready mark, and a closed one doesn't
     tab.click(role(:option, "Refunds were stuck (closed)"))
     tab.click("Link it")
     expect summary(ann, id).standing == :ready and summary(ann, id).lingering?.days == 1
+    expect summary(ann, id).reasons.map(reason => reason.linked_by) == ["ann", "bo"]
 
     tab.click("Link a problem")
     tab.type("Or a problem that isn't recorded yet", "It's down again")

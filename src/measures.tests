@@ -1,6 +1,6 @@
 import test_tabs { css, role, wait }
 import server/scenarios
-import ./helpers { close_problem, days, engineer, open_problem, record_measure }
+import ./helpers { close_problem, days, engineer, open_problem, put_back, record_measure }
 import ./links { Choice }
 import ./main { play }
 import ./sample { busy_team }
@@ -99,6 +99,8 @@ test "the table has every measure, with its status and days, and can be narrowed
 
     tab.type(css("input[type=search]"), "guest")
     wait(1s)
+    expect tab.texts(css("tbody td")).map(cell => Text(cell.trim()))[1..]
+      == ["Still needed", "Accounts", "Feb 3, 2027", ""]
     expect tab.texts(css("tbody a")) == ["Disabled guest checkout"]
   })
 }
@@ -133,5 +135,34 @@ test "the timeline shows each problem, and the measure lingering from the last c
       "left: 10%; right: 0%;",
       "left: 75%; right: 0%;",
     ]
+  })
+}
+
+test "on the timeline, a measure ends when it's put back" with scenarios, test_tabs {
+  play(() => {
+    ann = engineer("ann")
+    problem = open_problem(ann, "PayPal", ago: days(3))
+    id = record_measure(ann, "Hid PayPal", [problem])
+    close_problem(ann, problem)
+    wait(days(2) + 30m)
+    put_back(ann, id)
+    wait(days(5) - 1h)
+    tab = ann.open_tab("/measures/{id}")
+    expect tab.attribute(css(".in-place"), "style") == "left: 30%; right: 50%;"
+    expect tab.count(css(".bar.lingering")) == 0
+  })
+}
+
+test "a measure can't have been taken at a time that hasn't come" with scenarios {
+  play(() => {
+    ann = engineer("ann")
+    choice = Choice { problem_ids: [open_problem(ann, "PayPal is down")] }
+    sound = MeasureDetails { title: "Hid PayPal", area: :payments }
+    early = MeasureDetails { ..sound, since: Clock.now() + days(each(1, 400_000)) }
+    expect ann.send(Server.measures.record(early, choice)) fails e
+      and e.message == "That time hasn't come yet."
+    id = ann.send(Server.measures.record(sound, choice))
+    expect ann.send(Server.measures.update(id, Edit.of(sound, early))) fails f
+      and f.message == "That time hasn't come yet."
   })
 }

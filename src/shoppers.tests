@@ -38,7 +38,7 @@ test "support sees what's off now, what's back and what's gone for good" with sc
     expect tab.texts(css(".permanent h3")) == ["Can't pay by check"]
 
     tab.type("Search", "PAYPAL pay")
-    expect tab.texts(css("h3")) == ["Can't pay with PayPal"]
+    expect tab.texts(css("h3")) == ["Can't pay with PayPal"] and tab.count(css(".back-on li")) == 0
     for address in ["/board", "/problems", "/problems/{problem}", "/measures/new"] {
       tab.visit(address)
       expect tab.is_visible("Only engineers and the lead can use the board.")
