@@ -63,7 +63,7 @@ view ReasonRow(measure: Summary, reason: Reason) {
       <button
         class="ghost icon small"
         aria-label="Unlink {reason.title}"
-        title="Unlink"
+        data-tip="Unlink"
         on.click={await unlink()}
       >
         <Icon name={icons.unlink}/>

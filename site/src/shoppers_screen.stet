@@ -92,7 +92,7 @@ view NoticeCard(notice: ShownNotice) {
         <p class="prose">{notice.advice}</p>
         <button
           class="ghost icon small"
-          title="Copy"
+          data-tip="Copy"
           aria-label="Copy the reply for “{notice.shoppers_cannot}”"
           on.click={await copy_advice()}
         >
