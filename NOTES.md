@@ -16,7 +16,7 @@ The brief is silent on these. Each says what the app does today.
 - **Support** sees what shoppers can't do, since when, what to tell them, and whether the cause is over. They never see a problem, a measure's own title, how to undo it, or its history, and they change nothing.
 - **Engineers** see the whole board. They record problems and measures, link them, close and reopen problems, mark a measure ready to undo, and confirm that it's been put back.
 - **The lead** does all that an engineer does, and also invites people and gives out roles.
-- Only the lead makes a measure permanent, and only the lead changes one that is.
+- Only the lead makes a measure permanent, and only the lead changes one that is. An engineer can still add a note to it.
 
 ### Measures
 - Every measure is linked to at least one problem, and that problem exists.
@@ -31,3 +31,14 @@ The brief is silent on these. Each says what the app does today.
 - No problem is closed at a time that hasn't come yet.
 - No problem or measure is ever deleted.
 - Every change to one goes in its history, under the name of whoever made it, and history is never rewritten.
+
+## Other rules that someone would notice
+- A problem's beginning and end, and the time that a measure was taken, can be entered afterward, back to the year 2000. A problem can't end before it began. To correct a closing's time, reopen the problem and close it again.
+- A measure that's linked only to closed problems is left over at once, and counts from their last closing even if it was taken later.
+- A measure that's marked ready is still left over, and its days go on counting.
+- Any engineer can take a ready mark off, unlink a problem other than the last, or return a measure that was put back or withdrawn to the board. The same engineer may mark a measure ready and confirm it.
+- Making a measure permanent or withdrawing it takes a reason.
+- Once a measure has left the board, its links are fixed, and reopening one of its problems doesn't bring it back.
+- A decision is refused if its measure or problem has changed since it was shown. A new note doesn't count as a change.
+- Support sees permanent measures under "Not coming back". They see one that was put back for a week, unless another measure with the same wording is still in place.
+- Anyone can change their own name, but not to one that a colleague has. History shows people's present names.
