@@ -2,7 +2,7 @@ import server/access_test { Customer }
 import server/scenarios { anonymous }
 import server/two_worlds
 import ./account { signed_in }
-import ./helpers { engineer }
+import ./helpers { engineer, left_over_measure }
 import ./links { Choice }
 import ./main { play }
 import ./measures { MeasureDetails }
@@ -74,6 +74,7 @@ fn set_up_users(name: Str) -> Customer {
   ((support, _), (signed_out, _)) = (invited("support-{name}"), invited("old-{name}"))
   expect signed_out.post("/_calls/sign_out", "").status() == 204
   (leaver, leaver_id) = invited("left-{name}", :engineer)
+  _ = (left_over_measure(engineer, "{name}'s"), left_over_measure(leaver, "The leaver's"))
   Customer {
     people: [engineer],
     staff: [copy lead],

@@ -25,6 +25,7 @@ fn State.notice_of(self, measure: Measure) -> ShownNotice? {
       and measure.status is :in_place | :ready | :permanent {
     result is some(shown)
       and shown.shoppers_cannot == written.shoppers_cannot
+      and shown.advice == written.advice
       and shown.outlook is not :back_on(_)
   }
 
