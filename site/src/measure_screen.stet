@@ -88,7 +88,7 @@ view Details(details: MeasureDetails) {
   <section class="stack">
     <h2>"What it means for shoppers"</h2>
     if details.notice is some(notice) {
-      <p><strong>"Shoppers can't {notice.shoppers_cannot}"</strong></p>
+      <p class="prose"><strong>"Shoppers can't {notice.shoppers_cannot}"</strong></p>
       if not notice.advice.is_blank() { <p class="prose">{notice.advice}</p> }
     } else {
       <p class="muted">"Shoppers don't notice it, so support isn't told."</p>
