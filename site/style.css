@@ -37,7 +37,7 @@ fieldset[name=code] { display: contents }
 .record .list small { white-space: normal }
 .record-heading .row { --gap: .6rem; margin-top: .5rem }
 .prose { white-space: pre-wrap; overflow-wrap: anywhere }
-h1, dialog h2, dialog p, dialog li { overflow-wrap: anywhere }
+h1, dialog h2, dialog p, dialog li, td.wrap { overflow-wrap: anywhere }
 
 .long-form { max-width: 40rem }
 .picker { display: grid; gap: .375rem; margin: 0; padding: 0; border: 0 }
