@@ -100,6 +100,18 @@ test "a measure is withdrawn only by whoever recorded it or the lead" with scena
   })
 }
 
+test "editing a colleague's measure doesn't make it one's own to withdraw" with scenarios {
+  play(() => {
+    (ann, bo) = (engineer("ann"), engineer("bo"))
+    id = left_over_measure(ann, "Hid PayPal")
+    details = bo.send(Server.measures.one(id)).details
+    renamed = MeasureDetails { ..details, title: "Hid cards" }
+    expect bo.send(Server.measures.update(id, Edit.of(details, renamed))) == renamed
+    expect decide(bo, id, :withdraw) fails e and e.kind is :forbidden
+    decide(ann, id, :withdraw)
+  })
+}
+
 test "a late step doesn't undo a colleague's newer one" with scenarios {
   play(() => {
     (ann, bo) = (engineer("ann"), engineer("bo"))

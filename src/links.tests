@@ -1,12 +1,14 @@
 import tasks
 import test_tabs { css, role, wait }
 import server/scenarios { TestClient }
+import ./account { signed_in }
 import ./helpers {
   close_problem, days, decide, deciding, engineer, left_over_measure, open_problem, put_back,
   record_measure, reopen_problem, summary,
 }
 import ./main { play }
 import ./measures
+import ./rows { Step }
 
 fn linking(id: Str, problem_id: Text) -> calls.ExportCall<()> {
   Server.links.add(id, Choice { problem_ids: [problem_id] })
@@ -105,12 +107,21 @@ test "a problem that has been reopened isn't unlinked unseen" with scenarios {
   })
 }
 
-test "a measure that has been put back can't be linked to a problem" with scenarios {
+test "once a measure has left the board, even the lead can't link or unlink a problem"
+    with scenarios {
   play(() => {
-    ann = engineer("ann")
-    id = left_over_measure(ann, "Hid PayPal")
-    put_back(ann, id)
-    expect ann.send(linking(id, open_problem(ann, "It's down again"))) fails e
-      and e.message.contains("has left the board")
+    (ann, lead) = (engineer("ann"), signed_in("lead"))
+    (id, problem) = (left_over_measure(ann, "Hid PayPal"), open_problem(ann, "Refunds are stuck"))
+    close_problem(ann, problem)
+    ann.send(linking(id, problem))
+    decide(ann, id, :mark_ready)
+    decide(lead, id, each(Step.put_back, Step.make_permanent, Step.withdraw))
+
+    for who in [ann, lead] {
+      expect who.send(linking(id, open_problem(who, "It's down again"))) fails e
+        and e.message.contains("has left the board")
+      expect who.send(unlinking(who, id, problem)) fails f
+        and f.message.contains("has left the board")
+    }
   })
 }

@@ -11,6 +11,7 @@ pub State is saved_state.Stored {
     // A new table won't compile until it's listed here, as a reminder to give it rules.
     State { names, problems, measures, history } = after
     is_lead = tx.role >= Role.lead.rank()
+    own_stamp = Stamp { user_id: tx.user_id, at: tx.now }
 
     only_own_name = names.all_changes(before.names, (id, _, _) => id == tx.user_id)
     tx.guard_rule("only the lead sets someone else's name", is_lead or only_own_name)
@@ -35,6 +36,19 @@ pub State is saved_state.Stored {
       is_lead or withdraws_only_own(before, after, tx.user_id),
     )
     proved require kept_withdrawal
+
+    // Otherwise an engineer could make a colleague's measure their own, and then withdraw it.
+    kept_recorder = tx.keeps_rule(
+      "a problem or a measure is recorded in one's own name, which never changes",
+      keeps_recorders(before, after, own_stamp),
+    )
+    proved require kept_recorder
+
+    kept_links = tx.keeps_rule(
+      "a measure's links only change while it's on the board",
+      relinks_only_on_board(before, after),
+    )
+    proved require kept_links
 
     kept_while_needed = tx.keeps_rule(
       "a measure isn't marked ready, put back or made permanent while a problem is open",
@@ -98,6 +112,26 @@ fn leaves_permanent_alone(before: State, after: State) -> Bool {
 fn withdraws_only_own(before: State, after: State, user_id: Str) -> Bool {
   after.measures.all_changes(before.measures, (_, was, is_now) => {
     is_now?.status != :withdrawn or was?.status == :withdrawn or was?.recorded.user_id == user_id
+  })
+}
+
+fn keeps_recorders(before: State, after: State, own_stamp: Stamp) -> Bool {
+  after.problems.all_changes(before.problems, (_, was, is_now) => {
+    problem = is_now else return true
+    problem.recorded == (was?.recorded else own_stamp)
+  })
+    and after.measures.all_changes(before.measures, (_, was, is_now) => {
+      measure = is_now else return true
+      measure.recorded == (was?.recorded else own_stamp)
+    })
+}
+
+// Nor can the change that takes a measure off the board drop an open problem on the way.
+fn relinks_only_on_board(before: State, after: State) -> Bool {
+  after.measures.all_changes(before.measures, (_, was, is_now) => {
+    (some(earlier), some(measure)) = (was, is_now) else return true
+    measure.links == earlier.links
+      or (earlier.status is :in_place | :ready and measure.status is :in_place | :ready)
   })
 }
 

@@ -6,14 +6,14 @@ const now = Moment.from_seconds(1_800_000_000)
 
 fn problem(closed_at: Moment? = none) -> Problem {
   Problem {
-    details: ProblemDetails { title: "PayPal is down" },
-    recorded: Stamp { user_id: "ann", at: now - 48h },
+    details: ProblemDetails { title: "PayPal is down", began: now - 48h },
+    recorded: Stamp { user_id: "ann", at: now },
     closed_at,
   }
 }
 
 fn measure(problem_ids: List<Text>, status: Status = :in_place, by: Str = "ann") -> Measure {
-  recorded = Stamp { user_id: by, at: now - 48h }
+  recorded = Stamp { user_id: by, at: now }
   Measure {
     details: MeasureDetails { title: "Hid PayPal", area: :payments },
     recorded,
@@ -33,6 +33,8 @@ fn sample() -> State {
   db.measures.put("bo's", measure(["closed"], by: "bo"))
   db.measures.put("ready", measure(["closed"], :ready))
   db.measures.put("permanent", measure(["closed"], :permanent))
+  db.measures.put("put back", measure(["closed"], :put_back))
+  db.measures.put("withdrawn", measure(["closed"], :withdrawn))
   db.history.put(("open", "1"), entry_by("ann"))
   db
 }
@@ -120,6 +122,33 @@ test "only the lead withdraws someone else's measure" {
   expect broken_by_saving(:lead, "bo's", measure(["closed"], :withdrawn, by: "bo")) == ""
   expect broken_by_saving(:engineer, "bo's", measure(["closed"], :withdrawn, by: each("ann", "bo")))
     == "only the lead withdraws someone else's measure"
+}
+
+test "a problem or a measure is recorded in one's own name, which never changes" {
+  rule = "a problem or a measure is recorded in one's own name, which never changes"
+  expect broken_by_saving(:lead, "bo's", measure(["closed"], by: "ann")) == rule
+
+  recorded = each(Stamp { user_id: "bo", at: now }, Stamp { user_id: "ann", at: now - 1h })
+  forged_measure = Measure { ..measure(["closed"]), recorded }
+  expect broken_by_saving(:lead, each("new", "left over"), forged_measure) == rule
+  forged_problem = Problem { ..problem(), recorded }
+  expect broken_rule(:lead, db => force_problem(edit db, each("new", "open"), forged_problem))
+    == rule
+}
+
+test "a measure's links only change while it's on the board" {
+  rule = "a measure's links only change while it's on the board"
+  expect broken_by_saving(:engineer, "needed", measure(["closed"])) == ""
+  expect broken_by_saving(:lead, "needed", measure(["closed"], :permanent)) == rule
+
+  (id, status) = each(
+    ("put back", Status.put_back),
+    ("permanent", Status.permanent),
+    ("withdrawn", Status.withdrawn),
+  )
+  expect broken_by_saving(:lead, id, measure(["closed"], status)) == ""
+  expect broken_by_saving(:lead, id, measure(["closed", "open"], each(status, Status.in_place)))
+    == rule
 }
 
 test "nothing is decided while a problem is open" {
