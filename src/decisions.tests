@@ -95,6 +95,7 @@ test "a measure is withdrawn only by whoever recorded it or the lead" with scena
     (ann, bo) = (engineer("ann"), engineer("bo"))
     id = record_measure(ann, "Hid PayPal", [open_problem(ann, "PayPal is down")])
     expect decide(bo, id, :withdraw) fails e and e.kind is :forbidden
+    expect decide(ann, id, :withdraw, note: " ") fails f and f.message.starts_with("Say why")
     decide(if each(true, false) { copy ann } else { signed_in("lead") }, id, :withdraw)
     expect summary(ann, id).standing == :withdrawn
   })

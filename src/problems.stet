@@ -136,14 +136,14 @@ export mutation close(
   seen.check_unchanged(Version { id, revision: problem.revision })
 
   dates.check_past(ended, tx.now, "ended")
-  if ended is some(typed) and typed < problem.began() {
+  closed_at = ended else tx.now
+  if closed_at < problem.began() {
     fail calls.invalid(
       "That's before it began. If it began earlier, edit it first.",
       field: "ended",
     )
   }
 
-  closed_at = ended else tx.now
   problem.closed_at = closed_at
   db.save_problem(edit tx, id, problem, :closed(closed_at), note: note)
 }

@@ -1,5 +1,5 @@
 import test_tabs { css }
-import server/scenarios { anonymous, kill, start }
+import server/scenarios { anonymous, kill, move_clock, start }
 import ./helpers { close_problem, engineer, open_problem, reopen_problem }
 import ./main { play }
 import ./sample { busy_team }
@@ -81,6 +81,17 @@ test "a problem can't end in the future, or before it began" with scenarios {
     later = ProblemDetails { ..saved.details, began: each(some(Clock.now() - 1h), none) }
     expect ann.send(Server.problems.update(id, Edit.of(saved.details, later))) fails g
       and g.message == "It can't have begun after it was closed."
+  })
+}
+
+test "a problem doesn't end before it began when the server's clock is set back" with scenarios {
+  play(() => {
+    ann = engineer("ann")
+    id = ann.send(Server.problems.record(ProblemDetails { title: "PayPal is down" }))
+    move_clock(-1h)
+    expect close_problem(ann, id) fails e and e.message.starts_with("That's before it began.")
+    move_clock(2h)
+    close_problem(ann, id)
   })
 }
 

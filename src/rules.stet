@@ -70,6 +70,14 @@ pub State is saved_state.Stored {
     kept_past = tx.keeps_rule("no problem is closed at a time that hasn't come", is_closed_in_past)
     proved require kept_past
 
+    ends_after_beginning = problems.all_new_values(
+      before.problems,
+      problem => (problem.details.began else problem.recorded.at, problem.closed_at),
+      ((began, closed_at)) => began <= (closed_at else began),
+    )
+    kept_length = tx.keeps_rule("no problem ends before it began", ends_after_beginning)
+    proved require kept_length
+
     kept_rows = tx.keeps_rule("nothing is deleted", deletes_nothing(before, after))
     proved require kept_rows
 
@@ -77,13 +85,27 @@ pub State is saved_state.Stored {
     proved require kept_record
 
     is_only_added_to = history.all_old_rows(before.history, _ => false)
-      and history.all_new_values(
-        before.history,
-        entry => entry.stamp.user_id,
-        id => id == tx.user_id,
-      )
+      and history.all_new_values(before.history, entry => entry.stamp, stamp => stamp == own_stamp)
     kept_history = tx.keeps_rule("history is only added to, in one's own name", is_only_added_to)
     proved require kept_history
+
+    kept_steps = tx.keeps_rule(
+      "a measure's status changes by a step in its history, in one's own name",
+      changes_status_by_steps(before, after, own_stamp),
+    )
+    proved require kept_steps
+
+    kept_reasons = tx.keeps_rule(
+      "making a measure permanent or withdrawing it takes a reason",
+      gives_reasons(before, after),
+    )
+    proved require kept_reasons
+
+    kept_closings = tx.keeps_rule(
+      "a closing only changes by closing or reopening, as the problem's history says",
+      records_closings(before, after),
+    )
+    proved require kept_closings
   }
 
   // These run after every change too, and a new release tests them on all the rows that it finds.
@@ -191,4 +213,55 @@ fn records_changes(before: State, after: State) -> Bool {
 
 fn is_new_entry(before: State, after: State, id: Str, entry_id: Str) -> Bool {
   after.history.has((id, entry_id)) and not before.history.has((id, entry_id))
+}
+
+// So nothing else, such as reopening a problem, brings back a measure that has left the board.
+fn changes_status_by_steps(before: State, after: State, own_stamp: Stamp) -> Bool {
+  after.measures.all_changes(before.measures, (id, was, is_now) => {
+    measure = is_now else return true
+    earlier = was else return measure.status is :in_place and measure.decision is none
+    if measure.status == earlier.status { return measure.decision == earlier.decision }
+
+    entry = after.history.get((id, measure.revision)) else return false
+    match entry.event {
+      :step(step) => leads_to(step, measure.status)
+        and measure.decision == Decision { stamp: own_stamp, note: entry.note }
+      :needed_again(_) =>
+        earlier.status is :ready and measure.status is :in_place and measure.decision is none
+      else => false
+    }
+  })
+}
+
+// This doesn't ask steps.stet, for the same reason as `are_all_closed`.
+table leads_to(step: Step, status: Status) -> Bool {
+  :mark_ready           | :ready     => true
+  :put_back             | :put_back  => true
+  :make_permanent       | :permanent => true
+  :withdraw             | :withdrawn => true
+  :unmark or :reinstate | :in_place  => true
+  _                     | _          => false
+}
+
+fn gives_reasons(before: State, after: State) -> Bool {
+  after.measures.all_new_values(
+    before.measures,
+    measure => (measure.status, measure.decision),
+    ((status, decision)) => status is not :permanent | :withdrawn
+      or (decision is some(made) and not made.note.is_blank()),
+  )
+}
+
+// A measure's days are counted from these, so moving one unseen would hide how long it has
+// lingered.
+fn records_closings(before: State, after: State) -> Bool {
+  after.problems.all_changes(before.problems, (id, was, is_now) => {
+    problem = is_now else return true
+    event = after.history.get((id, problem.revision))?.event
+    match (was?.closed_at, problem.closed_at) {
+      (none, some(ended)) => event == Event.closed(ended)
+      (some(_), none) => event == Event.reopened
+      (earlier, later) => earlier == later
+    }
+  })
 }

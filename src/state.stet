@@ -11,7 +11,9 @@ import server/store
 import ../share/areas { Area }
 import ./roles
 import ./roles { Role }
-import ./rows { Entry, Event, Link, Measure, Problem, Prose, Stamp, Step, UserName }
+import ./rows {
+  Decision, Entry, Event, Link, Measure, Problem, Prose, Stamp, Status, Step, UserName,
+}
 import ./steps { Decider }
 
 // All but the names are private to this module, so an export can only reach them by access.stet.

@@ -1,6 +1,6 @@
 // These tests break each rule on purpose. The mutations never do, so nothing else would notice if
 // one were weakened or removed.
-import ./rows { Link, MeasureDetails, ProblemDetails, Stamp, Status }
+import ./rows { MeasureDetails, ProblemDetails }
 
 const now = Moment.from_seconds(1_800_000_000)
 
@@ -19,7 +19,12 @@ fn measure(problem_ids: List<Text>, status: Status = :in_place, by: Str = "ann")
     recorded,
     links: problem_ids.map(problem_id => Link { problem_id, made: recorded }),
     status,
+    decision: if status is :in_place { none } else { some(decision_by("ann")) },
   }
+}
+
+fn decision_by(user_id: Str, note: Str = "Because.") -> Decision {
+  Decision { stamp: Stamp { user_id, at: now }, note }
 }
 
 fn entry_by(user_id: Str) -> Entry { Entry { stamp: Stamp { user_id, at: now }, event: :edited } }
@@ -40,14 +45,17 @@ fn sample() -> State {
 }
 
 // Saves a problem with an entry in its history, but with none of the mutations' checks.
-fn force_problem(edit db: State, id: Str, forced: Problem) {
+fn force_problem(edit db: State, id: Str, forced: Problem, event: Event? = none) {
+  fitting: Event = if forced.closed_at is some(ended) { :closed(ended) } else { :reopened }
   db.problems.put(id, Problem { ..forced, revision: "2" })
-  db.history.put((id, "2"), entry_by("ann"))
+  db.history.put((id, "2"), Entry { ..entry_by("ann"), event: event else fitting })
 }
 
-fn force_measure(edit db: State, id: Str, forced: Measure) {
+fn force_measure(edit db: State, id: Str, forced: Measure, event: Event? = none) {
+  step = Step.all.first_where(it => steps.status_after(it) == forced.status) else panic("none does")
+  note = forced.decision?.note else ""
   db.measures.put(id, Measure { ..forced, revision: "2" })
-  db.history.put((id, "2"), entry_by("ann"))
+  db.history.put((id, "2"), Entry { ..entry_by("ann"), event: event else :step(step), note })
 }
 
 // Returns the rule that Ann would break by making this edit in that role, or "" if there's none.
@@ -78,6 +86,27 @@ test "no problem is closed at a time that hasn't come" {
     == "no problem is closed at a time that hasn't come"
 }
 
+test "no problem ends before it began" {
+  expect broken_rule(:lead, db => force_problem(edit db, "open", problem(closed_at: now - 48h)))
+    == ""
+  expect broken_rule(:lead, db => force_problem(edit db, "open", problem(closed_at: now - 49h)))
+    == "no problem ends before it began"
+
+  details = ProblemDetails { title: "PayPal is down", began: each(some(now - 1h), none) }
+  begun_later = Problem { ..problem(closed_at: now - 24h), details }
+  expect broken_rule(:lead, db => force_problem(edit db, "closed", begun_later))
+    == "no problem ends before it began"
+}
+
+test "a closing only changes by closing or reopening, as the problem's history says" {
+  rule = "a closing only changes by closing or reopening, as the problem's history says"
+  closed_now = problem(closed_at: now)
+  expect broken_rule(:lead, db => force_problem(edit db, "closed", closed_now)) == rule
+  event = each(Event.edited, Event.closed(now - 1h))
+  expect broken_rule(:lead, db => force_problem(edit db, "open", closed_now, event: event)) == rule
+  expect broken_rule(:lead, db => force_problem(edit db, "closed", problem(), event: event)) == rule
+}
+
 test "nothing is deleted" {
   expect broken_rule(:lead, db => db.problems.remove("open")) == "nothing is deleted"
   expect broken_rule(:lead, db => db.measures.remove("needed")) == "nothing is deleted"
@@ -94,6 +123,8 @@ test "history is only added to, in one's own name" {
   rule = "history is only added to, in one's own name"
   expect broken_rule(:lead, db => db.history.put(("open", "2"), entry_by("ann"))) == ""
   expect broken_rule(:lead, db => db.history.put(("open", "2"), entry_by("bo"))) == rule
+  backdated = Entry { ..entry_by("ann"), stamp: Stamp { user_id: "ann", at: now - 1s } }
+  expect broken_rule(:lead, db => db.history.put(("open", "2"), backdated)) == rule
   expect broken_rule(:lead, db => db.history.remove(("open", "1"))) == rule
   rewritten = Entry { ..entry_by("ann"), note: "It wasn't me." }
   expect broken_rule(:lead, db => db.history.put(("open", "1"), rewritten)) == rule
@@ -110,11 +141,13 @@ fn broken_by_saving(role: Role, id: Str, forced: Measure) -> Text {
 }
 
 test "only the lead makes a measure permanent, or changes one that is" {
-  (id, status) =
-    each(("left over", Status.permanent), ("new", Status.permanent), ("permanent", Status.in_place))
-  expect broken_by_saving(:lead, id, measure(["closed"], status)) == ""
-  expect broken_by_saving(:engineer, id, measure(["closed"], status))
-    == "only the lead makes a measure permanent, or changes one that is"
+  rule = "only the lead makes a measure permanent, or changes one that is"
+  kept = measure(["closed"], :permanent)
+  returned = Measure { ..kept, status: :in_place }
+  expect broken_by_saving(:lead, "left over", kept) == ""
+  expect broken_by_saving(:lead, "permanent", returned) == ""
+  expect broken_by_saving(:engineer, each("left over", "new"), kept) == rule
+  expect broken_by_saving(:engineer, "permanent", returned) == rule
 }
 
 test "only the lead withdraws someone else's measure" {
@@ -167,4 +200,39 @@ test "a measure that's marked ready has no open problem" {
   rule = "a measure that's marked ready has no open problem"
   expect broken_by_saving(:lead, "ready", measure(["closed", "open"], :ready)) == rule
   expect broken_rule(:lead, db => force_problem(edit db, "closed", problem())) == rule
+}
+
+const step_rule = "a measure's status changes by a step in its history, in one's own name"
+
+test "a status doesn't change unless the history has the step that leads to it" {
+  event = each(Event.edited, Event.needed_again("open"), Event.step(:withdraw))
+  returned = Measure { ..measure(["closed"], :put_back), status: :in_place }
+  expect broken_by_saving(:engineer, "put back", returned) == ""
+  expect broken_rule(:lead, db => force_measure(edit db, "put back", returned, event: event))
+    == step_rule
+  expect broken_by_saving(:lead, "new", measure(["closed"], each(Status.ready, Status.permanent)))
+    == step_rule
+}
+
+test "an open problem takes off a ready mark, and does nothing else to a status" {
+  (unmarked, event) = (measure(["closed", "open"]), Event.needed_again("open"))
+  expect broken_rule(:engineer, db => force_measure(edit db, "ready", unmarked, event: event)) == ""
+  expect broken_rule(
+    :lead,
+    db => force_measure(edit db, "put back", measure(["closed"]), event: event),
+  ) == step_rule
+}
+
+test "a decision isn't made in someone else's name, or reworded later" {
+  by_bo = Measure { ..measure(["closed"], :ready), decision: decision_by("bo") }
+  expect broken_by_saving(:lead, each("left over", "ready"), by_bo) == step_rule
+  reworded = Measure { ..measure(["closed"], :ready), decision: decision_by("ann", note: "No.") }
+  expect broken_by_saving(:lead, "ready", reworded) == step_rule
+}
+
+test "making a measure permanent or withdrawing it takes a reason" {
+  status = each(Status.permanent, Status.withdrawn)
+  unexplained = Measure { ..measure(["closed"], status), decision: decision_by("ann", note: " ") }
+  expect broken_by_saving(:lead, "left over", unexplained)
+    == "making a measure permanent or withdrawing it takes a reason"
 }
