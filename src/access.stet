@@ -29,6 +29,8 @@ pub fn State.problem(self, _engineer: Engineer, id: Str) -> Problem {
   @problems.get(id) else fail calls.not_found("There's no such problem.")
 }
 
+pub spec fn State.has_problem(self, id: Str) -> Bool { @problems.row(id) is not none }
+
 // ## Measures
 
 pub fn State.all_measures(self, _engineer: Engineer) -> List<(Text, Measure)> {

@@ -15,6 +15,8 @@ pub fn make(edit db: State, edit tx: Tx, choice: Choice, began: Moment?) -> List
   made = Stamp { user_id: engineer.id, at: tx.now }
   var links = List<Link>()
   for problem_id in choice.problem_ids {
+    invariant every link in links { link.made == made and db.has_problem(link.problem_id) }
+
     _ = db.problem(engineer, problem_id)
     if not links.any(link => link.problem_id == problem_id) {
       links.push(Link { problem_id, made })

@@ -14,7 +14,8 @@ pub State is saved_state.Stored {
     own_stamp = Stamp { user_id: tx.user_id, at: tx.now }
 
     only_own_name = names.all_changes(before.names, (id, _, _) => id == tx.user_id)
-    tx.guard_rule("only the lead sets someone else's name", is_lead or only_own_name)
+    kept_names = tx.keeps_rule("only the lead sets someone else's name", is_lead or only_own_name)
+    proved require kept_names
 
     is_board_unchanged = problems.all_changes(before.problems, (_, _, _) => false)
       and measures.all_changes(before.measures, (_, _, _) => false)
@@ -49,6 +50,12 @@ pub State is saved_state.Stored {
       relinks_only_on_board(before, after),
     )
     proved require kept_links
+
+    kept_new_links = tx.keeps_rule(
+      "a new link is to a problem that exists, and in one's own name",
+      adds_sound_links(before, after, own_stamp),
+    )
+    proved require kept_new_links
 
     kept_while_needed = tx.keeps_rule(
       "a measure isn't marked ready, put back or made permanent while a problem is open",
@@ -154,6 +161,16 @@ fn relinks_only_on_board(before: State, after: State) -> Bool {
     (some(earlier), some(measure)) = (was, is_now) else return true
     measure.links == earlier.links
       or (earlier.status is :in_place | :ready and measure.status is :in_place | :ready)
+  })
+}
+
+fn adds_sound_links(before: State, after: State, own_stamp: Stamp) -> Bool {
+  after.measures.all_changes(before.measures, (_, was, is_now) => {
+    measure = is_now else return true
+    measure.links.all(link => {
+      is_old = was is some(earlier) and earlier.links.has(link)
+      is_old or (link.made == own_stamp and after.problems.has(link.problem_id))
+    })
   })
 }
 

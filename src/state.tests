@@ -40,6 +40,7 @@ fn sample() -> State {
   db.measures.put("permanent", measure(["closed"], :permanent))
   db.measures.put("put back", measure(["closed"], :put_back))
   db.measures.put("withdrawn", measure(["closed"], :withdrawn))
+  db.measures.put("dangling", measure(["lost"]))
   db.history.put(("open", "1"), entry_by("ann"))
   db
 }
@@ -130,9 +131,19 @@ test "history is only added to, in one's own name" {
   expect broken_rule(:lead, db => db.history.put(("open", "1"), rewritten)) == rule
 }
 
+test "a new link is to a problem that exists, and in one's own name" {
+  rule = "a new link is to a problem that exists, and in one's own name"
+  id = each("new", "left over")
+  expect broken_by_saving(:engineer, id, measure(["closed", "open"])) == ""
+  expect broken_by_saving(:lead, id, measure(["closed", "unknown"])) == rule
+  linked_by_bo = Measure { ..measure(["closed"]), links: measure(["open"], by: "bo").links }
+  expect broken_by_saving(:lead, id, linked_by_bo) == rule
+}
+
+// This one is for a link that another release saved.
 test "a measure's problems exist" {
-  expect broken_rule(:engineer, db => force_measure(edit db, "new", measure(["open"]))) == ""
-  expect broken_rule(:engineer, db => force_measure(edit db, "new", measure(["open", "unknown"])))
+  expect broken_by_saving(:engineer, "dangling", measure(["open"])) == ""
+  expect broken_by_saving(:engineer, "dangling", measure(["open", "lost"]))
     == "a measure's problems exist"
 }
 
