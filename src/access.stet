@@ -31,7 +31,17 @@ pub fn State.problem(self, _engineer: Engineer, id: Str) -> Problem {
 
 pub spec fn State.has_problem(self, id: Str) -> Bool { @problems.row(id) is not none }
 
+pub spec fn State.has_all_problems(self) -> Bool {
+  every (_, measure) in @saved_measures() {
+    every link in measure.links { @has_problem(link.problem_id) }
+  }
+}
+
 // ## Measures
+
+// Claims read the table by these, and code can't call them.
+pub spec fn State.saved_measures(self) -> [(Text, Measure)] { @measures.entries() }
+pub spec fn State.saved_measure(self, id: Str) -> Measure? { @measures.row(id) }
 
 pub fn State.all_measures(self, _engineer: Engineer) -> List<(Text, Measure)> {
   @measures.all().to_list()

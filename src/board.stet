@@ -1,19 +1,62 @@
 // The board: the measures that are in place, with those that are left over ranked first.
 import server/backend { Now, User }
+import ./roles { Role }
+import ./rows { Measure }
 import ./state { Engineer, State }
 import ./summaries { Summary, summarize }
 
 pub data Board { left_over: List<Summary>, needed: List<Summary> }
 
 export query current(user: User, db: State, now: Now) -> Board {
-  engineer = Engineer.reading(user)
-  in_place = db.all_measures(engineer)
-    .filter(((_, measure)) => measure.status.is_on_board())
-    .map(((id, measure)) => summarize(db, engineer, id, measure, now))
-  Board {
-    left_over: ranked(in_place),
-    needed: in_place.filter(measure => measure.lingering is none).reversed(),
+  // An engineer is never refused, as long as the measures' problems exist.
+  claim if user.role >= Role.engineer.rank() and db.has_all_problems() { succeeds }
+
+  // Each measure that's still in place is in the right list, once, and nothing else is in either.
+  claim if succeeds {
+    is_permutation(result.left_over.map(it => it.id), left_over_ids(db, db.saved_measures()))
+      and is_permutation(result.needed.map(it => it.id), needed_ids(db, db.saved_measures()))
   }
+
+  // Days are counted from the last closing, and the longest comes first.
+  claim if succeeds {
+    every shown in result.left_over {
+      db.saved_measure(shown.id) is some(measure) and shown.is_true_of(db, measure, now)
+    }
+  }
+
+  claim if succeeds {
+    every i in 1..result.left_over.size {
+      result.left_over[i - 1].lingering is some(higher)
+        and result.left_over[i].lingering is some(lower)
+        and higher.since <= lower.since
+        and higher.days >= lower.days
+    }
+  }
+
+  engineer = Engineer.reading(user)
+  on_board = db.all_measures(engineer).filter(((_, measure)) => measure.status.is_on_board())
+  in_place = on_board.map(((id, measure)) => summarize(db, engineer, id, measure, now))
+  prove every i in 0..on_board.size { db.saved_measure(on_board[i].0) == on_board[i].1 }
+  prove every shown in in_place {
+    db.saved_measure(shown.id) is some(measure) and shown.is_true_of(db, measure, now)
+  }
+
+  proof none_is_off_board(db, db.saved_measures())
+  proof summaries_split_alike(db, on_board, in_place)
+
+  left_over = ranked(in_place)
+  needed = in_place.filter(measure => measure.lingering is none).reversed()
+  proof permutation_map(
+    left_over,
+    in_place.filter(measure => measure.lingering is not none),
+    shown => shown.id,
+  )
+  proof permutation_map(
+    needed,
+    in_place.filter(measure => measure.lingering is none),
+    shown => shown.id,
+  )
+  Board { left_over, needed }
 }
 
 // Returns the measures that are left over, with the one that has lingered longest first.
@@ -28,4 +71,37 @@ fn ranked(measures: [Summary]) -> List<Summary> {
   measures
     .filter(measure => measure.lingering is not none)
     .sorted_by(measure => measure.lingering?.since else Moment.epoch())
+}
+
+spec fn left_over_ids(db: State, saved: [(Text, Measure)]) -> [Text] {
+  saved.filter(((_, measure)) => db.is_left_over(measure)).map(((id, _)) => id)
+}
+
+spec fn needed_ids(db: State, saved: [(Text, Measure)]) -> [Text] {
+  saved.filter(((_, measure)) => db.is_needed(measure)).map(((id, _)) => id)
+}
+
+// Leaving out the measures that are off the board loses none that's left over or needed.
+proof fn none_is_off_board(db: State, saved: [(Text, Measure)]) {
+  spec on_board = saved.filter(((_, measure)) => measure.status.is_on_board())
+  claim left_over_ids(db, on_board) == left_over_ids(db, saved)
+  claim needed_ids(db, on_board) == needed_ids(db, saved)
+
+  if saved.size > 0 { none_is_off_board(db, saved[..saved.size - 1]) }
+}
+
+// Splitting the summaries by `lingering` splits the measures as the brief does.
+proof fn summaries_split_alike(db: State, saved: [(Text, Measure)], shown: [Summary]) {
+  require saved.size == shown.size
+  require every i in 0..saved.size {
+    shown[i].id == saved[i].0
+      and (shown[i].lingering is not none) == db.is_left_over(saved[i].1)
+      and (shown[i].lingering is none) == db.is_needed(saved[i].1)
+  }
+
+  claim shown.filter(it => it.lingering is not none).map(it => it.id) == left_over_ids(db, saved)
+  claim shown.filter(it => it.lingering is none).map(it => it.id) == needed_ids(db, saved)
+
+  last = saved.size - 1
+  if last >= 0 { summaries_split_alike(db, saved[..last], shown[..last]) }
 }

@@ -43,6 +43,23 @@ test "measures are ranked by the days since their last closing" with scenarios, 
   })
 }
 
+test "a measure that has lingered for years is listed first, and a tie goes to the one recorded first"
+    with scenarios, test_tabs {
+  play(() => {
+    ann = engineer("ann")
+    (recent, ancient) = (open_problem(ann, "Recent"), open_problem(ann, "Old", ago: days(9_900)))
+    _ = record_measure(ann, "New", [recent])
+    _ = record_measure(ann, "Old too", [ancient])
+    _ = record_measure(ann, "Also old", [ancient])
+    close_problem(ann, recent)
+    close_problem(ann, ancient, ago: days(9_000))
+
+    tab = ann.open_tab("/board")
+    expect tab.texts(css(".left-over .title")) == ["Old too", "Also old", "New"]
+    expect tab.texts(css(".days strong")) == ["9000", "9000", "0"]
+  })
+}
+
 test "a board that's left open follows colleagues and the clock" with scenarios, test_tabs {
   play(() => {
     (ann, tab) = (engineer("ann"), engineer("bo").open_tab("/board"))

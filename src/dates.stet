@@ -20,10 +20,14 @@ pub fn check_past(typed: Moment?, now: Moment, field: Str) {
 
 // Counts the whole days from `since` to `now`. It's 0 if the server's clock has been set back.
 pub fn whole_days(since: Moment, now: Moment) -> Int {
-  spec elapsed = max(0, now.micros() - since.micros())
-  claim result * 86_400_000_000 <= elapsed < (result + 1) * 86_400_000_000
+  claim are_whole_days(result, since, now)
 
   max(0, (now - since) / 24h)
+}
+
+pub spec fn are_whole_days(days: Int, since: Moment, now: Moment) -> Bool {
+  elapsed = max(0, now.micros() - since.micros())
+  days * 86_400_000_000 <= elapsed < (days + 1) * 86_400_000_000
 }
 
 // The board ranks by the time of the last closing, and this shows that its days are then in order.

@@ -53,6 +53,10 @@ pub data MeasurePage {
 }
 
 export query one(user: User, db: State, now: Now, id: Text) -> MeasurePage {
+  claim if succeeds {
+    db.saved_measure(id) is some(measure) and result.summary.is_true_of(db, measure, now)
+  }
+
   engineer = Engineer.reading(user)
   measure = db.measure(engineer, id)
   MeasurePage {

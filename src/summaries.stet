@@ -31,7 +31,22 @@ pub data Summary {
   steps: List<Step>,
 }
 
+// Whether this names the measure, and says rightly if it's left over and for how long.
+pub spec fn Summary.is_true_of(self, db: State, measure: Measure, now: Moment) -> Bool {
+  @title == measure.details.title
+    and (@standing is :left_over) == (db.is_left_over(measure) and measure.status is :in_place)
+    and (@standing is :ready) == (measure.status is :ready)
+    and (@lingering is not none) == db.is_left_over(measure)
+    and if @lingering is some(lingering) {
+      db.is_last_closing(measure, lingering.since)
+        and dates.are_whole_days(lingering.days, lingering.since, now)
+    }
+}
+
 pub fn summarize(db: State, engineer: Engineer, id: Str, measure: Measure, now: Moment) -> Summary {
+  claim succeeds == every link in measure.links { db.has_problem(link.problem_id) }
+  claim if succeeds { result.id == id and result.is_true_of(db, measure, now) }
+
   left_over_since = db.left_over_since(measure)
   Summary {
     id,
