@@ -70,7 +70,10 @@ test "something is only back once all its measures are, and is then listed for a
   play(() => {
     ann = engineer("ann")
     put_back(ann, left_over_measure(ann, "Hid the button", shoppers_cannot: "pay with PayPal"))
-    other = left_over_measure(ann, "Blocked the API", shoppers_cannot: "Pay with Paypal ")
+
+    // Text that's pasted may end in a no-break space.
+    wording = each("pay with PayPal", "Pay with Paypal ", "pay with PayPal\u{a0}")
+    other = left_over_measure(ann, "Blocked the API", shoppers_cannot: wording)
     expect ann.send(Server.shoppers.limits()).back_on.is_empty()
     put_back(ann, other)
     wait(days(7) - 1h)
