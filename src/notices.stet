@@ -12,14 +12,44 @@ pub data ShownNotice {
   outlook: Outlook,
 }
 
+// All that support may know, as NOTES.md lists it. Whatever this reads, they can learn.
+pub spec fn State.known_to_support(self) -> [ShownNotice] {
+  @saved_measures().filter_map(((_, measure)) => @known_of(measure))
+}
+
+pub spec fn State.known_of(self, measure: Measure) -> ShownNotice? {
+  written = try measure.details.notice
+  outlook = if @is_needed(measure) {
+    Outlook.problem_open
+  } else if @is_left_over(measure) {
+    Outlook.cause_over
+  } else if measure.status is :permanent {
+    Outlook.permanent
+  } else if measure.status is :put_back and measure.decision is some(decision) {
+    Outlook.back_on(decision.stamp.at)
+  } else {
+    return none
+  }
+
+  ShownNotice {
+    area: measure.details.area,
+    shoppers_cannot: written.shoppers_cannot,
+    advice: written.advice,
+    since: measure.details.since else measure.recorded.at,
+    outlook,
+  }
+}
+
 // Anyone who is signed in may read these.
 pub fn State.notices(self, _user: User) -> List<ShownNotice> {
-  claim result == @measures.entries().filter_map(((_, measure)) => @notice_of(measure))
+  claim result == @known_to_support()
 
   @measures.all().to_list().filter_map(((_, measure)) => @notice_of(measure))
 }
 
 fn State.notice_of(self, measure: Measure) -> ShownNotice? {
+  claim result == @known_of(measure)
+
   // Support hears of each measure that shoppers meet, and is never told that it's back on.
   claim if measure.details.notice is some(written)
       and measure.status is :in_place | :ready | :permanent {

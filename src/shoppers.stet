@@ -1,6 +1,7 @@
 // What shoppers can't do, for support to answer them from.
 import unicode
 import server/backend { Now, User }
+import ./rows { Measure, Notice }
 import ./state { State }
 
 pub type ShownNotice = state.ShownNotice
@@ -16,22 +17,74 @@ const one_week = 168h
 
 // Each list has the newest first.
 export query limits(user: User, db: State, now: Now) -> Limits {
-  notices = db.notices(user).sorted_by(notice => notice.since).reversed()
+  spec known = db.known_to_support()
+  claim succeeds
+    and is_permutation(
+      result.off_now,
+      known.filter(it => it.outlook is :problem_open | :cause_over),
+    )
+    and is_permutation(result.permanent, known.filter(it => it.outlook is :permanent))
+  claim succeeds and is_permutation(result.back_on, known.filter(it => is_news(it, known, now)))
 
-  // Two measures may take away the same thing, and it isn't back until both have been undone.
-  still_off = notices
-    .filter(notice => notice.outlook is not :back_on(_))
-    .map(notice => unicode.name_key(notice.shoppers_cannot))
+  notices = db.notices(user).sorted_by(notice => notice.since).reversed()
+  proof filter_same(notices, it => is_news(it, notices, now), it => is_news(it, known, now))
+  proof permutation_filter(notices, known, it => is_news(it, known, now))
   Limits {
     off_now: notices.filter(notice => notice.outlook is :problem_open | :cause_over),
     permanent: notices.filter(notice => notice.outlook is :permanent),
-    back_on: notices.filter(
-      notice => is_newly_back(notice, now)
-        and not still_off.has(unicode.name_key(notice.shoppers_cannot))
-    ),
+    back_on: newly_back(notices, now),
   }
 }
 
-fn is_newly_back(notice: ShownNotice, now: Moment) -> Bool {
+// Two measures may take away the same thing, and it isn't back until both have been undone.
+fn newly_back(notices: [ShownNotice], now: Moment) -> List<ShownNotice> {
+  claim result == notices.filter(it => is_news(it, notices, now))
+
+  still_off = notices.filter(notice => notice.outlook is not :back_on(_)).map(wording)
+  proof filter_same(
+    notices,
+    it => is_news(it, notices, now),
+    it => is_recent(it, now) and not still_off.has(wording(it)),
+  )
+  notices.filter(notice => is_recent(notice, now) and not still_off.has(wording(notice)))
+}
+
+fn is_recent(notice: ShownNotice, now: Moment) -> Bool {
   notice.outlook is :back_on(at) and now - at < one_week
+}
+
+fn wording(notice: ShownNotice) -> Text { unicode.name_key(notice.shoppers_cannot) }
+
+// Whether it was put back less than a week ago, and no measure with the same wording remains.
+spec fn is_news(notice: ShownNotice, known: [ShownNotice], now: Moment) -> Bool {
+  notice.outlook is :back_on(at)
+    and now.micros() - at.micros() < 7 * 86_400_000_000
+    and every other in known {
+      other.outlook is :back_on(_)
+        or unicode.name_key(other.shoppers_cannot) != unicode.name_key(notice.shoppers_cannot)
+    }
+}
+
+// However long ago a measure was taken, support can answer a shopper who meets it, and is never
+// told that what it took away is back.
+pub proof fn support_hears_of_each_measure(
+  user: User,
+  db: State,
+  now: Now,
+  id: Str,
+  measure: Measure,
+  written: Notice,
+) {
+  require db.saved_measure(id) == measure and measure.details.notice == written
+  require measure.status is not :put_back | :withdrawn
+
+  spec sent = limits(user, db, now)
+  claim any shown in (if measure.status is :permanent { sent.permanent } else { sent.off_now }) {
+    shown.shoppers_cannot == written.shoppers_cannot and shown.advice == written.advice
+  }
+
+  claim every back in sent.back_on { back.shoppers_cannot != written.shoppers_cannot }
+
+  prove db.known_of(measure) is some(shown) and db.known_to_support().has(shown)
+  prove every back in sent.back_on { is_news(back, db.known_to_support(), now) }
 }

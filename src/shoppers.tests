@@ -65,6 +65,25 @@ test "support copies what to tell a shopper" with scenarios, test_tabs {
   })
 }
 
+test "support is told of measures however old they are, with the last one taken first"
+    with scenarios, test_tabs {
+  play(() => {
+    ann = engineer("ann")
+    choice = Choice { problem_ids: [open_problem(ann, "Timeouts", ago: days(9_000))] }
+    for age in [31, 9_000, 1, 400] {
+      notice = Notice { shoppers_cannot: "do it for {age} days", advice: "Wait {age} more." }
+      since = Clock.now() - days(age)
+      details = MeasureDetails { title: "Hid it", area: :cart, notice, since }
+      _ = ann.send(Server.measures.record(details, choice))
+    }
+
+    tab = invited("sam", :support).0.open_tab("/shoppers")
+    ages = [1, 31, 400, 9_000]
+    expect tab.texts(css(".off-now h3")) == ages.map(age => "Can't do it for {age} days")
+    expect tab.texts(css(".off-now .advice p")) == ages.map(age => "Wait {age} more.")
+  })
+}
+
 test "something is only back once all its measures are, and is then listed for a week"
     with test_tabs, scenarios {
   play(() => {
