@@ -1,13 +1,17 @@
+import calls { Seen }
 import server/access_test { Customer }
-import server/scenarios { anonymous }
+import server/scenarios { Reply, TestClient, anonymous }
 import server/two_worlds
 import ./account { signed_in }
-import ./helpers { engineer, left_over_measure }
+import ./helpers { decide, engineer, left_over_measure }
 import ./links { Choice }
 import ./main { play }
 import ./measures { MeasureDetails }
 import ./people { invited }
-import ./rows { Notice }
+import ./rows { Notice, ProblemDetails, Step }
+import ./shoppers
+import ./problems
+import ./history
 
 // This finds each export by itself, and fails if a role can use one that isn't listed for it below.
 // The whole team works on one board, so its rows are shared.
@@ -41,25 +45,81 @@ test "only the lead can tell what someone's email address is" with scenarios {
   })
 }
 
-test "support can't tell what a problem is, what was done about it, or how to undo that"
+test "support can't tell what a problem is, what was done about it, or what anyone said"
     with scenarios {
   set_time_limit(5m)
   two_worlds.run(play, worlds => {
-    (ann, (sam, _)) = (engineer("ann"), invited("sam", :support))
+    (lead, (sam, _)) = (signed_in("lead"), invited("sam", :support))
     _ = worlds.secretly_either(
-      owner: ann,
+      owner: lead,
       outsiders: [sam, anonymous()],
-      () => ann.post_call(recording_secret("fraud checks")),
-      () => ann.post_call(recording_secret("stock checks")),
+      () => fill_board(lead, "fraud checks"),
+      () => fill_board(lead, "stock checks"),
     )
+
+    limits = sam.send(Server.shoppers.limits())
+    expect (limits.off_now.size, limits.permanent.size, limits.back_on.size) == (4, 1, 1)
+    try_reopening(lead, outsiders: [sam, anonymous()])
   })
 }
 
-// Records a measure and its problem, with `secret` in all that support isn't meant to read.
-fn recording_secret(secret: Str) -> calls.ExportCall<Text> {
-  notice = Notice { shoppers_cannot: "use coupons" }
+// two_worlds can't make up this call by itself.
+fn try_reopening(insider: TestClient, outsiders: [TestClient]) {
+  closed =
+    insider.send(Server.problems.list()).first_where(it => not it.is_open) else panic("none is")
+  version = Seen.of(insider.send(Server.problems.one(closed.id)).version)
+  for outsider in outsiders {
+    expect outsider.send(Server.problems.reopen(version, "")) fails _
+  }
+}
+
+// Takes a measure to each standing, with `secret` in all that support isn't meant to read.
+fn fill_board(lead: TestClient, secret: Str) -> Reply {
+  details = ProblemDetails { title: secret, ticket: secret, description: secret }
+  problem = lead.send(Server.problems.record(details))
+  version = Seen.of(lead.send(Server.problems.one(problem)).version)
+  lead.send(Server.problems.close(version, none, secret))
+
+  paths: List<List<Step>> = [
+    [],
+    [:mark_ready],
+    [:mark_ready, :put_back],
+    [:make_permanent],
+    [:withdraw, :reinstate],
+    [:withdraw],
+  ]
+  for i, path in paths {
+    // The last ends up withdrawn, so even its notice is secret.
+    notice = Notice { shoppers_cannot: if i == paths.size - 1 { secret } else { "do thing {i}" } }
+    id = lead.send(recording(secret, notice, Choice { problem_ids: [problem] }))
+    for step in path { decide(lead, id, step, note: secret) }
+    lead.send(Server.history.add_note(id, secret))
+  }
+
+  still_open = Choice { problem_ids: [], new_problem: secret }
+  _ = lead.send(recording(secret, none, still_open))
+  lead.post_call(recording(secret, Notice { shoppers_cannot: "use coupons" }, still_open))
+}
+
+fn recording(secret: Str, notice: Notice?, choice: Choice) -> calls.ExportCall<Text> {
   details = MeasureDetails { title: secret, area: :other, undo_steps: secret, notice }
-  Server.measures.record(details, Choice { problem_ids: [], new_problem: secret })
+  Server.measures.record(details, choice)
+}
+
+test "support can't tell that there's a measure which shoppers don't notice" with scenarios {
+  set_time_limit(5m)
+  two_worlds.run(play, worlds => {
+    (ann, (sam, _)) = (engineer("ann"), invited("sam", :support))
+    _ = left_over_measure(ann, "Hid PayPal", shoppers_cannot: "pay with PayPal")
+    choice = Choice { problem_ids: [], new_problem: "Card testing" }
+    _ = worlds.secretly(
+      owner: ann,
+      outsiders: [sam, anonymous()],
+      () => ann.post_call(recording("Tightened fraud checks", none, choice)),
+    )
+
+    try_reopening(ann, outsiders: [sam, anonymous()])
+  })
 }
 
 // What support may use comes after `except`, so that a route that's added later is refused too.
