@@ -128,6 +128,12 @@ const not_for_support = """
   /_calls/shoppers/limits
   """
 
+// Someone who isn't signed in can only try to get in.
+const not_for_outsiders = """
+  /_calls/* except /_calls/account/join /_calls/account/sign_in /_calls/reset/* /_calls/session
+  /_calls/sign_out
+  """
+
 // This is called for each of two engineers, on one server.
 fn set_up_users(name: Str) -> Customer {
   (lead, (engineer, _)) = (signed_in("lead"), invited(name, :engineer))
@@ -135,11 +141,18 @@ fn set_up_users(name: Str) -> Customer {
   expect signed_out.post("/_calls/sign_out", "").status() == 204
   (leaver, leaver_id) = invited("left-{name}", :engineer)
   _ = (left_over_measure(engineer, "{name}'s"), left_over_measure(leaver, "The leaver's"))
+
+  // `leavers` may go on using what's shared, which is everything here, so they go in `refused`.
+  lead.send(Server.people.set_disabled(leaver_id, true))
   Customer {
     people: [engineer],
     staff: [copy lead],
     staff_only: ["/_calls/people/*"],
-    refused: [(signed_out, "/_calls/account/me"), (support, not_for_support)],
-    leavers: [(leaver, lead.new_call(Server.people.set_disabled(leaver_id, true)))],
+    refused: [
+      (anonymous(), not_for_outsiders),
+      (signed_out, not_for_outsiders),
+      (leaver, not_for_outsiders),
+      (support, not_for_support),
+    ],
   }
 }

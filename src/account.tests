@@ -1,10 +1,12 @@
 // Scenes get their users from `joined` and `signed_in`, and from people.tests.
 import test_tabs { BrowserTab, open_tab }
 import server/scenarios {
-  Checkpoint, Reply, TestClient, anonymous, as_user, becomes_true, checkpoint, last_as_reply,
+  Checkpoint, Reply, TestClient, anonymous, as_user, becomes_true, checkpoint, consistently,
+  last_as_reply,
 }
 import ./main { play }
 import ./people { invited }
+import ./reset
 
 // `Server.FILE.NAME(…)` makes the call that the page would. A client's `send` sends it and returns
 // the result, or fails as it would on the page. `post_call` returns the whole reply.
@@ -54,13 +56,13 @@ test "signing in takes the right password, which its owner can change" with scen
   })
 }
 
-test "nobody joins without the code that was mailed to their address" with scenarios {
+// This doesn't follow `anyone_may_join`, so that it fails if that's switched on.
+test "nobody joins without an invitation" with scenarios {
   play(() => {
     since = checkpoint()
-    _ = post_join("ann", none)
-    code = if anyone_may_join { mailed_code("ann", since) } else { "" }
-    refusal = if anyone_may_join { "That code is wrong" } else { "You need an invitation" }
-    expect post_join("bo", code).contains(refusal)
+    expect post_join("bo", each(none, some(Text("123456")))).contains("You need an invitation")
+    anonymous().send(Server.reset.send_link("bo@example.com"))
+    expect consistently(1m, () => since.outgoing_calls("MAIL bo@example.com").is_empty())
     expect anonymous().send(Server.account.sign_in("bo@example.com", "a-password")) fails _
   })
 }

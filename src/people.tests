@@ -1,11 +1,13 @@
-import test_tabs { open_tab }
+import test_tabs { open_tab, wait }
 import server/scenarios { TestClient, anonymous, checkpoint }
 import ./account { mailed_code, signed_in }
+import ./helpers { deciding, left_over_measure }
 import ./main { play }
 import ./people
 import ./reset
 import ./roles { Role }
 import ./problems
+import ./measures
 
 // Returns someone whom the lead has invited, and their account's id.
 pub fn invited(name: Str, role: Role = :support) -> (TestClient, Text) {
@@ -40,6 +42,22 @@ test "the lead invites an engineer, moves them to support, and disables them"
     office.click("Change ann@example.com")
     office.click("Disable")
     expect ann.send(Server.account.me()) fails e and e.kind is :signed_out
+  })
+}
+
+test "an engineer who has left gets nothing more, by an open tab, a late click or signing in"
+    with scenarios, test_tabs {
+  play(() => {
+    ((ann, ann_id), lead) = (invited("ann", :engineer), signed_in("lead"))
+    id = left_over_measure(ann, "Hid PayPal")
+    (tab, late) = (ann.open_tab("/board"), deciding(ann, id, :withdraw))
+    lead.send(Server.people.set_disabled(ann_id, true))
+    _ = left_over_measure(lead, "Loosened fraud checks")
+    wait(10m)
+    expect not tab.screen().contains("Loosened fraud checks")
+    expect ann.send(late) fails e and e.kind is :signed_out
+    expect anonymous().send(Server.account.sign_in("ann@example.com", "a-password")) fails _
+    expect lead.send(Server.measures.one(id)).history.map(line => line.who) == ["ann"]
   })
 }
 
