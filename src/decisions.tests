@@ -14,6 +14,7 @@ import ./people { invited }
 import ./board
 import ./problems
 import ../share/standing { Standing }
+import ./shoppers
 
 test "a measure is put back in two steps, and then leaves the board" with scenarios {
   play(() => {
@@ -257,5 +258,30 @@ test "of two people who decide at once, only one does" with scenarios {
     expect replies.count(reply => reply.status() == 200) == 1
     expect summary(ann, id).standing
       == if replies[0].status() == 200 { Standing.put_back } else { :permanent }
+  })
+}
+
+test "whoever wins a race to confirm and to reopen, support is told what's true" with scenarios {
+  play(() => {
+    (ann, bo) = (engineer("ann"), engineer("bo"))
+    id = left_over_measure(ann, "Hid PayPal", shoppers_cannot: "pay with PayPal")
+    decide(ann, id, :mark_ready)
+    problem = bo.send(Server.problems.one(summary(bo, id).reasons[0].id))
+    racers = [
+      (copy ann, deciding(ann, id, :put_back)),
+      (copy bo, Server.problems.reopen(Seen.of(problem.version), "")),
+    ]
+    first = each(0..2)
+    replies =
+      tasks.map_index(2, i => racers[(first + i) % 2].0.post_call(racers[(first + i) % 2].1))
+    expect replies[1 - first].status() == 200
+
+    limits = ann.send(Server.shoppers.limits())
+    expect (
+      replies[first].status(),
+      summary(ann, id).standing,
+      limits.off_now.size,
+      limits.back_on.size,
+    ) is (200, :put_back, 0, 1) | (400, :needed, 1, 0)
   })
 }
