@@ -1,155 +1,280 @@
-// Plays generated stories against the real server, and compares it after each move with a model
-// that's written straight from the brief.
-import calls { Seen }
+// Plays generated stories against the real server, and compares it after each move with the model
+// in model.tests.
+import calls { Edit, ExportCall, Seen }
 import test_tabs { wait }
 import server/scenarios { TestClient, kill, start }
+import ../share/standing { Standing }
 import ./account { signed_in }
 import ./board
-import ./helpers {
-  close_problem, decide, engineer, open_problem, record_measure, reopen_problem, summary,
-}
-import ./links { Choice }
+import ./decisions
+import ./helpers { engineer, open_problem, record_measure, summary }
+import ./history
+import ./links { Choice, ShownLink }
 import ./main { play }
-import ./rows { Status, Step }
+import ./measures { MeasureDetails, MeasurePage }
+import ./model { Model, ModelMeasure, ModelProblem, Who, Wording }
+import ./people { invited }
+import ./problems { ProblemPage }
+import ./rows { Notice, Step }
+import ./shoppers { ShownNotice }
 
-type Index = Int where 0 <= it <= 2
-type Hours = Int where 1 <= it <= 20
+type ProblemIndex = Int where 0 <= it <= 2
+type MeasureIndex = Int where 0 <= it <= 4
+type Hours = Int where 0 <= it <= 200
 
-// `flip` closes a problem that's open, and reopens one that's closed.
-type Move =
-  | flip(problem: Index)
-  | link(measure: Index, problem: Index)
-  | step(measure: Index, step: Step, by_lead: Bool)
-  | pass(Hours)
+type Change =
+  | flip(problem: ProblemIndex, hours_ago: Hours)
+  | link(measure: MeasureIndex, problem: ProblemIndex)
+  | unlink(measure: MeasureIndex, problem: ProblemIndex)
+  | step(measure: MeasureIndex, step: Step)
+  | reword(measure: MeasureIndex, wording: Wording?)
+  | note(measure: MeasureIndex)
 
-// Any longer, and the sessions could expire.
+// A `late` change is made from the screens as they were at the last `look`.
+type Move = fresh(Who, Change) | late(Who, Change) | look | pass(Hours)
 type Story = List<Move> where it.size <= 30
 
-data ModelMeasure { problems: List<Int>, status: Status }
+// What someone who opened every page at one time has in front of them.
+data Screens { model: Model, problems: List<ProblemPage>, measures: List<MeasurePage> }
 
-// Time is in hours. The measures were all recorded by the engineer who takes the steps.
-data Model { hour: Int = 0, closed_at: List<Int?>, measures: List<ModelMeasure> }
+// The server's side of the story. `clients` has one for each Who.
+data Stage { clients: List<TestClient>, problems: List<Text> = [], measures: List<Text> = [] }
 
-fn Model.is_needed(self, measure: ModelMeasure) -> Bool {
-  measure.problems.any(problem => @closed_at[problem] is none)
-}
+fn Stage.client(self, who: Who) -> read TestClient { @clients[Int(who)] }
 
-// Returns the status that the step leads to, or none if it should be refused.
-fn Model.after_step(self, measure: ModelMeasure, step: Step, by_lead: Bool) -> Status? {
-  is_in_place = measure.status is :in_place | :ready
-  is_left_over = is_in_place and not @is_needed(measure)
-  match step {
-    :mark_ready if is_left_over and measure.status is :in_place => :ready
-    :unmark if measure.status is :ready => :in_place
-    :put_back if is_left_over and measure.status is :ready => :put_back
-    :make_permanent if is_left_over and by_lead => :permanent
-    :withdraw if is_in_place => :withdrawn
-    :reinstate if not is_in_place and (by_lead or measure.status is not :permanent) => :in_place
-    else => none
+fn Stage.look(self, model: Model) -> Screens {
+  Screens {
+    model,
+    problems: @problems.map(id => @client(:lead).send(Server.problems.one(id))),
+    measures: @measures.map(id => @client(:lead).send(Server.measures.one(id))),
   }
 }
 
-fn Model.drop_unsafe_marks(edit self) {
-  for i in 0..@measures.size {
-    if @measures[i].status is :ready and @is_needed(@measures[i]) {
-      @measures[i].status = :in_place
-    }
+// A refusal by State.rules is a 500, and means that a mutation is missing one of its own.
+fn Stage.accepts<T: Owned>(self, who: Who, call: ExportCall<T>) -> Bool {
+  status = @client(who).post_call(call).status()
+  expect status is 200 | 400 | 403 | 409
+  status == 200
+}
+
+// The story opens with measures that are ready, left over, needed, put back and permanent.
+fn set_scene() -> (Stage, Model) {
+  clients: List<TestClient> = [engineer("ann"), engineer("bo"), signed_in("lead"), invited("sam").0]
+  var stage = Stage { clients }, model = Model {}
+  for title in ["0", "1", "2"] {
+    stage.problems.push(open_problem(stage.client(:ann), title))
+    model.problems.push(ModelProblem { closed_at: none })
   }
-}
 
-// Returns the measure's days if it's left over.
-fn Model.days(self, measure: ModelMeasure) -> Int? {
-  if measure.status is not :in_place | :ready or @is_needed(measure) { return none }
-  last = try measure.problems.filter_map(problem => @closed_at[problem]).max()
-  (@hour - last) / 24
-}
-
-data Cast { ann: TestClient, lead: TestClient, problems: List<Text>, measures: List<Text> }
-
-// The story opens with a measure that's ready, one that's left over, and one that's needed.
-fn set_scene() -> (Cast, Model) {
-  ann = engineer("ann")
-  problems = ["0", "1", "2"].map(title => open_problem(ann, title))
-  measures = [
-    record_measure(ann, "0", [problems[0]]),
-    record_measure(ann, "1", [problems[0], problems[1]]),
-    record_measure(ann, "2", [problems[1], problems[2]]),
+  record(edit stage, edit model, :ann, [0], Wording.pay)
+  record(edit stage, edit model, :bo, [0, 1], none)
+  record(edit stage, edit model, :ann, [1, 2], Wording.pay)
+  record(edit stage, edit model, :bo, [0, 1], Wording.sign_in)
+  record(edit stage, edit model, :ann, [1, 0], Wording.pay)
+  opening: List<Change> = [
+    :flip(0, 70), :flip(1, 40), :step(0, :mark_ready), :step(3, :mark_ready), :step(3, :put_back),
+    :step(4, :make_permanent),
   ]
-
-  close_problem(ann, problems[0], ago: 70h)
-  close_problem(ann, problems[1], ago: 40h)
-  decide(ann, measures[0], :mark_ready)
-  model = Model {
-    closed_at: [-70, -40, none],
-    measures: [
-      ModelMeasure { problems: [0], status: :ready },
-      ModelMeasure { problems: [0, 1], status: :in_place },
-      ModelMeasure { problems: [1, 2], status: :in_place },
-    ],
+  for change in opening {
+    make_change(stage, edit model, stage.look(model), :lead, change)
   }
 
-  (Cast { ann, lead: signed_in("lead"), problems, measures }, model)
+  (stage, model)
 }
 
-fn make_move(cast: Cast, edit model: Model, move: Move) {
-  match move {
-    :flip(problem) if model.closed_at[problem] is none => {
-      close_problem(cast.ann, cast.problems[problem])
-      model.closed_at[problem] = model.hour
-    }
-    :flip(problem) => {
-      reopen_problem(cast.ann, cast.problems[problem])
-      model.closed_at[problem] = none
+fn record(edit stage: Stage, edit model: Model, who: Who, problems: List<Int>, wording: Wording?) {
+  ids = problems.map(problem => stage.problems[problem])
+  cannot = wording?.name else ""
+  stage.measures.push(record_measure(stage.client(who), "It", ids, shoppers_cannot: cannot))
+  model.measures.push(ModelMeasure { recorder: who, problems, wording, history: [who] })
+}
+
+fn make_change(stage: Stage, edit model: Model, screens: Screens, who: Who, change: Change) {
+  match change {
+    :flip(problem, hours_ago) => {
+      seen = Seen.of(screens.problems[problem].version)
+      call = if screens.model.is_open(problem) {
+        Server.problems.close(
+          seen,
+          if hours_ago > 0 { Clock.now() - 1h * hours_ago } else { none },
+          "",
+        )
+      } else {
+        Server.problems.reopen(seen, "")
+      }
+
+      expect stage.accepts(who, call) == model.flip(screens.model, who, problem, hours_ago)
     }
     :link(measure, problem) => {
-      linking =
-        Server.links.add(cast.measures[measure], Choice { problem_ids: [cast.problems[problem]] })
-      is_allowed = model.measures[measure].status is :in_place | :ready
-      expect is_allowed != (cast.ann.send(linking) fails _)
-      if is_allowed { model.measures[measure].problems.push(problem) }
+      call =
+        Server.links.add(stage.measures[measure], Choice { problem_ids: [stage.problems[problem]] })
+      expect stage.accepts(who, call) == model.link(who, measure, problem)
     }
-    :step(measure, step, by_lead) => {
-      who = if by_lead { cast.lead } else { cast.ann }
-      status = model.after_step(model.measures[measure], step, by_lead)
-      expect summary(who, cast.measures[measure]).steps.has(step) == (status is not none)
-      expect (decide(who, cast.measures[measure], step) fails _) == (status is none)
-      if status is some(next) { model.measures[measure].status = next }
+    :unlink(measure, problem) => {
+      call = Server.links.remove(Seen.of(ShownLink {
+        measure: screens.measures[measure].summary.version,
+        problem_id: stage.problems[problem],
+        is_open: screens.model.is_open(problem),
+      }))
+
+      expect stage.accepts(who, call) == model.unlink(screens.model, who, measure, problem)
     }
-    :pass(hours) => {
-      wait(1h * hours)
-      model.hour += hours
+    :step(measure, step) => {
+      seen = Seen.of(screens.measures[measure].summary.version)
+      call = Server.decisions.take_step(seen, step, "Because.")
+      expect stage.accepts(who, call) == model.take_step(screens.model, who, measure, step)
+    }
+    :reword(measure, wording) => {
+      details = screens.measures[measure].details
+      notice = wording.map(it => Notice { shoppers_cannot: it.name })
+      call = Server.measures.update(stage.measures[measure], Edit.of(details, MeasureDetails {
+        ..details,
+        notice,
+      }))
+
+      expect stage.accepts(who, call) == model.reword(screens.model, who, measure, wording)
+    }
+    :note(measure) => {
+      call = Server.history.add_note(stage.measures[measure], "Hmm.")
+      expect stage.accepts(who, call) == model.add_note(who, measure)
     }
   }
-
-  model.drop_unsafe_marks()
 }
 
-fn expect_same(cast: Cast, model: Model) {
-  current = cast.ann.send(Server.board.current())
+fn expect_same_board(stage: Stage, model: Model, who: Who) {
+  current = stage.client(who).send(Server.board.current())
   for i, measure in model.measures {
-    listed = current.left_over.first_where(it => it.id == cast.measures[i])
+    shown = (current.left_over + current.needed).filter(it => it.id == stage.measures[i])
+    expect shown.size == if measure.is_in_place() { 1 } else { 0 }
+    listed = current.left_over.first_where(it => it.id == stage.measures[i])
     expect listed?.lingering?.days == model.days(measure)
-    expect (listed?.standing == :ready) == (measure.status is :ready)
-    expect current.needed.any(it => it.id == cast.measures[i])
-      == (measure.status is :in_place and model.is_needed(measure))
+    row = shown.first() else continue
+    expect row.standing == standing_of(model, measure)
+    expect row.reasons.map(it => it.id) == measure.problems.map(problem => stage.problems[problem])
+    expect row.steps == Step.all.filter(step => model.after_step(who, measure, step) is not none)
   }
 
   ranking = current.left_over.filter_map(it => it.lingering?.days)
   expect ranking == ranking.sorted().reversed()
+  expect stage.client(who).send(Server.measures.list()).map(it => (it.standing, it.days))
+    == model.measures.map(measure => (standing_of(model, measure), model.days(measure)))
 }
 
-test "the board agrees with the model through any story, and after a restart" (story: Story)
-    with scenarios, test_tabs {
-  set_time_limit(5m)
-  play(() => {
-    var (cast, model) = set_scene()
-    for move in story {
-      make_move(cast, edit model, move)
-      expect_same(cast, model)
+fn standing_of(model: Model, measure: ModelMeasure) -> Standing {
+  match measure.status {
+    :in_place => if model.is_needed(measure) { :needed } else { :left_over }
+    :ready => :ready
+    :put_back => :put_back
+    :permanent => :permanent
+    :withdrawn => :withdrawn
+  }
+}
+
+fn expect_same_for_support(stage: Stage, model: Model) {
+  limits = stage.client(:sam).send(Server.shoppers.limits())
+  noticed = model.measures.filter(it => it.wording is not none).reversed()
+  off_now = noticed.filter(it => it.is_in_place())
+  expect wordings(limits.off_now) == off_now.map(it => it.wording)
+  expect limits.off_now.map(it => it.outlook is :problem_open)
+    == off_now.map(it => model.is_needed(it))
+  expect wordings(limits.permanent)
+    == noticed.filter(it => it.status is :permanent).map(it => it.wording)
+  expect wordings(limits.back_on)
+    == noticed.filter(it => model.is_newly_back(it)).map(it => it.wording)
+}
+
+fn wordings(notices: [ShownNotice]) -> List<Wording?> {
+  notices.map(notice => Wording.from_name(notice.shoppers_cannot))
+}
+
+fn expect_same_pages(stage: Stage, model: Model) {
+  screens = stage.look(model)
+  for i, measure in model.measures {
+    page = screens.measures[i]
+    expect page.history.map(line => line.who.lower_ascii()).reversed()
+      == measure.history.map(who => Text(who.name))
+    expect page.summary.reasons.map(it => it.id)
+      == measure.problems.map(problem => stage.problems[problem])
+  }
+
+  for i, page in screens.problems {
+    expect page.measures.map(it => it.lingering?.days)
+      == model.measures.filter(it => it.problems.has(i)).map(it => model.days(it))
+  }
+}
+
+fn tell(story: [Move]) {
+  var (stage, model) = set_scene()
+  var screens = stage.look(model)
+  for move in story {
+    match move {
+      :fresh(who, change) => make_change(stage, edit model, stage.look(model), who, change)
+      :late(who, change) => make_change(stage, edit model, screens, who, change)
+      :look => screens = stage.look(model)
+      :pass(hours) => {
+        wait(1h * hours)
+        model.hour += hours
+        stage.clients = Who.all.map(who => signed_in(who.name))  // Sessions expire.
+      }
     }
 
-    kill()
-    start([])
-    expect_same(cast, model)
-  })
+    for who in [Who.ann, :bo, :lead] { expect_same_board(stage, model, who) }
+    expect_same_for_support(stage, model)
+  }
+
+  kill()
+  start([])
+  expect_same_board(stage, model, :ann)
+  expect_same_for_support(stage, model)
+  expect_same_pages(stage, model)
+}
+
+test "the server agrees with the model through any story, and after a restart" (story: Story)
+    with scenarios, test_tabs {
+  set_time_limit(5m)
+  play(() => tell(story))
+}
+
+// Generated stories seldom line these up, and a quick run has only a few of them.
+test "the server agrees with the model through a fortnight of crossed wires"
+    with scenarios, test_tabs {
+  play(() => tell([
+    // Bo edits Ann's measure, and still can't withdraw it. A note doesn't put her screen out of
+    // date.
+    :fresh(:bo, :reword(2, Wording.sign_in)),
+    :fresh(:bo, :step(2, :withdraw)),
+    :look,
+    :fresh(:bo, :note(2)),
+    :late(:ann, :step(2, :withdraw)),
+    :late(:ann, :step(2, :reinstate)),
+
+    // A link that comes and goes still puts a screen out of date.
+    :look,
+    :fresh(:ann, :link(1, 2)),
+    :late(:bo, :step(1, :mark_ready)),
+    :late(:bo, :unlink(1, 0)),
+    :fresh(:ann, :unlink(1, 2)),
+    :late(:bo, :step(1, :mark_ready)),
+    :fresh(:bo, :step(1, :mark_ready)),
+
+    // A reopening takes off two ready marks, and brings back nothing that has left the board.
+    :look,
+    :fresh(:bo, :flip(0, 0)),
+    :late(:ann, :step(0, :put_back)),
+    :late(:ann, :flip(0, 0)),
+    :fresh(:lead, :unlink(3, 0)),
+    :fresh(:lead, :unlink(4, 0)),
+    :fresh(:ann, :flip(0, 23)),
+
+    // What's put back is news for a week, unless a permanent measure has the same wording.
+    :pass(1),
+    :fresh(:ann, :step(0, :mark_ready)),
+    :fresh(:bo, :step(0, :put_back)),
+    :pass(166),
+    :fresh(:ann, :reword(4, none)),
+    :fresh(:lead, :reword(4, none)),
+    :pass(1),
+    :pass(1),
+    :pass(167),
+  ]))
 }

@@ -1,0 +1,140 @@
+// A plain model of the board, written from the brief and NOTES.md, for story.tests to compare the
+// server with. It calls none of the server's code. Time is in hours.
+import ./rows { Status, Step }
+
+// Ann and Bo are engineers, and Sam is in support.
+pub type Who = ann | bo | lead | sam
+
+// What a measure stops shoppers from doing. There are few, so that measures often share one.
+pub type Wording = pay | sign_in
+
+// `changes` counts the changes to each, which a note isn't.
+pub data ModelProblem { closed_at: Int?, changes: Int = 0 }
+
+pub data ModelMeasure {
+  recorder: Who,
+  problems: List<Int>,
+  wording: Wording?,
+  status: Status = :in_place,
+  decided_at: Int = 0,
+  changes: Int = 0,
+  history: List<Who>,
+}
+
+pub data Model {
+  hour: Int = 0,
+  problems: List<ModelProblem> = [],
+  measures: List<ModelMeasure> = [],
+}
+
+pub fn ModelMeasure.is_in_place(self) -> Bool { @status is :in_place | :ready }
+
+fn ModelMeasure.changed_by(edit self, who: Who) {
+  @changes += 1
+  @history.push(who)
+}
+
+pub fn Model.is_open(self, problem: Int) -> Bool { @problems[problem].closed_at is none }
+
+pub fn Model.is_needed(self, measure: ModelMeasure) -> Bool {
+  measure.problems.any(problem => @is_open(problem))
+}
+
+pub fn Model.left_over_since(self, measure: ModelMeasure) -> Int? {
+  if not measure.is_in_place() or @is_needed(measure) { return none }
+  measure.problems.filter_map(problem => @problems[problem].closed_at).max()
+}
+
+pub fn Model.days(self, measure: ModelMeasure) -> Int? {
+  (@hour - try @left_over_since(measure)) / 24
+}
+
+pub fn Model.is_newly_back(self, measure: ModelMeasure) -> Bool {
+  is_still_off = @measures.any(other => {
+    other.wording == measure.wording and other.status is not :put_back | :withdrawn
+  })
+
+  measure.status is :put_back and @hour - measure.decided_at < 7 * 24 and not is_still_off
+}
+
+// Returns the status that the step leads to, or none if it should be refused.
+pub fn Model.after_step(self, who: Who, measure: ModelMeasure, step: Step) -> Status? {
+  is_left_over = @left_over_since(measure) is not none
+  match step {
+    _ if who is :sam => none
+    :mark_ready if is_left_over and measure.status is :in_place => :ready
+    :unmark if measure.status is :ready => :in_place
+    :put_back if is_left_over and measure.status is :ready => :put_back
+    :make_permanent if is_left_over and who is :lead => :permanent
+    :withdraw if measure.is_in_place() and (who is :lead or who == measure.recorder) => :withdrawn
+    :reinstate if measure.status is :put_back | :withdrawn => :in_place
+    :reinstate if measure.status is :permanent and who is :lead => :in_place
+    else => none
+  }
+}
+
+// ## Changes
+// Each returns whether it's accepted. `seen` is the board as the person's screen shows it.
+
+// Closes a problem that the screen shows as open, and reopens one that it shows as closed.
+pub fn Model.flip(edit self, seen: Model, who: Who, problem: Int, hours_ago: Int) -> Bool {
+  if who is :sam or seen.problems[problem].changes != @problems[problem].changes { return false }
+  @problems[problem].closed_at = if @is_open(problem) { @hour - hours_ago } else { none }
+  @problems[problem].changes += 1
+  @drop_unsafe_marks(who)
+  true
+}
+
+pub fn Model.link(edit self, who: Who, measure: Int, problem: Int) -> Bool {
+  if who is :sam or not @measures[measure].is_in_place() { return false }
+  if @measures[measure].problems.has(problem) { return true }
+  @measures[measure].problems.push(problem)
+  @measures[measure].changed_by(who)
+  @drop_unsafe_marks(who)
+  true
+}
+
+pub fn Model.unlink(edit self, seen: Model, who: Who, measure: Int, problem: Int) -> Bool {
+  if who is :sam or not @measures[measure].is_in_place() { return false }
+  if not @measures[measure].problems.has(problem) { return true }
+  is_stale = seen.measures[measure].changes != @measures[measure].changes
+    or seen.is_open(problem) != @is_open(problem)
+  if is_stale or @measures[measure].problems.size == 1 { return false }
+  @measures[measure].problems.retain(other => other != problem)
+  @measures[measure].changed_by(who)
+  true
+}
+
+pub fn Model.take_step(edit self, seen: Model, who: Who, measure: Int, step: Step) -> Bool {
+  if seen.measures[measure].changes != @measures[measure].changes { return false }
+  status = @after_step(who, @measures[measure], step) else return false
+  @measures[measure].status = status
+  @measures[measure].decided_at = @hour
+  @measures[measure].changed_by(who)
+  true
+}
+
+pub fn Model.reword(edit self, seen: Model, who: Who, measure: Int, wording: Wording?) -> Bool {
+  edit edited = @measures[measure]
+  if who is :sam or (edited.status is :permanent and who is not :lead) { return false }
+  if seen.measures[measure].wording != edited.wording { return false }
+  if wording == edited.wording { return true }
+  edited.wording = wording
+  edited.changed_by(who)
+  true
+}
+
+pub fn Model.add_note(edit self, who: Who, measure: Int) -> Bool {
+  if who is :sam { return false }
+  @measures[measure].history.push(who)
+  true
+}
+
+fn Model.drop_unsafe_marks(edit self, who: Who) {
+  for i in 0..@measures.size {
+    if @measures[i].status is :ready and @is_needed(@measures[i]) {
+      @measures[i].status = :in_place
+      @measures[i].changed_by(who)
+    }
+  }
+}
