@@ -29,19 +29,7 @@ pub fn State.problem(self, _engineer: Engineer, id: Str) -> Problem {
   @problems.get(id) else fail calls.not_found("There's no such problem.")
 }
 
-pub spec fn State.has_problem(self, id: Str) -> Bool { @problems.row(id) is not none }
-
-pub spec fn State.has_all_problems(self) -> Bool {
-  every (_, measure) in @saved_measures() {
-    every link in measure.links { @has_problem(link.problem_id) }
-  }
-}
-
 // ## Measures
-
-// Claims read the table by these, and code can't call them.
-pub spec fn State.saved_measures(self) -> [(Text, Measure)] { @measures.entries() }
-pub spec fn State.saved_measure(self, id: Str) -> Measure? { @measures.row(id) }
 
 pub fn State.all_measures(self, _engineer: Engineer) -> List<(Text, Measure)> {
   @measures.all().to_list()
@@ -99,4 +87,18 @@ pub fn State.history_of(self, _engineer: Engineer, id: Str) -> List<(Text, Entry
 
 pub fn State.check_exists(self, _engineer: Engineer, id: Str) {
   if not @problems.has(id) and not @measures.has(id) { fail calls.not_found() }
+}
+
+// ## For claims
+// Code can't call these, so they need no Engineer.
+
+pub spec fn State.saved_problem(self, id: Str) -> Problem? { @problems.row(id) }
+pub spec fn State.saved_measure(self, id: Str) -> Measure? { @measures.row(id) }
+pub spec fn State.saved_measures(self) -> [(Text, Measure)] { @measures.entries() }
+pub spec fn State.has_problem(self, id: Str) -> Bool { @problems.row(id) is not none }
+
+pub spec fn State.has_all_problems(self) -> Bool {
+  every (_, measure) in @saved_measures() {
+    every link in measure.links { @has_problem(link.problem_id) }
+  }
 }

@@ -18,6 +18,12 @@ export mutation take_step(
   step: Step,
   note: Prose = "",
 ) {
+  spec saved = (old db).saved_measure(seen.value.id)
+  claim if succeeds { saved?.revision == seen.value.revision }
+  claim if succeeds {
+    db.saved_measure(seen.value.id)?.status == steps.status_after(step)
+  }
+
   (engineer, id) = (Engineer.changing(tx), seen.value.id)
   var measure = db.measure(engineer, id)
   if db.step_refusal(engineer, measure, step) is some(refusal) {

@@ -127,6 +127,14 @@ export mutation close(
   ended: Moment? = none,
   note: Prose = "",
 ) {
+  claim if succeeds {
+    (old db).saved_problem(seen.value.id)?.revision == seen.value.revision
+  }
+
+  claim if succeeds {
+    db.saved_problem(seen.value.id)?.closed_at == (ended else tx.now)
+  }
+
   id = seen.value.id
   var problem = db.problem(Engineer.changing(tx), id)
   if not problem.is_open() {
@@ -149,6 +157,10 @@ export mutation close(
 }
 
 export mutation reopen(edit db: State, edit tx: Tx, seen: Seen<Version>, note: Prose = "") {
+  claim if succeeds {
+    (old db).saved_problem(seen.value.id)?.revision == seen.value.revision
+  }
+
   id = seen.value.id
   var problem = db.problem(Engineer.changing(tx), id)
   if problem.is_open() {
