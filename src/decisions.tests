@@ -76,6 +76,7 @@ test "only the lead makes a measure permanent, or changes one that is" with scen
       Server.measures.update(id, Edit.of(details, MeasureDetails { ..details, title: "Hid cards" }))
     expect ann.send(renaming) fails g and g.kind is :forbidden
     expect decide(ann, id, :reinstate) fails h and h.kind is :forbidden
+    ann.send(Server.history.add_note(id, "Nobody has asked for it."))
     _ = lead.send(renaming)
     decide(lead, id, :reinstate)
     expect summary(ann, id).standing == :left_over
@@ -174,6 +175,24 @@ test "the lead makes a measure permanent, and an engineer then has no buttons fo
     expect anns.texts(css(".verdict p"))
       == ["Permanent. Lead said so on Mar 1, 2027.", "“Nobody missed it.”"]
     expect anns.count(css(".verdict button")) == 0 and not anns.is_visible("Edit")
+  })
+}
+
+test "a measure is withdrawn from the board, and support stops seeing it"
+    with scenarios, test_tabs {
+  play(() => {
+    ann = engineer("ann")
+    _ = left_over_measure(ann, "Hid PayPal", shoppers_cannot: "pay with PayPal")
+    (tab, supports) = (ann.open_tab("/board"), invited("sam").0.open_tab("/shoppers"))
+    expect supports.texts(css("h3")) == ["Can't pay with PayPal"]
+    tab.click("More for Hid PayPal")
+    tab.click("Withdraw")
+    expect tab.has_text(css("dialog"), "Support will stop seeing it.")
+    tab.type("Why?", "It was never hidden.")
+    tab.click("Withdraw it")
+    wait(2s)
+    expect tab.is_visible("Nothing has outlived its reasons.")
+    expect not supports.screen().contains("PayPal")
   })
 }
 

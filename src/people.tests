@@ -79,3 +79,19 @@ test "a lead can disable another, even the first, but not themselves" with scena
     expect ann.send(Server.people.set_disabled(ann_id, true)) fails e and e.kind is :forbidden
   })
 }
+
+test "an invitation is canceled, but not once it's accepted, so history keeps its names"
+    with scenarios {
+  play(() => {
+    ((ann, ann_id), lead, since) = (invited("ann", :engineer), signed_in("lead"), checkpoint())
+    lead.send(Server.people.invite("bo", "bo@example.com", :engineer))
+    code = mailed_code("bo", since)
+    lead.send(Server.people.withdraw(id_of(lead, "bo")))
+    expect anonymous().send(Server.reset.set_password(code, "a-password")) fails _
+
+    id = left_over_measure(ann, "Hid PayPal")
+    expect lead.send(Server.people.withdraw(ann_id)) fails _
+    expect lead.send(Server.measures.one(id)).history.map(line => line.who) == ["ann"]
+    expect lead.send(Server.people.list()).map(person => person.name).sorted() == ["Lead", "ann"]
+  })
+}

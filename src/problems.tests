@@ -95,6 +95,20 @@ test "a problem doesn't end before it began when the server's clock is set back"
   })
 }
 
+test "a note needs words and a record, and doesn't put a screen out of date" with scenarios {
+  play(() => {
+    (ann, bo) = (engineer("ann"), engineer("bo"))
+    id = open_problem(ann, "PayPal is down")
+    closing = Server.problems.close(Seen.of(ann.send(Server.problems.one(id)).version), none, "")
+    expect bo.send(Server.history.add_note(id, " ")) fails e and e.message == "Write a note first."
+    expect bo.send(Server.history.add_note("nothing", "Hmm.")) fails f and f.kind is :not_found
+    bo.send(Server.history.add_note(id, "It looks better."))
+    ann.send(closing)
+    expect ann.send(Server.problems.one(id)).history.map(line => line.what)
+      == ["closed it", "added a note", "recorded it"]
+  })
+}
+
 test "a late Close doesn't move a closing, or undo a newer Reopen" with scenarios {
   play(() => {
     (ann, bo) = (engineer("ann"), engineer("bo"))
