@@ -49,6 +49,8 @@ pub fn State.save_links(edit self, edit tx: Tx, id: Str, take measure: Measure, 
 
 // Takes the ready mark off each measure that has an open problem.
 pub fn State.unmark_all_needed(edit self, edit tx: Tx) {
+  claim every id: Text { @is_marked_safely(id) }
+
   ids = @measures.all().keys()
   for done, id in ids {
     invariant every i in 0..done { @is_marked_safely(ids[i]) }
@@ -60,7 +62,7 @@ pub fn State.unmark_all_needed(edit self, edit tx: Tx) {
   }
 }
 
-spec fn State.is_marked_safely(self, id: Str) -> Bool {
+pub spec fn State.is_marked_safely(self, id: Str) -> Bool {
   if @measures.row(id) is some(measure) and measure.status is :ready {
     every link in measure.links { @closing_of(link) is not none }
   }
