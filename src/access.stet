@@ -97,8 +97,10 @@ pub spec fn State.saved_measure(self, id: Str) -> Measure? { @measures.row(id) }
 pub spec fn State.saved_measures(self) -> [(Text, Measure)] { @measures.entries() }
 pub spec fn State.has_problem(self, id: Str) -> Bool { @problems.row(id) is not none }
 
+pub spec fn State.has_problems_of(self, measure: Measure) -> Bool {
+  every link in measure.links { @has_problem(link.problem_id) }
+}
+
 pub spec fn State.has_all_problems(self) -> Bool {
-  every (_, measure) in @saved_measures() {
-    every link in measure.links { @has_problem(link.problem_id) }
-  }
+  every (_, measure) in @saved_measures() { @has_problems_of(measure) }
 }

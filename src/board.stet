@@ -18,11 +18,7 @@ export query current(user: User, db: State, now: Now) -> Board {
   }
 
   // Days are counted from the last closing, and the longest comes first.
-  claim if succeeds {
-    every shown in result.left_over {
-      db.saved_measure(shown.id) is some(measure) and shown.is_true_of(db, measure, now)
-    }
-  }
+  claim if succeeds { are_true(result.left_over, db, now) }
 
   claim if succeeds {
     every i in 1..result.left_over.size {
@@ -33,30 +29,29 @@ export query current(user: User, db: State, now: Now) -> Board {
     }
   }
 
-  engineer = Engineer.reading(user)
-  on_board = db.all_measures(engineer).filter(((_, measure)) => measure.status.is_on_board())
-  in_place = on_board.map(((id, measure)) => summarize(db, engineer, id, measure, now))
-  prove every i in 0..on_board.size { db.saved_measure(on_board[i].0) == on_board[i].1 }
-  prove every shown in in_place {
-    db.saved_measure(shown.id) is some(measure) and shown.is_true_of(db, measure, now)
-  }
-
-  proof none_is_off_board(db, db.saved_measures())
-  proof summaries_split_alike(db, on_board, in_place)
-
+  in_place = summarize_board(db, Engineer.reading(user), now)
   left_over = ranked(in_place)
   needed = in_place.filter(measure => measure.lingering is none).reversed()
-  proof permutation_map(
-    left_over,
-    in_place.filter(measure => measure.lingering is not none),
-    shown => shown.id,
-  )
-  proof permutation_map(
-    needed,
-    in_place.filter(measure => measure.lingering is none),
-    shown => shown.id,
-  )
+  proof permutation_map(left_over, in_place.filter(it => it.lingering is not none), it => it.id)
+  proof permutation_map(needed, in_place.filter(it => it.lingering is none), it => it.id)
   Board { left_over, needed }
+}
+
+fn summarize_board(db: State, engineer: Engineer, now: Moment) -> List<Summary> {
+  claim if db.has_all_problems() { succeeds }
+  claim if succeeds { splits_like(result, db, db.saved_measures()) }
+  claim if succeeds { are_true(result, db, now) }
+
+  on_board = db.all_measures(engineer).filter(((_, measure)) => measure.status.is_on_board())
+  prove every i in 0..on_board.size { db.saved_measure(on_board[i].0) == on_board[i].1 }
+  prove if db.has_all_problems() {
+    every (_, measure) in on_board { db.has_problems_of(measure) }
+  }
+
+  shown = on_board.map(((id, measure)) => summarize(db, engineer, id, measure, now))
+  proof none_is_off_board(db, db.saved_measures())
+  proof summaries_split_alike(db, on_board, shown)
+  shown
 }
 
 // Returns the measures that are left over, with the one that has lingered longest first.
@@ -73,12 +68,26 @@ fn ranked(measures: [Summary]) -> List<Summary> {
     .sorted_by(measure => measure.lingering?.since else Moment.epoch())
 }
 
+// ## For the claims
+
+spec fn are_true(listed: [Summary], db: State, now: Moment) -> Bool {
+  every shown in listed {
+    db.saved_measure(shown.id) is some(measure) and shown.is_true_of(db, measure, now)
+  }
+}
+
 spec fn left_over_ids(db: State, saved: [(Text, Measure)]) -> [Text] {
   saved.filter(((_, measure)) => db.is_left_over(measure)).map(((id, _)) => id)
 }
 
 spec fn needed_ids(db: State, saved: [(Text, Measure)]) -> [Text] {
   saved.filter(((_, measure)) => db.is_needed(measure)).map(((id, _)) => id)
+}
+
+// Whether splitting the summaries by `lingering` splits the measures as the brief does.
+spec fn splits_like(shown: [Summary], db: State, saved: [(Text, Measure)]) -> Bool {
+  shown.filter(it => it.lingering is not none).map(it => it.id) == left_over_ids(db, saved)
+    and shown.filter(it => it.lingering is none).map(it => it.id) == needed_ids(db, saved)
 }
 
 // Leaving out the measures that are off the board loses none that's left over or needed.
@@ -90,7 +99,6 @@ proof fn none_is_off_board(db: State, saved: [(Text, Measure)]) {
   if saved.size > 0 { none_is_off_board(db, saved[..saved.size - 1]) }
 }
 
-// Splitting the summaries by `lingering` splits the measures as the brief does.
 proof fn summaries_split_alike(db: State, saved: [(Text, Measure)], shown: [Summary]) {
   require saved.size == shown.size
   require every i in 0..saved.size {
@@ -99,8 +107,7 @@ proof fn summaries_split_alike(db: State, saved: [(Text, Measure)], shown: [Summ
       and (shown[i].lingering is none) == db.is_needed(saved[i].1)
   }
 
-  claim shown.filter(it => it.lingering is not none).map(it => it.id) == left_over_ids(db, saved)
-  claim shown.filter(it => it.lingering is none).map(it => it.id) == needed_ids(db, saved)
+  claim splits_like(shown, db, saved)
 
   last = saved.size - 1
   if last >= 0 { summaries_split_alike(db, saved[..last], shown[..last]) }

@@ -44,7 +44,7 @@ pub spec fn Summary.is_true_of(self, db: State, measure: Measure, now: Moment) -
 }
 
 pub fn summarize(db: State, engineer: Engineer, id: Str, measure: Measure, now: Moment) -> Summary {
-  claim succeeds == every link in measure.links { db.has_problem(link.problem_id) }
+  claim succeeds == db.has_problems_of(measure)
   claim if succeeds { result.id == id and result.is_true_of(db, measure, now) }
 
   left_over_since = db.left_over_since(measure)
