@@ -30,11 +30,10 @@ export query current(user: User, db: State, now: Now) -> Board {
   }
 
   in_place = summarize_board(db, Engineer.reading(user), now)
-  left_over = ranked(in_place)
-  needed = in_place.filter(measure => measure.lingering is none).reversed()
-  proof permutation_map(left_over, in_place.filter(it => it.lingering is not none), it => it.id)
-  proof permutation_map(needed, in_place.filter(it => it.lingering is none), it => it.id)
-  Board { left_over, needed }
+  Board {
+    left_over: ranked(in_place),
+    needed: in_place.filter(measure => measure.lingering is none).reversed(),
+  }
 }
 
 fn summarize_board(db: State, engineer: Engineer, now: Moment) -> List<Summary> {

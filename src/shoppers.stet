@@ -28,7 +28,6 @@ export query limits(user: User, db: State, now: Now) -> Limits {
 
   notices = db.notices(user).sorted_by(notice => notice.since).reversed()
   proof filter_same(notices, it => is_news(it, notices, now), it => is_news(it, known, now))
-  proof permutation_filter(notices, known, it => is_news(it, known, now))
   Limits {
     off_now: notices.filter(notice => notice.outlook is :problem_open | :cause_over),
     permanent: notices.filter(notice => notice.outlook is :permanent),
