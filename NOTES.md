@@ -8,6 +8,7 @@ The brief is silent on these. Each says what the app does today.
 - **What is a day?** A whole 24 hours since the last closing, so everyone sees the same number in any time zone.
 - **What about a measure that was recorded by mistake, or lifted while its problem was still open?** Whoever recorded it, or the lead, withdraws it and says why. Otherwise support would go on telling shoppers something false. It never counts as put back.
 - **Is there only one lead?** There's one at first. A lead may appoint another, for a holiday or a handover, and either can then demote the other.
+- **May two people have the same name?** The lead can invite someone under a name that a colleague has, and histories then show the two alike until one of them changes it.
 
 ## Rules that always hold
 
@@ -17,6 +18,7 @@ The brief is silent on these. Each says what the app does today.
 - **Engineers** see the whole board. They record problems and measures, link them, close and reopen problems, mark a measure ready to undo, and confirm that it's been put back.
 - **The lead** does all that an engineer does, and also invites people and gives out roles.
 - Only the lead makes a measure permanent, and only the lead changes one that is. An engineer can still add a note to it.
+- Only its recorder or the lead withdraws a measure. Editing one doesn't change who recorded it.
 
 ### Measures
 - Every measure is linked to at least one problem, and that problem exists.
@@ -25,6 +27,7 @@ The brief is silent on these. Each says what the app does today.
 - Nobody marks a measure ready to undo, confirms it put back or makes it permanent while one of its problems is open, even from a screen that's out of date.
 - A measure that's marked ready never has an open problem.
 - A measure is only confirmed put back after it was marked ready.
+- Once a measure has left the board, its links are fixed, and reopening one of its problems doesn't bring it back.
 - Support is told about every measure that shoppers notice, until it's put back or withdrawn.
 
 ### The record
@@ -36,9 +39,9 @@ The brief is silent on these. Each says what the app does today.
 - A problem's beginning and end, and the time that a measure was taken, can be entered afterward, back to the year 2000. A problem can't end before it began. To correct a closing's time, reopen the problem and close it again.
 - A measure that's linked only to closed problems is left over at once, and counts from their last closing even if it was taken later.
 - A measure that's marked ready is still left over, and its days go on counting.
+- Of measures that have the same last closing, the one that was recorded first is listed first.
 - Any engineer can take a ready mark off, unlink a problem other than the last, or return a measure that was put back or withdrawn to the board. The same engineer may mark a measure ready and confirm it.
 - Making a measure permanent or withdrawing it takes a reason.
-- Once a measure has left the board, its links are fixed, and reopening one of its problems doesn't bring it back.
 - A decision is refused if its measure or problem has changed since it was shown. A new note doesn't count as a change.
-- Support sees permanent measures under "Not coming back". They see one that was put back for a week, unless another measure with the same wording is still in place.
+- Support sees permanent measures under "Not coming back". They see one that was put back for a week, unless another measure with the same wording is still in place or permanent. Case, and spaces at either end, don't count.
 - Anyone can change their own name, but not to one that a colleague has. History shows people's present names.

@@ -7,25 +7,41 @@ A checkout team's board of temporary workarounds. Engineers record each measure 
 Open http://127.0.0.1:8081, and sign in with those as the lead. Invite the others from People. `stet run` prints their mail, and needs Node 22.15 or later. A lead can demote or disable any other lead.
 
 ## What's proved
-`stet prove` shows that no mutation can break these, which are in src/rules.stet:
-- Only a lead makes a measure permanent, or changes one that is. Only a lead withdraws someone else's measure. Support changes nothing on the board.
+`stet prove` shows all of these. It takes Stet's store and sign-in on trust, and says nothing of a call that panics.
+
+**No mutation can break these,** including one that's added later (src/rules.stet). Each is also checked on every save.
+- Only a lead makes a measure permanent, changes one that is, withdraws someone else's, or sets someone else's name. Support changes nothing on the board.
+- A problem or a measure is recorded in one's own name, and its recorder never changes. Each new link and each decision is in one's own name too.
 - A measure isn't marked ready, put back or made permanent while one of its problems is open, and one that's marked ready never has an open problem.
-- A measure is marked ready before it's put back.
-- No problem is closed at a time that hasn't come.
-- No problem or measure is deleted. Each change to one adds to its history, under the account that made it, and no entry is ever changed or removed.
+- A measure is marked ready before it's put back. Making it permanent or withdrawing it takes a reason.
+- A measure's links are fixed once it has left the board, and a new link is to a problem that exists.
+- A measure's status only changes by a step that its history shows, or when a ready mark is taken off.
+- No problem is closed at a time that hasn't come, or before it began. A closing's time only changes by reopening the problem and closing it again, and the history shows both.
+- No problem or measure is deleted. Each change to one adds to its history, with the account that made it and the time, and no entry is ever changed or removed.
 
-It also proves these, of the functions that work them out. That the queries and screens use them rightly is only tested.
-- A measure is left over exactly when it's on the board and all of its problems are closed, and it has been since the last of those closings.
-- Its days are the whole days since then, and the ranking has each left-over measure once, longest first.
+These are about changes. Of rows that another release saved, a start only checks that their problems exist and that no ready measure has an open one. That a measure has at least one problem is checked on every save, and isn't proved.
+
+**What the board is sent** (`board.current`):
+- Its left-over list has exactly the measures that are in place with all their problems closed, each once. The others that are in place are listed as still needed.
+- A left-over measure's days are the whole days since its last closing, and the longest comes first. A measure's own page is sent the same days.
+- An engineer isn't refused the board, as long as the measures' problems exist.
+
+**What support is sent** (`shoppers.limits`):
+- Every measure that has a notice and is in place or permanent, however old, with the wording and advice that were written for it.
+- Something is listed as back on exactly when it was put back in the last week, and no measure with the same wording is in place or permanent.
+- Nothing else about the board. Take two boards that agree on what support may know, which is `known_to_support` in src/notices.stet. Each query of the board gives support the same reply or refusal on both, and each mutation the same refusal. This covers only the exports that src/privacy.stet lists. It says nothing of timing, or of a mutation that copies a secret into a notice. Support's open page may also be able to tell when something was saved.
+
+**Deciding:**
+- A step, a closing or a reopening is refused if its record has changed since it was shown. A step or a closing that's accepted saves the status or the time that was asked for.
 - The table of steps lets any engineer mark a left-over measure ready and put it back, and lets a lead make it permanent, or return any measure to the board.
-- Each measure that's in place or permanent, and has a notice for support, yields that notice, and never as one that's back on.
-
-That a measure has at least one problem, and that its problems exist, is checked on every save.
 
 ## What's only tested
-- Who may read what. The tables are private to the `state` module, and reading a row takes an `Engineer`, which support can't get. Tests call each route as support, and check that changing a measure's title, its undo steps or its problem's title changes nothing that support is sent.
-- All that the page shows, the wording of refusals and of history, and accounts.
-- Screens that are out of date, people acting at once, lost replies and crashes. src/story.tests also compares the server with a plain model on generated stories.
+- That a valid change is accepted. src/story.tests plays generated stories of two engineers, the lead and support, who close, reopen, link, unlink, edit, decide and add notes, from fresh screens and old ones. It compares each answer, the board and support's lists with the plain model in src/model.tests.
+- That no mutation copies a secret to support. src/access.tests varies every text that they may not read, on measures of each standing, and adds a measure that shoppers don't notice.
+- That visitors and people who have left are refused, and support too outside their page. That test finds each route by itself, so it covers new ones.
+- The days in the Measures table and on a problem's page, the order of support's lists, and unlinking or editing from an out-of-date screen.
+- All that the page shows, the wording of refusals and of history, and accounts and invitations.
+- People acting at once, lost replies and crashes.
 
 Run them with `stet test --thorough --scripts`. The app can't see the store itself, so it takes an engineer's word that something was put back.
 
