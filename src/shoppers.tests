@@ -101,3 +101,15 @@ test "something is only back once all its measures are, and is then listed for a
     expect ann.send(Server.shoppers.limits()).back_on.is_empty()
   })
 }
+
+test "a doubled space doesn't have support told that something is both off and back"
+    with scenarios, test_tabs {
+  play(() => {
+    ann = engineer("ann")
+    put_back(ann, left_over_measure(ann, "Hid the button", shoppers_cannot: "pay with PayPal"))
+    _ = left_over_measure(ann, "Blocked the API", shoppers_cannot: "pay with  PayPal")
+    tab = invited("sam", :support).0.open_tab("/shoppers")
+    expect tab.texts(css(".off-now h3")) == ["Can't pay with PayPal"]
+    expect tab.texts(css(".back-on li div")) == []
+  })
+}
