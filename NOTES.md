@@ -43,5 +43,5 @@ The brief is silent on these. Each says what the app does today.
 - Any engineer can take a ready mark off, unlink a problem other than the last, or return a measure that was put back or withdrawn to the board. The same engineer may mark a measure ready and confirm it.
 - Making a measure permanent or withdrawing it takes a reason.
 - A decision is refused if its measure or problem has changed since it was shown. A new note doesn't count as a change.
-- Support sees permanent measures under "Not coming back". They see one that was put back for a week, unless another measure with the same wording is still in place or permanent. Case, and spaces at either end, don't count.
+- Support sees permanent measures under "Not coming back". They see one that was put back for a week, unless another measure with the same wording is still in place or permanent. Case, extra spaces and invisible characters don't count.
 - Anyone can change their own name, but not to one that a colleague has. History shows people's present names.

@@ -1,6 +1,6 @@
 // What shoppers can't do, for support to answer them from.
-import unicode
 import server/backend { Now, User }
+import ./reading
 import ./rows { Measure, Notice }
 import ./state { State }
 
@@ -52,7 +52,7 @@ fn is_recent(notice: ShownNotice, now: Moment) -> Bool {
   notice.outlook is :back_on(at) and now - at < one_week
 }
 
-fn wording(notice: ShownNotice) -> Text { unicode.name_key(notice.shoppers_cannot) }
+fn wording(notice: ShownNotice) -> Text { reading.key(notice.shoppers_cannot) }
 
 // Whether it was put back less than a week ago, and no measure with the same wording remains.
 spec fn is_news(notice: ShownNotice, known: [ShownNotice], now: Moment) -> Bool {
@@ -60,7 +60,7 @@ spec fn is_news(notice: ShownNotice, known: [ShownNotice], now: Moment) -> Bool 
     and now.micros() - at.micros() < 7 * 86_400_000_000
     and every other in known {
       other.outlook is :back_on(_)
-        or unicode.name_key(other.shoppers_cannot) != unicode.name_key(notice.shoppers_cannot)
+        or reading.key(other.shoppers_cannot) != reading.key(notice.shoppers_cannot)
     }
 }
 
