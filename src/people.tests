@@ -1,5 +1,6 @@
+import calls { Edit }
 import test_tabs { open_tab, wait }
-import server/scenarios { TestClient, anonymous, checkpoint }
+import server/scenarios { TestClient, anonymous, checkpoint, consistently, kill, start }
 import ./account { mailed_code, signed_in }
 import ./helpers { deciding, left_over_measure }
 import ./main { play }
@@ -93,5 +94,45 @@ test "an invitation is canceled, but not once it's accepted, so history keeps it
     expect lead.send(Server.people.withdraw(ann_id)) fails _
     expect lead.send(Server.measures.one(id)).history.map(line => line.who) == ["ann"]
     expect lead.send(Server.people.list()).map(person => person.name).sorted() == ["Lead", "ann"]
+  })
+}
+
+fn names_listed_for(lead: TestClient) -> List<Text> {
+  lead.send(Server.people.list()).map(person => person.name)
+}
+
+test "nobody is invited under a colleague's name, but someone can be invited again under their own"
+    with scenarios {
+  play(() => {
+    (_, lead, since) = (invited("ann", :engineer), signed_in("lead"), checkpoint())
+    as_ann = Server.people.invite("Ann", "bo@example.com", :engineer)
+    expect lead.send(as_ann) fails e and e.message == "Someone else goes by that name."
+    expect consistently(1m, () => since.outgoing_calls("MAIL bo@example.com").is_empty())
+
+    for _ in 0..2 {
+      lead.send(Server.people.invite("bo", "bo@example.com", :engineer))
+    }
+
+    expect lead.send(as_ann) fails f and f.message == "Someone else goes by that name."
+    expect names_listed_for(lead) == ["Lead", "ann", "bo"]
+  })
+}
+
+test "each lead that ADMIN_EMAIL adds has a name of their own" with scenarios {
+  play(() => {
+    for address in ["second@example.com", "third@example.com"] {
+      kill()
+      start(["ADMIN_EMAIL={address}"])
+    }
+
+    expect names_listed_for(signed_in("third")) == ["Lead", "Lead 2", "Lead 3"]
+  })
+}
+
+test "an invisible character doesn't let an engineer take the lead's name" with scenarios {
+  play(() => {
+    (ann, _) = invited("ann", :engineer)
+    expect ann.send(Server.account.rename(Edit.of("ann", "Lead\u{200b}"))) fails e
+      and e.message == "Someone else goes by that name."
   })
 }
