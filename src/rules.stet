@@ -17,6 +17,12 @@ pub State is saved_state.Stored {
     kept_names = tx.keeps_rule("only the lead sets someone else's name", is_lead or only_own_name)
     proved require kept_names
 
+    kept_apart = tx.keeps_rule(
+      "nobody is given a name that reads like someone else's",
+      gives_distinct_names(before, after),
+    )
+    proved require kept_apart
+
     is_board_unchanged = problems.all_changes(before.problems, (_, _, _) => false)
       and measures.all_changes(before.measures, (_, _, _) => false)
       and history.all_changes(before.history, (_, _, _) => false)
@@ -130,6 +136,15 @@ pub State is saved_state.Stored {
     )
     proved require kept_ready
   }
+}
+
+fn gives_distinct_names(before: State, after: State) -> Bool {
+  after.names.all_changes(before.names, (id, was, is_now) => {
+    name = is_now else return true
+    was == name or after.names.all()
+      .to_list()
+      .all(((other_id, other)) => { other_id == id or reading.key(other) != reading.key(name) })
+  })
 }
 
 fn leaves_permanent_alone(before: State, after: State) -> Bool {

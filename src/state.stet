@@ -9,6 +9,7 @@ import server/members
 import server/saved_state
 import server/store
 import ../share/areas { Area }
+import ./reading
 import ./roles
 import ./roles { Role }
 import ./rows {

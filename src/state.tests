@@ -1,5 +1,6 @@
 // These tests break each rule on purpose. The mutations never do, so nothing else would notice if
 // one were weakened or removed.
+import ./disguises { Disguises, disguised }
 import ./rows { MeasureDetails, ProblemDetails }
 
 const now = Moment.from_seconds(1_800_000_000)
@@ -31,6 +32,7 @@ fn entry_by(user_id: Str) -> Entry { Entry { stamp: Stamp { user_id, at: now }, 
 
 fn sample() -> State {
   var db = State {}
+  db.names.put("cy", "Cy Lee")
   db.problems.put("open", problem())
   db.problems.put("closed", problem(closed_at: now - 24h))
   db.measures.put("needed", measure(["closed", "open"]))
@@ -73,6 +75,13 @@ test "only the lead sets someone else's name" {
   expect broken_rule(:lead, db => db.names.put("bo", "Bo")) == ""
   expect broken_rule(:engineer, db => db.names.put("bo", "Bo"))
     == "only the lead sets someone else's name"
+}
+
+test "nobody is given a name that reads like someone else's" (disguises: Disguises) {
+  expect broken_rule(:lead, db => db.names.put("ann", disguised("Cy Lee", disguises)))
+    == "nobody is given a name that reads like someone else's"
+  expect broken_rule(:lead, db => db.names.put("ann", disguised("Cy Leeds", disguises))) == ""
+  expect broken_rule(:lead, db => db.names.put("cy", disguised("Cy Lee", disguises))) == ""
 }
 
 test "support changes nothing on the board" {
