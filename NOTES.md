@@ -8,7 +8,6 @@ The brief is silent on these. Each says what the app does today.
 - **What is a day?** A whole 24 hours since the last closing, so everyone sees the same number in any time zone.
 - **What about a measure that was recorded by mistake, or lifted while its problem was still open?** Whoever recorded it, or the lead, withdraws it and says why. Otherwise support would go on telling shoppers something false. It never counts as put back.
 - **Is there only one lead?** There's one at first. A lead may appoint another, for a holiday or a handover, and either can then demote the other.
-- **May two people have the same name?** The lead can invite someone under a name that a colleague has, and histories then show the two alike until one of them changes it.
 
 ## Rules that always hold
 
@@ -34,6 +33,7 @@ The brief is silent on these. Each says what the app does today.
 - No problem is closed at a time that hasn't come yet.
 - No problem or measure is ever deleted.
 - Every change to one goes in its history, under the name of whoever made it, and history is never rewritten.
+- Nobody is given a name that reads like someone else's. Case, extra spaces and invisible characters don't count.
 
 ## Other rules that someone would notice
 - A problem's beginning and end, and the time that a measure was taken, can be entered afterward, back to the year 2000. A problem can't end before it began. To correct a closing's time, reopen the problem and close it again.
@@ -44,4 +44,4 @@ The brief is silent on these. Each says what the app does today.
 - Making a measure permanent or withdrawing it takes a reason.
 - A decision is refused if its measure or problem has changed since it was shown. A new note doesn't count as a change.
 - Support sees permanent measures under "Not coming back". They see one that was put back for a week, unless another measure with the same wording is still in place or permanent. Case, extra spaces and invisible characters don't count.
-- Anyone can change their own name, but not to one that a colleague has. History shows people's present names.
+- Anyone can change their own name, and history shows people's present names. A lead whom ADMIN_EMAIL adds starts out as "Lead", or "Lead 2" and so on if that's taken.

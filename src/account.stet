@@ -1,9 +1,10 @@
 // Joining, signing in, and a user's own account.
 import calls { Edit }
-import unicode
+import error
 import server/backend { Password, Session, User }
 import ../share/joining { anyone_may_join }
 import ./account_mail
+import ./reading
 import ./roles { Role }
 import ./rows
 import ./state { database, State }
@@ -24,16 +25,23 @@ export query me(user: User, db: State) -> Me {
 // The first lead starts out called "Lead", which says little in a history.
 export mutation rename(user: User, edit db: State, change: Edit<UserName>) -> UserName {
   name = change.over(db.names.get(user.id) else fail calls.not_found())
-  if is_someone_elses(db, user.id, name) { fail calls.invalid("Someone else goes by that name.") }
-  db.names.put(user.id, name)
+  set_name(edit db, user.id, name)
   name
 }
 
 // Histories go by name, so taking a colleague's would pass one's own changes off as theirs.
-fn is_someone_elses(db: State, user_id: Str, name: Str) -> Bool {
+pub fn set_name(edit db: State, user_id: Str, name: UserName) {
+  if is_someone_elses(db, user_id, name) {
+    fail error.bad_request("Someone else goes by that name.")
+  }
+
+  db.names.put(user_id, name)
+}
+
+pub fn is_someone_elses(db: State, user_id: Str, name: Str) -> Bool {
   db.names.all()
     .to_list()
-    .any(((id, other)) => id != user_id and unicode.name_key(other) == unicode.name_key(name))
+    .any(((id, other)) => id != user_id and reading.key(other) == reading.key(name))
 }
 
 // The page calls this twice: the first call mails a code, and the second brings it. Without that, a
@@ -52,7 +60,7 @@ export mutation join(
   if not anyone_may_join { fail calls.forbidden("You need an invitation to join.") }
   account_mail.check_can_send()
   backend.sign_up_with_code(edit session, email, password, code, database, (draft, user) => {
-    draft.state.names.insert(user.id, name)
+    set_name(edit draft.state, user.id, name)
   })
 }
 

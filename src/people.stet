@@ -21,8 +21,21 @@ pub fn add_first_lead() {
     "ADMIN_PASSWORD",
     database,
     Role.lead.rank(),
-    (draft, lead) => { draft.state.names.insert(lead.id, "Lead") },
+    (draft, lead) => {
+      draft.state.names.insert(lead.id, free_lead_name(draft.state, lead.id))
+    },
   )
+}
+
+// Gives "Lead", or if that's taken "Lead 2", and so on.
+fn free_lead_name(db: State, user_id: Str) -> UserName {
+  var name: UserName = "Lead", number = 1
+  while account.is_someone_elses(db, user_id, name) {
+    number += 1
+    name = "Lead {number}"
+  }
+
+  name
 }
 
 pub data Person {
@@ -61,7 +74,7 @@ Invitation is backend.Change {
   fn save(self, staff: Staff, edit db: State, edit tx: Tx) {
     member = password_reset.invite(edit tx, @email, members.as_staff(staff), database)
     members.set_role(edit tx, member.id, @role.rank(), members.as_staff(staff), database)
-    db.names.put(member.id, @name)
+    account.set_name(edit db, member.id, @name)
   }
 }
 
