@@ -5,6 +5,7 @@ import ./links { Choice }
 import ./main { play }
 import ./sample { busy_team }
 import ./problems
+import ./board
 
 test "a measure is recorded with a known problem and a new one" with scenarios, test_tabs {
   play(() => {
@@ -45,6 +46,27 @@ test "a measure that's recorded from a problem's page is linked to it" with scen
     expect tab.is_visible("Shoppers don't notice it, so support isn't told.")
     tab.click("The database is slow")
     expect tab.texts(css(".measures a")) == ["Doubled the timeout"]
+  })
+}
+
+test "a problem that's typed but not picked isn't left off a new measure"
+    with scenarios, test_tabs {
+  play(() => {
+    ann = engineer("ann")
+    (past, _) = (open_problem(ann, "PayPal is down"), open_problem(ann, "Refunds are stuck"))
+    close_problem(ann, past)
+    tab = ann.open_tab("/problems/{past}/new-measure")
+    tab.type("What did you change?", "Hid PayPal")
+    tab.type("Part of checkout", "Payments")
+    tab.type("Problems that need it", "Refunds are stuck")
+    tab.type("Shoppers can't…", "pay with PayPal")
+    tab.click("Record it")
+    expect ann.send(Server.board.current()).left_over.map(it => it.title) == []
+
+    tab.type("Problems that need it", "Refunds")
+    tab.click(role(:option, "Refunds are stuck"))
+    tab.click("Record it")
+    expect tab.texts(css(".reasons a")) == ["PayPal is down", "Refunds are stuck"]
   })
 }
 
