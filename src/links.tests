@@ -9,6 +9,7 @@ import ./helpers {
 import ./main { play }
 import ./measures
 import ./rows { Step }
+import ./board
 
 fn linking(id: Str, problem_id: Text) -> calls.ExportCall<()> {
   Server.links.add(id, Choice { problem_ids: [problem_id] })
@@ -60,6 +61,47 @@ test "linking an open problem takes off the ready mark, and a closed one doesn't
       "bo took off its ready mark, since “It's down again” is open",
       "bo linked it to “It's down again”",
     ]
+  })
+}
+
+test "no form is saved while its picker has words that haven't become a choice"
+    with scenarios, test_tabs {
+  set_time_limit(2m)
+  play(() => {
+    ann = engineer("ann")
+    id = left_over_measure(ann, "Hid PayPal")
+    (bank, _) = (open_problem(ann, "The bank is down"), open_problem(ann, "Refunds are stuck"))
+    tab = ann.open_tab(
+      each(Text("/measures/new"), "/problems/{bank}/new-measure", "/measures/{id}")
+    )
+    is_linking = tab.is_visible("Link a problem")
+    if is_linking {
+      tab.click("Link a problem")
+    } else {
+      tab.type("What did you change?", "Hid wallets")
+      tab.type("Part of checkout", "Payments")
+      tab.type("Shoppers can't…", "pay by wallet")
+    }
+
+    if each(true, false) {
+      tab.type("Or a problem that isn't recorded yet", "Cards are slow")
+    } else {
+      tab.type("Problems that need it", "Refunds")
+      tab.click(role(:option, "Refunds are stuck"))
+    }
+
+    (save, before) =
+      (if is_linking { "Link it" } else { "Record it" }, ann.send(Server.board.current()))
+    tab.type("Problems that need it", each("The bank is down", "Nothing like it"))
+    tab.press("tab")
+    tab.click(save)
+    expect ann.send(Server.board.current()) == before
+    expect tab.is_visible("Pick one from the list, or clear what you've typed.")
+
+    tab.type("Problems that need it", "")
+    tab.press("tab")
+    tab.click(save)
+    expect ann.send(Server.board.current()).needed.size == 1
   })
 }
 
