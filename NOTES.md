@@ -41,6 +41,7 @@ The brief is silent on these. Each says what the app does today.
 - A measure that's marked ready is still left over, and its days go on counting.
 - Of measures that have the same last closing, the one that was recorded first is listed first.
 - Any engineer can take a ready mark off, unlink a problem other than the last, or return a measure that was put back or withdrawn to the board. The same engineer may mark a measure ready and confirm it.
+- A form is stopped while its problem picker has words that were typed but not picked.
 - Making a measure permanent or withdrawing it takes a reason.
 - A decision is refused if its measure or problem has changed since it was shown. A new note doesn't count as a change.
 - Support sees permanent measures under "Not coming back". They see one that was put back for a week, unless another measure with the same wording is still in place or permanent. Case, extra spaces and invisible characters don't count.

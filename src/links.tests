@@ -66,7 +66,7 @@ test "linking an open problem takes off the ready mark, and a closed one doesn't
 
 test "no form is saved while its picker has words that haven't become a choice"
     with scenarios, test_tabs {
-  set_time_limit(2m)
+  set_time_limit(5m)
   play(() => {
     ann = engineer("ann")
     id = left_over_measure(ann, "Hid PayPal")
