@@ -136,3 +136,16 @@ test "the table has open problems first, and counts the measures that each has i
     expect tab.texts(css("tbody td:last-child")) == ["1", "1", "3", "1", "1"]
   })
 }
+
+// Each search is compared with every problem, and holds up other callers meanwhile.
+test "a search that's far longer than any title is refused" with scenarios {
+  play(() => {
+    ann = engineer("ann")
+    (title, ticket) = ("É".repeat(120), "É".repeat(40))
+    id = ann.send(Server.problems.record(ProblemDetails { title, ticket }))
+    expect ann.send(Server.problems.search("{title} {ticket}", [])).map(it => it.id) == [id]
+
+    body: Text = "\{\"typed\": \"{"É".repeat(10_000)}\", \"linked\": []}"
+    expect ann.post("/_calls/problems/search", body).status() == 400
+  })
+}
