@@ -16,7 +16,13 @@ table Invisible    | text: Str {
   byte_order_mark  | "\u{feff}"
 }
 
-pub type Disguise = capitals | padded(Space) | spread(Space) | respaced(Space) | marked(Invisible, u8)
+pub type Disguise =
+  | capitals
+  | padded(Space)
+  | spread(Space)
+  | respaced(Space)
+  | marked(Invisible, u8)
+
 pub type Disguises = List<Disguise> where it.size <= 4
 
 pub fn disguised(original: Str, disguises: [Disguise]) -> Text {

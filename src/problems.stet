@@ -1,8 +1,8 @@
 // The problems that justify measures.
 import calls { Edit, Seen }
 import fields
-import text_search
 import server/backend { Now, Tx, User }
+import ../share/searching
 import ./dates
 import ./history { Version }
 import ./rows { Problem, Prose, Stamp }
@@ -34,7 +34,7 @@ const max_suggestions = 20
 export query search(user: User, db: State, typed: Text, linked: List<Text>) -> List<ListedProblem> {
   var found = open_first(db, Engineer.reading(user))
   found.retain(problem => not linked.has(problem.id))
-  found.retain(problem => text_search.contains("{problem.title} {problem.ticket}", typed.trim()))
+  found.retain(problem => searching.matches("{problem.title} {problem.ticket}", typed))
   found.truncate(max_suggestions)
   found
 }

@@ -23,7 +23,11 @@ pub view ProblemPicker(initial: List<Option> = [], linked: List<Text> = []) {
     />
     // This stops the form, which would otherwise leave off a problem that was typed but not picked.
     if not @typed.is_blank() {
-      <input type="hidden" name="problem_ids" form-problem="Pick one from the list, or clear what you've typed."/>
+      <input
+        type="hidden"
+        name="problem_ids"
+        form-problem="Pick one from the list, or clear what you've typed."
+      />
     }
   </fieldset>
   <Field label="Or a problem that isn't recorded yet" name="new_problem" autocomplete="off"/>
