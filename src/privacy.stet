@@ -2,6 +2,7 @@
 // refusal. Nothing calls this code.
 import calls { Edit, Seen }
 import server/backend { Now, Tx, User }
+import ../share/searching { Search }
 import ./account
 import ./board
 import ./decisions
@@ -28,7 +29,7 @@ pub type Query =
   | measures
   | measure(id: Text)
   | problems
-  | search(typed: Text, linked: List<Text>)
+  | search(typed: Search, linked: List<Text>)
   | problem(id: Text)
 
 type Reply =

@@ -2,7 +2,7 @@
 import calls { Edit, Seen }
 import fields
 import server/backend { Now, Tx, User }
-import ../share/searching
+import ../share/searching { Search }
 import ./dates
 import ./history { Version }
 import ./rows { Problem, Prose, Stamp }
@@ -31,9 +31,15 @@ export query list(user: User, db: State) -> List<ListedProblem> {
 const max_suggestions = 20
 
 // Suggests problems to link a measure to, leaving out those that it's already `linked` to.
-export query search(user: User, db: State, typed: Text, linked: List<Text>) -> List<ListedProblem> {
+export query search(
+  user: User,
+  db: State,
+  typed: Search,
+  linked: List<Text>,
+) -> List<ListedProblem> {
   var found = open_first(db, Engineer.reading(user))
-  found.retain(problem => not linked.has(problem.id))
+  left_out = Set.of(linked)
+  found.retain(problem => not left_out.has(problem.id))
   found.retain(problem => searching.matches("{problem.title} {problem.ticket}", typed))
   found.truncate(max_suggestions)
   found

@@ -1,5 +1,6 @@
 // The fields for choosing a measure's problems. A form reads them as a `links.Choice`.
 import widgets/combobox { MultiSelect, Option }
+import ../../share/searching
 import ../../src/problems
 import ./layout { Field }
 
@@ -7,7 +8,7 @@ import ./layout { Field }
 pub view ProblemPicker(initial: List<Option> = [], linked: List<Text> = []) {
   var chosen = initial
   var typed = ""
-  live found = Server.problems.search(@typed, linked)
+  live found = Server.problems.search(searching.shortened(@typed), linked)
   live options = @found.map(matches => matches.map(option_for))
 
   <fieldset class="picker" name="problem_ids">
