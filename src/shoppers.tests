@@ -47,6 +47,15 @@ test "support sees what's off now, what's back and what's gone for good" with sc
   })
 }
 
+test "support finds a notice by its heading" with scenarios, test_tabs {
+  play(() => {
+    _ = left_over_measure(engineer("ann"), "Hid PayPal", shoppers_cannot: "pay with PayPal")
+    tab = invited("sam", :support).0.open_tab("/shoppers")
+    tab.type("Search", "can't pay with PayPal")
+    expect tab.texts(css("h3")) == ["Can't pay with PayPal"]
+  })
+}
+
 test "support copies what to tell a shopper" with scenarios, test_tabs {
   play(() => {
     notice = Notice { shoppers_cannot: "pay with PayPal", advice: "Please pay by card." }
