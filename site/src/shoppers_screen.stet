@@ -2,8 +2,8 @@
 // them.
 import icons { Icon }
 import locale
-import text_search
 import widgets/toasts
+import ../../share/searching
 import ../../src/shoppers { ShownNotice }
 import ./area_icon { AreaIcon }
 import ./shell { Shell }
@@ -48,7 +48,7 @@ view ShoppersScreen(edit search: Text = "") at "/shoppers" in Shell {
         for i, notice in @back_on key i {
           <li>
             <Icon name={icons.circle_check} class="success"/>
-            <div>"Shoppers can {notice.shoppers_cannot} again"</div>
+            <div>{heading(notice)}</div>
             if notice.outlook is :back_on(at) {
               <small class="muted">{locale.date_time(at)}</small>
             }
@@ -68,10 +68,15 @@ view ShoppersScreen(edit search: Text = "") at "/shoppers" in Shell {
   }
 }
 
-fn matching(notices: [ShownNotice], search: Str) -> List<ShownNotice> {
+fn heading(notice: ShownNotice) -> Text {
+  if notice.outlook is :back_on(_) { return "Shoppers can {notice.shoppers_cannot} again" }
+  "Can't {notice.shoppers_cannot}"
+}
+
+fn matching(notices: [ShownNotice], typed: Str) -> List<ShownNotice> {
+  search = searching.shortened(typed)
   notices.filter(notice => {
-    text: Text = "{notice.area.label} {notice.shoppers_cannot} {notice.advice}"
-    search.words().all(word => text_search.contains(text, word))
+    searching.matches("{notice.area.label} {heading(notice)} {notice.advice}", search)
   })
 }
 
@@ -86,7 +91,7 @@ view NoticeCard(notice: ShownNotice) {
 
   <li class="card">
     <p class="area muted"><AreaIcon area={notice.area}/>{notice.area.label}</p>
-    <h3>"Can't {notice.shoppers_cannot}"</h3>
+    <h3>{heading(notice)}</h3>
     if not notice.advice.is_blank() {
       <div class="advice">
         <p class="prose">{notice.advice}</p>
