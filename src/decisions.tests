@@ -2,7 +2,7 @@
 import calls { Edit }
 import tasks
 import test_tabs { css, role, wait }
-import server/scenarios
+import server/scenarios { TestClient }
 import ./account { signed_in }
 import ./helpers {
   close_problem, decide, deciding, engineer, left_over_measure, open_problem, record_measure,
@@ -13,6 +13,7 @@ import ./measures { MeasureDetails }
 import ./people { invited }
 import ./board
 import ./problems
+import ./rows { Notice }
 import ../share/standing { Standing }
 import ./shoppers
 
@@ -210,6 +211,28 @@ test "someone who is about to confirm is stopped when a problem is reopened"
     for _ in 0..2 { tab.click("Yes, it's back") }
     expect tab.has_text(css("dialog"), "“Hid PayPal” is still needed.")
     expect summary(ann, id).standing == :needed
+  })
+}
+
+fn reword(who: TestClient, id: Str, shoppers_cannot: Str) {
+  details = who.send(Server.measures.one(id)).details
+  reworded = MeasureDetails { ..details, notice: Notice { shoppers_cannot } }
+  _ = who.send(Server.measures.update(id, Edit.of(details, reworded)))
+}
+
+test "the lead doesn't make permanent a change that came in just before they chose to"
+    with scenarios, test_tabs {
+  play(() => {
+    ann = engineer("ann")
+    id = left_over_measure(ann, "Hid PayPal", shoppers_cannot: "use PayPal Credit")
+    tab = signed_in("lead").open_tab("/board")
+    tab.click("More for Hid PayPal")
+    reword(ann, id, "pay with PayPal at all")
+    wait(2s)
+    tab.click("Make permanent")
+    tab.type("Why is it staying?", "Nobody used Credit.")
+    tab.click("Make it permanent")
+    expect summary(ann, id).standing == :left_over
   })
 }
 
