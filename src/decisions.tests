@@ -236,6 +236,37 @@ test "the lead doesn't make permanent a change that came in just before they cho
   })
 }
 
+test "each step's dialog stops once for a colleague's change, from before it opened or after"
+    with scenarios, test_tabs {
+  play(() => {
+    (ann, lead) = (engineer("ann"), signed_in("lead"))
+    id = left_over_measure(ann, "It", shoppers_cannot: "use PayPal Credit")
+    (first_step, button, accept, outcome) = each(
+      (Step.mark_ready, "Confirm put back: It", "Yes, it's back", Standing.put_back),
+      (Step.mark_ready, "Make permanent", "Make it permanent", Standing.permanent),
+      (Step.mark_ready, "Withdraw", "Withdraw it", Standing.withdrawn),
+      (Step.withdraw, "Return to the board: It", "Return it", Standing.left_over),
+    )
+    (changes_before, changes_after) = each((true, false), (false, true), (true, true))
+    decide(ann, id, first_step)
+    tab = lead.open_tab("/measures/{id}")
+
+    if changes_before { reword(ann, id, "pay with PayPal") }
+    wait(2s)
+    if not tab.is_visible(button) { tab.click("More for It") }
+    tab.click(button)
+    tab.type(css("dialog textarea"), "Because.")
+    if changes_after { reword(ann, id, "pay at all") }
+    wait(2s)
+
+    tab.click(accept)
+    expect summary(ann, id).standing != outcome and tab.has_text(css("dialog"), "changed")
+    wait(2s)
+    tab.click(accept)
+    expect summary(ann, id).standing == outcome
+  })
+}
+
 test "a step whose reply is lost is taken once" with scenarios, test_tabs {
   play(() => {
     ann = engineer("ann")
