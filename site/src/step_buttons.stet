@@ -26,7 +26,7 @@ pub view StepButtons(measure: Summary, edit question: Question?) {
   // The ready mark is easy to take back, so it goes on and off with no question.
   fn begin(step: Step) {
     if step is not :mark_ready | :unmark {
-      @question = Question { measure, step }
+      @question = Question { measure, seen: @decision.seen, step }
       return
     }
 

@@ -1,13 +1,14 @@
 // Asks before a measure leaves the board or returns to it.
-import calls
+import calls { Seen }
 import widgets/toasts
 import ../../src/decisions { Step }
+import ../../src/history { Version }
 import ../../src/measures
 import ../../src/summaries { Summary }
 import ./forms { FormButtons, FormDialog, TextArea }
 
-// `measure` is as it was when its button was pressed.
-pub data Question { measure: Summary, step: Step }
+// `measure` and `seen` are as they were when its button was pressed.
+pub data Question { measure: Summary, seen: Seen<Version>, step: Step }
 
 // `for_support` is only shown for a measure that shoppers notice.
 data Wording {
@@ -60,14 +61,17 @@ fn wording_of(step: Step) -> Wording {
 pub view StepDialog(question: Question, on.close) {
   live latest = Server.measures.one(question.measure.id)
   live measure = @latest?.summary else question.measure
-  live decision = calls.deciding_on(@measure.version)
   live wording = wording_of(question.step)
+
+  // The button's Seen knows of a change from before this opened, and this one's of any since.
+  live decision = calls.deciding_on(@measure.version)
+  live seen = if @measure.version == question.seen.value { question.seen } else { @decision.seen }
 
   <FormDialog title={@wording.title} on.close={on.close()}>
     <form
       on.submit={
         done: Text = "{@wording.done}: {@measure.title}"
-        await Server.decisions.take_step(@decision.seen, question.step, form)
+        await Server.decisions.take_step(@seen, question.step, form)
         toasts.show(done, kind: :success)
         on.close()
       }
