@@ -21,6 +21,7 @@ The brief is silent on these. Each says what the app does today.
 
 ### Measures
 - Every measure is linked to at least one problem, and that problem exists.
+- A measure only loses a problem when someone unlinks it, which its history shows.
 - A measure is left over only when it's still in place and all of its problems are closed.
 - Its days are counted from the last of those closings, and the one that has lingered longest is listed first.
 - Nobody marks a measure ready to undo, confirms it put back or makes it permanent while one of its problems is open, even from a screen that's out of date.

@@ -102,6 +102,12 @@ pub State is saved_state.Stored {
     kept_history = tx.keeps_rule("history is only added to, in one's own name", is_only_added_to)
     proved require kept_history
 
+    kept_old_links = tx.keeps_rule(
+      "a measure only loses a problem by an unlinking in its history",
+      loses_only_unlinked(before, after),
+    )
+    proved require kept_old_links
+
     kept_steps = tx.keeps_rule(
       "a measure's status changes by a step in its history, in one's own name",
       changes_status_by_steps(before, after, own_stamp),
@@ -187,6 +193,23 @@ fn adds_sound_links(before: State, after: State, own_stamp: Stamp) -> Bool {
       is_old or (link.made == own_stamp and after.problems.has(link.problem_id))
     })
   })
+}
+
+// A measure that lost an open problem unseen would be offered for undoing while it's still needed.
+fn loses_only_unlinked(before: State, after: State) -> Bool {
+  after.measures.all_changes(before.measures, (id, was, is_now) => {
+    (some(earlier), some(measure)) = (was, is_now) else return true
+    earlier.links.all(link => {
+      measure.links.has(link) or adds_event(before, after, id, :unlinked(link.problem_id))
+    })
+  })
+}
+
+fn adds_event(before: State, after: State, id: Str, event: Event) -> Bool {
+  not after.history.all_changes(
+    before.history,
+    (key, _, entry) => key.0 != id or entry?.event != event,
+  )
 }
 
 fn decides_only_left_over(before: State, after: State) -> Bool {

@@ -151,13 +151,23 @@ test "a new link is to a problem that exists, and in one's own name" {
 
 // This one is for a link that another release saved.
 test "a measure's problems exist" {
-  expect broken_by_saving(:engineer, "dangling", measure(["open"])) == ""
+  expect broken_by_dropping("dangling", ["open"], :unlinked("lost")) == ""
   expect broken_by_saving(:engineer, "dangling", measure(["open", "lost"]))
     == "a measure's problems exist"
 }
 
 fn broken_by_saving(role: Role, id: Str, forced: Measure) -> Text {
   broken_rule(role, db => force_measure(edit db, id, forced))
+}
+
+fn broken_by_dropping(id: Str, problems_left: List<Text>, event: Event) -> Text {
+  broken_rule(:engineer, db => force_measure(edit db, id, measure(problems_left), event: event))
+}
+
+test "a measure only loses a problem by an unlinking in its history" {
+  event = each(Event.edited, Event.linked(["closed"]), Event.unlinked("closed"))
+  expect broken_by_dropping("needed", ["closed"], event)
+    == "a measure only loses a problem by an unlinking in its history"
 }
 
 test "only the lead makes a measure permanent, or changes one that is" {
@@ -191,7 +201,7 @@ test "a problem or a measure is recorded in one's own name, which never changes"
 
 test "a measure's links only change while it's on the board" {
   rule = "a measure's links only change while it's on the board"
-  expect broken_by_saving(:engineer, "needed", measure(["closed"])) == ""
+  expect broken_by_dropping("needed", ["closed"], :unlinked("open")) == ""
   expect broken_by_saving(:lead, "needed", measure(["closed"], :permanent)) == rule
 
   (id, status) = each(
