@@ -9,12 +9,25 @@ import ./state { Engineer, State }
 // time.
 pub data Choice { problem_ids: List<Text>, new_problem: Title? = none }
 
+// Whether the links have each problem that was picked.
+pub spec fn Choice.is_among(self, links: [Link]) -> Bool {
+  every id in @problem_ids {
+    any link in links { link.problem_id == id }
+  }
+}
+
 // Returns a link to each chosen problem. If one is new, this records it as beginning at `began`.
 pub fn make(edit db: State, edit tx: Tx, choice: Choice, began: Moment?) -> List<Link> {
+  claim if succeeds { result.size >= 1 and choice.is_among(result) }
+
   engineer = Engineer.changing(tx)
   made = Stamp { user_id: engineer.id, at: tx.now }
   var links = List<Link>()
-  for problem_id in choice.problem_ids {
+  for done, problem_id in choice.problem_ids {
+    invariant every i in 0..done {
+      any link in links { link.problem_id == choice.problem_ids[i] }
+    }
+
     invariant every link in links { link.made == made and db.has_problem(link.problem_id) }
 
     _ = db.problem(engineer, problem_id)
@@ -38,6 +51,10 @@ pub fn make(edit db: State, edit tx: Tx, choice: Choice, began: Moment?) -> List
 
 // This takes no Seen, since another reason for a measure is true whatever else has changed.
 export mutation add(edit db: State, edit tx: Tx, id: Text, choice: Choice) {
+  claim if succeeds {
+    db.saved_measure(id) is some(saved) and choice.is_among(saved.links)
+  }
+
   var measure = db.measure_to_link(Engineer.changing(tx), id)
   added =
     make(edit db, edit tx, choice, none).filter(link => not measure.is_linked_to(link.problem_id))

@@ -75,6 +75,12 @@ export mutation record(
   details: MeasureDetails,
   choice: links.Choice,
 ) -> Text {
+  claim if succeeds {
+    db.saved_measure(result) is some(saved)
+      and saved.details == details
+      and choice.is_among(saved.links)
+  }
+
   recorded = Stamp { user_id: Engineer.changing(tx).id, at: tx.now }
   dates.check_past(details.since, tx.now, "since")
   measure = Measure {

@@ -10,6 +10,9 @@ pub table Role.rank(self) -> Int {
   :lead     => 5
 }
 
+// The rules go by rank, so with two the same, "only the lead" would let an engineer in.
+claim Role.support.rank() < Role.engineer.rank() < Role.lead.rank()
+
 pub fn with_rank(rank: Int) -> Role {
   if rank >= Role.lead.rank() { return :lead }
   if rank >= Role.engineer.rank() { :engineer } else { :support }
