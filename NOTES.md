@@ -8,6 +8,11 @@ The brief is silent on these. Each says what the app does today.
 - **What is a day?** A whole 24 hours since the last closing, so everyone sees the same number in any time zone.
 - **What about a measure that was recorded by mistake, or lifted while its problem was still open?** Whoever recorded it, or the lead, withdraws it and says why. Otherwise support would go on telling shoppers something false. It never counts as put back.
 - **Is there only one lead?** There's one at first. A lead may appoint another, for a holiday or a handover, and either can then demote the other.
+- **May an engineer unlink an open problem that a colleague linked?** Yes, after a warning, and the history shows it. They can then mark the measure ready, which gets round the brief's refusal. The alternative is to leave that to whoever linked it and the lead.
+- **May an engineer withdraw their own measure once it's left over?** Yes, with a reason. If it's really still in place, it has then left the board and support's page for good, without the lead. The alternative is that only the lead withdraws a left-over measure.
+- **Should history say what an edit changed?** It says only "edited it", and the old text is gone. That includes switching off a notice, after which support isn't told of a measure that's still in place. The alternative is to keep each earlier version.
+- **Should a lead's unused invitations end when they're disabled or demoted?** They stay good for their week, even one for a new lead, so a leaver could come back by one. People lists them, and another lead can cancel them. The alternative is to cancel them automatically.
+- **May a measure's start be edited to after it was put back?** Yes, and it still counts as put back. The alternative is to refuse that, as for a problem that would begin after its closing.
 
 ## Rules that always hold
 
@@ -42,8 +47,9 @@ The brief is silent on these. Each says what the app does today.
 - A measure that's marked ready is still left over, and its days go on counting.
 - Of measures that have the same last closing, the one that was recorded first is listed first.
 - Any engineer can take a ready mark off, unlink a problem other than the last, or return a measure that was put back or withdrawn to the board. The same engineer may mark a measure ready and confirm it.
+- Support's search and the problem picker find what has all the typed words, in any order. They use the first 700 bytes.
 - A form is stopped while its problem picker has words that were typed but not picked.
 - Making a measure permanent or withdrawing it takes a reason.
-- A decision is refused if its measure or problem has changed since it was shown. A new note doesn't count as a change.
+- A step is refused if its measure has changed since it was shown, and a closing or a reopening if its problem has. A new note doesn't count as a change, and a change to a problem doesn't count as one to its measures.
 - Support sees permanent measures under "Not coming back". They see one that was put back for a week, unless another measure with the same wording is still in place or permanent. Case, extra spaces and invisible characters don't count.
-- Anyone can change their own name, and history shows people's present names. A lead whom ADMIN_EMAIL adds starts out as "Lead", or "Lead 2" and so on if that's taken.
+- Anyone can change their own name, and history shows people's present names. A lead whom ADMIN_EMAIL adds starts out as "Lead", or "Lead 2" and so on if that's taken. Letters of different alphabets count as different, even if they look alike.

@@ -11,15 +11,16 @@ Open http://127.0.0.1:8081, and sign in with those as the lead. Invite the other
 
 **No mutation can break these,** including one that's added later (src/rules.stet). Each is also checked on every save.
 - Only a lead makes a measure permanent, changes one that is, withdraws someone else's, or sets someone else's name. Support changes nothing on the board.
+- Nobody is given a name that matches someone else's. Which texts match is only tested.
 - A problem or a measure is recorded in one's own name, and its recorder never changes. Each new link and each decision is in one's own name too.
 - A measure isn't marked ready, put back or made permanent while one of its problems is open, and one that's marked ready never has an open problem.
 - A measure is marked ready before it's put back. Making it permanent or withdrawing it takes a reason.
-- A measure's links are fixed once it has left the board, and a new link is to a problem that exists.
+- A measure has at least one problem, and only loses one by an unlinking that its history shows. Its links are fixed once it has left the board, and a new link is to a problem that exists.
 - A measure's status only changes by a step that its history shows, or when a ready mark is taken off.
 - No problem is closed at a time that hasn't come, or before it began. A closing's time only changes by reopening the problem and closing it again, and the history shows both.
 - No problem or measure is deleted. Each change to one adds to its history, with the account that made it and the time, and no entry is ever changed or removed.
 
-These are about changes. Of rows that another release saved, a start only checks that their problems exist and that no ready measure has an open one. That a measure has at least one problem is checked on every save, and isn't proved.
+These are about changes. Of rows that another release saved, a start only checks that their problems exist and that no ready measure has an open one.
 
 **What the board is sent** (`board.current`):
 - Its left-over list has exactly the measures that are in place with all their problems closed, each once. The others that are in place are listed as still needed.
@@ -28,11 +29,12 @@ These are about changes. Of rows that another release saved, a start only checks
 
 **What support is sent** (`shoppers.limits`):
 - Every measure that has a notice and is in place or permanent, however old, with the wording and advice that were written for it.
-- Something is listed as back on exactly when it was put back in the last week, and no measure with the same wording is in place or permanent.
+- Something is listed as back on exactly when it was put back in the last week, and no measure whose wording matches is in place or permanent.
 - Nothing else about the board. Take two boards that agree on what support may know, which is `known_to_support` in src/notices.stet. Each query of the board gives support the same reply or refusal on both, and each mutation the same refusal. This covers only the exports that src/privacy.stet lists. It says nothing of timing, or of a mutation that copies a secret into a notice. Support's open page may also be able to tell when something was saved.
 
-**Deciding:**
-- A step, a closing or a reopening is refused if its record has changed since it was shown. A step or a closing that's accepted saves the status or the time that was asked for.
+**Linking and deciding:**
+- If recording or linking a measure is accepted, the measure has every existing problem that the page sent.
+- A step, a closing or a reopening is refused if its record has changed since the version that the page sends. A step or a closing that's accepted saves the status or the time that was asked for.
 - The table of steps lets any engineer mark a left-over measure ready and put it back, and lets a lead make it permanent, or return any measure to the board.
 
 ## What's only tested
@@ -40,10 +42,13 @@ These are about changes. Of rows that another release saved, a start only checks
 - That no mutation copies a secret to support. src/access.tests varies every text that they may not read, on measures of each standing, and adds a measure that shoppers don't notice.
 - That visitors and people who have left are refused, and support too outside their page. That test finds each route by itself, so it covers new ones.
 - The days in the Measures table and on a problem's page, the order of support's lists, and unlinking or editing from an out-of-date screen.
+- That names and wordings match when they differ only in case, spacing or invisible characters, and not otherwise. The proofs and the code share src/reading.stet for this.
+- That a newly named problem is linked, that the page sends the problems and the version that it showed, and that a search finds what's shown.
+- The problems, buttons and wording for shoppers that are sent with each measure on the board.
 - All that the page shows, the wording of refusals and of history, and accounts and invitations.
 - People acting at once, lost replies and crashes.
 
-Run them with `stet test --thorough --scripts`. The app can't see the store itself, so it takes an engineer's word that something was put back.
+Run them with `stet test --thorough --scripts`, which needs Chromium. The app can't see the store itself, so it takes an engineer's word that something was put back.
 
 ## Finding your way
 - src/ is the server. Start with rows.stet for the data, steps.stet for a measure's life, rules.stet, and access.stet. After changing a saved type, run `stet accept`.
