@@ -136,3 +136,40 @@ test "an invisible character doesn't let an engineer take the lead's name" with 
       and e.message == "Someone else goes by that name."
   })
 }
+
+// Returns the code in their link.
+fn send_invitation(lead: TestClient, name: Str, role: Role) -> Text {
+  since = checkpoint()
+  lead.send(Server.people.invite(name, "{name}@example.com", role))
+  mailed_code(name, since)
+}
+
+fn accept(code: Str) {
+  anonymous().send(Server.reset.set_password(code, "a-password"))
+}
+
+test "disabling or demoting a lead cancels the unused invitations that they sent last"
+    with scenarios {
+  play(() => {
+    ((kim, kim_id), lead) = (invited("kim", :lead), signed_in("lead"))
+    lees_code = send_invitation(kim, "lee", :lead)
+    accept(send_invitation(kim, "mo", :engineer))
+    _ = send_invitation(kim, "pat", :support)
+    pats_code = send_invitation(lead, "pat", :support)
+
+    (removing, restoring) = each(
+      (Server.people.set_disabled(kim_id, true), Server.people.set_disabled(kim_id, false)),
+      (Server.people.set_role(kim_id, :engineer), Server.people.set_role(kim_id, :lead)),
+    )
+    lead.send(removing)
+    expect accept(lees_code) fails e and e.code == "bad-link"
+    expect names_listed_for(lead) == ["Lead", "kim", "mo", "pat"]
+    expect signed_in("mo").send(Server.account.me()).role is :engineer
+    accept(pats_code)
+
+    lead.send(restoring)
+    expect accept(lees_code) fails f and f.code == "bad-link"
+    accept(send_invitation(lead, "lee", :support))
+    expect signed_in("lee").send(Server.account.me()).role is :support
+  })
+}
