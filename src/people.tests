@@ -18,7 +18,7 @@ pub fn invited(name: Str, role: Role = :support) -> (TestClient, Text) {
   (signed_in(name), id_of(lead, name))
 }
 
-fn id_of(lead: TestClient, name: Str) -> Text {
+pub fn id_of(lead: TestClient, name: Str) -> Text {
   everyone = lead.send(Server.people.list())
   copy (everyone.first_where(it => it.email == "{name.lower_ascii()}@example.com")
     else panic("not listed")).id
@@ -97,7 +97,7 @@ test "an invitation is canceled, but not once it's accepted, so history keeps it
   })
 }
 
-fn names_listed_for(lead: TestClient) -> List<Text> {
+pub fn names_listed_for(lead: TestClient) -> List<Text> {
   lead.send(Server.people.list()).map(person => person.name)
 }
 
@@ -138,13 +138,13 @@ test "an invisible character doesn't let an engineer take the lead's name" with 
 }
 
 // Returns the code in their link.
-fn send_invitation(lead: TestClient, name: Str, role: Role) -> Text {
+pub fn send_invitation(lead: TestClient, name: Str, role: Role) -> Text {
   since = checkpoint()
   lead.send(Server.people.invite(name, "{name}@example.com", role))
   mailed_code(name, since)
 }
 
-fn accept(code: Str) {
+pub fn accept(code: Str) {
   anonymous().send(Server.reset.set_password(code, "a-password"))
 }
 
