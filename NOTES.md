@@ -5,13 +5,13 @@ Each says what the app does today.
 
 - **May an engineer reopen a left-over measure's problem, or link an open one, and then withdraw the measure?** Yes, if they recorded it, since it's then no longer left over. So they can still take it off the board without the lead, in two steps that the history shows. The alternative is that only a lead withdraws a measure that has ever been left over.
 - **May an engineer close a problem that a colleague linked, unlink it, and reopen it?** Yes, since any engineer may do each of those, and the history shows all three. The alternative is that only whoever linked it, or a lead, unlinks even a closed problem.
-- **Should a lead's unused invitations end when they're disabled or demoted?** They stay good for their week, even one for a new lead, so a leaver could come back by one. People lists them, and another lead can cancel them. The alternative is to cancel them automatically.
 - **May a measure's start be edited to after it was put back?** Yes, and it still counts as put back. The alternative is to refuse that, as for a problem that would begin after its closing.
 
 ## Rules that always hold
 
 ### Who may see and do what
 - Nobody gets in without an invitation from the lead, and a visitor sees nothing.
+- Disabling or demoting a lead cancels all their unused invitations at once, and enabling or promoting them again revives none. An invitation belongs to whoever sent it last, and people who have accepted stay. README.md has the exception for old invitations.
 - **Support** sees what shoppers can't do, since when, what to tell them, and whether the cause is over. They never see a problem, a measure's own title, how to undo it, or its history, and they change nothing.
 - **Engineers** see the whole board. They record problems and measures, link them, close and reopen problems, mark a measure ready to undo, and confirm that it's been put back.
 - **The lead** does all that an engineer does, and also invites people and gives out roles. There's one at first. A lead may appoint another, and either can then demote the other.

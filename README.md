@@ -4,7 +4,9 @@ A checkout team's board of temporary workarounds. Engineers record each measure 
 
     ADMIN_EMAIL=you@example.com ADMIN_PASSWORD=… stet run --watch
 
-Open http://127.0.0.1:8081, and sign in with those as the lead. Invite the others from People. `stet run` prints their mail, and needs Node 22.15 or later. A lead can demote or disable any other lead.
+Open http://127.0.0.1:8081, and sign in with those as the lead. Invite the others from People. `stet run` prints their mail, and needs Node 22.15 or later. A lead can demote or disable any other lead, which cancels that lead's unused invitations.
+
+Invitations that were sent before the app recorded their senders are left alone, and stay good for their week. So if a lead leaves soon after this upgrade, cancel theirs by hand on People. Sending one again makes it the sender's.
 
 ## What's proved
 `stet prove` shows all of these. It takes Stet's store and sign-in on trust, and says nothing of a call that panics.

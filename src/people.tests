@@ -1,4 +1,5 @@
 import calls { Edit }
+import tasks
 import test_tabs { open_tab, wait }
 import server/scenarios { TestClient, anonymous, checkpoint, consistently, kill, start }
 import ./account { mailed_code, signed_in }
@@ -171,5 +172,20 @@ test "disabling or demoting a lead cancels the unused invitations that they sent
     expect accept(lees_code) fails f and f.code == "bad-link"
     accept(send_invitation(lead, "lee", :support))
     expect signed_in("lee").send(Server.account.me()).role is :support
+  })
+}
+
+test "whoever wins a race to invite and to remove the inviter, no invitation is left"
+    with scenarios {
+  play(() => {
+    ((kim, kim_id), lead) = (invited("kim", :lead), signed_in("lead"))
+    removing =
+      each(Server.people.set_disabled(kim_id, true), Server.people.set_role(kim_id, :support))
+    racers = [(kim, Server.people.invite("lee", "lee@example.com", :lead)), (copy lead, removing)]
+    first = each(0..2)
+    replies =
+      tasks.map_index(2, i => racers[(first + i) % 2].0.post_call(racers[(first + i) % 2].1))
+    expect replies[1 - first].status() == 200 and replies[first].status() is 200 | 401 | 403
+    expect names_listed_for(lead) == ["Lead", "kim"]
   })
 }

@@ -9,7 +9,7 @@ pub State is saved_state.Stored {
 
   fn rules(before: State, after: State, edit tx: saved_state.Tx) {
     // A new table won't compile until it's listed here, as a reminder to give it rules.
-    State { names, problems, measures, history } = after
+    State { names, invited_by, problems, measures, history } = after
     is_lead = tx.role >= Role.lead.rank()
     own_stamp = Stamp { user_id: tx.user_id, at: tx.now }
 
@@ -22,6 +22,17 @@ pub State is saved_state.Stored {
       gives_distinct_names(before, after),
     )
     proved require kept_apart
+
+    only_own_invitations =
+      invited_by.all_new_values(before.invited_by, sender => sender, sender => sender == tx.user_id)
+    kept_senders = tx.keeps_rule("an invitation is sent in one's own name", only_own_invitations)
+    proved require kept_senders
+
+    // This one is only tested, since a rule can't see the accounts as they were before the change.
+    tx.guard_rule(
+      "an unused invitation's sender is still a lead",
+      has_no_orphaned_invitation(after, tx.members),
+    )
 
     is_board_unchanged = problems.all_changes(before.problems, (_, _, _) => false)
       and measures.all_changes(before.measures, (_, _, _) => false)
@@ -150,6 +161,16 @@ fn gives_distinct_names(before: State, after: State) -> Bool {
     was == name or after.names.all()
       .to_list()
       .all(((other_id, other)) => { other_id == id or reading.key(other) != reading.key(name) })
+  })
+}
+
+// This reads every row, since a rule isn't told which accounts have changed.
+fn has_no_orphaned_invitation(db: State, accounts: members.Members) -> Bool {
+  db.invited_by.all().to_list().all(((id, sender_id)) => {
+    accounts.get(id)?.invited != true
+      or (accounts.get(sender_id) is some(sender)
+        and sender.role >= Role.lead.rank()
+        and not sender.disabled)
   })
 }
 

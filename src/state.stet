@@ -17,10 +17,15 @@ import ./rows {
 }
 import ./steps { Decider }
 
-// All but the names are private to this module, so an export can only reach them by access.stet.
+// The board's tables are private to this module, so an export can only reach them by access.stet.
 pub type State {
   // By user id. Show these to others, and not email addresses.
   pub names: store.Table<Text, UserName> = store.Table(),
+
+  // The id of the lead who last sent each person's invitation, by that person's own. Someone who
+  // was invited before this table was added has no row.
+  pub invited_by: store.Table<Text, Text> = store.Table(),
+
   problems: store.Table<Text, Problem> = store.Table(),  // by id
   measures: store.Table<Text, Measure> = store.Table(),  // by id
 

@@ -84,6 +84,33 @@ test "nobody is given a name that reads like someone else's" (disguises: Disguis
   expect broken_rule(:lead, db => db.names.put("cy", disguised("Cy Lee", disguises))) == ""
 }
 
+test "an invitation is sent in one's own name" {
+  expect broken_rule(:lead, db => db.invited_by.put("lee", "ann")) == ""
+  expect broken_rule(:lead, db => db.invited_by.put("lee", "bo"))
+    == "an invitation is sent in one's own name"
+}
+
+test "an unused invitation's sender is still a lead" {
+  var db = State {}, tx = saved_state.fake_tx("ann", now, Role.lead.rank())
+  kim = members.add_account(edit tx, "kim@example.com", members.no_password(), database).id
+  lee = members.add_account(edit tx, "lee@example.com", members.no_password(), database).id
+  db.invited_by.put(lee, kim)
+
+  (role, is_disabled) = (each(Role.all), each(false, true))
+  members.set_role(edit tx, kim, role.rank(), members.allowed_by_app(), database)
+  if is_disabled {
+    members.disable(edit tx, kim, members.allowed_by_app(), database)
+  }
+
+  saved_state.run_rules(db, db, edit tx)
+  expect tx.broken_rule.map(rule => "{rule.text()}")
+    == if role is :lead and not is_disabled {
+      none
+    } else {
+      some(Text("an unused invitation's sender is still a lead"))
+    }
+}
+
 test "support changes nothing on the board" {
   expect broken_rule(:engineer, db => force_problem(edit db, "new", problem())) == ""
   expect broken_rule(:support, db => force_problem(edit db, "new", problem()))
