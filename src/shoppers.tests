@@ -3,7 +3,7 @@ import server/scenarios
 import ./account { signed_in }
 import ./disguises { Disguises, disguised }
 import ./helpers {
-  days, decide, engineer, left_over_measure, open_problem, put_back, record_measure,
+  close_problem, days, decide, engineer, left_over_measure, open_problem, put_back, record_measure,
 }
 import ./links { Choice }
 import ./main { play }
@@ -91,6 +91,29 @@ test "support is told of measures however old they are, with the last one taken 
     ages = [1, 31, 400, 9_000]
     expect tab.texts(css(".off-now h3")) == ages.map(age => "Can't do it for {age} days")
     expect tab.texts(css(".off-now .advice p")) == ages.map(age => "Wait {age} more.")
+  })
+}
+
+test "what was put back most recently comes first, whenever it was taken"
+    with scenarios, test_tabs {
+  play(() => {
+    ann = engineer("ann")
+    problem = open_problem(ann, "Gateway timeouts")
+    close_problem(ann, problem, ago: days(10))
+    ids = [("A", 40), ("B", 20), ("C", 30)].map(((title, age)) => {
+      notice = Notice { shoppers_cannot: "do {title}" }
+      details = MeasureDetails { title, area: :cart, notice, since: Clock.now() - days(age) }
+      ann.send(Server.measures.record(details, Choice { problem_ids: [problem] }))
+    })
+
+    for i in [1, 2, 0] {
+      put_back(ann, ids[i])
+      wait(1m)
+    }
+
+    tab = invited("sam", :support).0.open_tab("/shoppers")
+    expect tab.texts(css(".back-on li div"))
+      == ["Shoppers can do A again", "Shoppers can do C again", "Shoppers can do B again"]
   })
 }
 
