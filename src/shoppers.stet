@@ -25,6 +25,10 @@ export query limits(user: User, db: State, now: Now) -> Limits {
     )
     and is_permutation(result.permanent, known.filter(it => it.outlook is :permanent))
   claim succeeds and is_permutation(result.back_on, known.filter(it => is_news(it, known, now)))
+  claim succeeds
+    and is_newest_first(result.off_now)
+    and is_newest_first(result.permanent)
+    and is_newest_first(result.back_on)
 
   notices = db.notices(user).sorted_by(notice => notice.since).reversed()
   proof filter_same(notices, it => is_news(it, notices, now), it => is_news(it, known, now))
@@ -53,6 +57,15 @@ fn is_recent(notice: ShownNotice, now: Moment) -> Bool {
 }
 
 fn wording(notice: ShownNotice) -> Text { reading.key(notice.shoppers_cannot) }
+
+// Whether the times that the page shows beside these go from the latest to the earliest.
+spec fn is_newest_first(listed: [ShownNotice]) -> Bool {
+  every i in 1..listed.size { shown_time(listed[i - 1]) >= shown_time(listed[i]) }
+}
+
+spec fn shown_time(notice: ShownNotice) -> Moment {
+  if notice.outlook is :back_on(at) { at } else { notice.since }
+}
 
 // Whether it was put back less than a week ago, and no measure with the same wording remains.
 spec fn is_news(notice: ShownNotice, known: [ShownNotice], now: Moment) -> Bool {
