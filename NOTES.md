@@ -51,4 +51,5 @@ Each says what the app does today.
 - The history's entry for an edit shows each field that changed, and no other, with its whole value before and after. It says when support's notice was switched on or off. Long texts are folded away until they're opened. Saving with nothing changed adds no entry, and entries from before edits were kept read only "edited it".
 - A step is refused if its measure has changed since it was shown, and a closing or a reopening if its problem has. A new note doesn't count as a change, and a change to a problem doesn't count as one to its measures.
 - Support sees permanent measures under "Not coming back". They see one that was put back for a week, unless another measure with the same wording is still in place or permanent. Case, extra spaces and invisible characters don't count.
+- "Switched back on in the last week" has the last to be put back first. Support's other lists have the last taken first.
 - Anyone can change their own name, and history shows people's present names. A lead whom ADMIN_EMAIL adds starts out as "Lead", or "Lead 2" and so on if that's taken. Letters of different alphabets count as different, even if they look alike.

@@ -32,6 +32,7 @@ These are about changes. Of rows that another release saved, a start only checks
 **What support is sent** (`shoppers.limits`):
 - Every measure that has a notice and is in place or permanent, however old, with the wording and advice that were written for it.
 - Something is listed as back on exactly when it was put back in the last week, and no measure whose wording matches is in place or permanent.
+- What's back on comes with the last to be put back first, and the other lists with the last taken first.
 - Nothing else about the board. Take two boards that agree on what support may know, which is `known_to_support` in src/notices.stet. Each query of the board gives support the same reply or refusal on both, and each mutation the same refusal. This covers only the exports that src/privacy.stet lists. It says nothing of timing, or of a mutation that copies a secret into a notice. Support's open page may also be able to tell when something was saved.
 
 **Linking and deciding:**
@@ -43,7 +44,7 @@ These are about changes. Of rows that another release saved, a start only checks
 - That a valid change is accepted. src/story.tests plays generated stories of two engineers, the lead and support, who close, reopen, link, unlink, edit, decide and add notes, from fresh screens and old ones. It compares each answer, the board and support's lists with the plain model in src/model.tests.
 - That no mutation copies a secret to support. src/access.tests varies every text that they may not read, on measures of each standing, and adds a measure that shoppers don't notice.
 - That visitors and people who have left are refused, and support too outside their page. That test finds each route by itself, so it covers new ones.
-- The days in the Measures table and on a problem's page, the order of support's lists, and unlinking or editing from an out-of-date screen.
+- The days in the Measures table and on a problem's page, and unlinking or editing from an out-of-date screen.
 - That names and wordings match when they differ only in case, spacing or invisible characters, and not otherwise. The proofs and the code share src/reading.stet for this.
 - That a newly named problem is linked, that the page sends the problems and the version that it showed, and that a search finds what's shown.
 - The problems, buttons and wording for shoppers that are sent with each measure on the board.

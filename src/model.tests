@@ -25,6 +25,7 @@ pub data Model {
   hour: Int = 0,
   problems: List<ModelProblem> = [],
   measures: List<ModelMeasure> = [],
+  last_decided_first: List<Int> = [],
 }
 
 pub fn ModelMeasure.is_in_place(self) -> Bool { @status is :in_place | :ready }
@@ -110,6 +111,8 @@ pub fn Model.take_step(edit self, seen: Model, who: Who, measure: Int, step: Ste
   status = @after_step(who, @measures[measure], step) else return false
   @measures[measure].status = status
   @measures[measure].decided_at = @hour
+  @last_decided_first.retain(other => other != measure)
+  @last_decided_first.insert(0, measure)
   @measures[measure].changed_by(who)
   true
 }

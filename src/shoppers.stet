@@ -15,7 +15,7 @@ pub data Limits {
 // Shoppers go on asking about something for a while after it's back.
 const one_week = 168h
 
-// Each list has the newest first.
+// What's back on has the last to be put back first, and the other lists have the last taken first.
 export query limits(user: User, db: State, now: Now) -> Limits {
   spec known = db.known_to_support()
   claim succeeds
@@ -35,7 +35,7 @@ export query limits(user: User, db: State, now: Now) -> Limits {
   Limits {
     off_now: notices.filter(notice => notice.outlook is :problem_open | :cause_over),
     permanent: notices.filter(notice => notice.outlook is :permanent),
-    back_on: newly_back(notices, now),
+    back_on: last_back_first(newly_back(notices, now)),
   }
 }
 
@@ -50,6 +50,16 @@ fn newly_back(notices: [ShownNotice], now: Moment) -> List<ShownNotice> {
     it => is_recent(it, now) and not still_off.has(wording(it)),
   )
   notices.filter(notice => is_recent(notice, now) and not still_off.has(wording(notice)))
+}
+
+fn last_back_first(back: [ShownNotice]) -> List<ShownNotice> {
+  proved require every notice in back { notice.outlook is :back_on(_) }
+  claim is_permutation(result, back) and is_newest_first(result)
+
+  back.sorted_by(notice => {
+    :back_on(at) = notice.outlook else panic("each is back on")
+    -at.micros()
+  })
 }
 
 fn is_recent(notice: ShownNotice, now: Moment) -> Bool {

@@ -179,8 +179,11 @@ fn expect_same_for_support(stage: Stage, model: Model) {
     == off_now.map(it => model.is_needed(it))
   expect wordings(limits.permanent)
     == noticed.filter(it => it.status is :permanent).map(it => it.wording)
+  decided = model.last_decided_first.map(i => model.measures[i])
   expect wordings(limits.back_on)
-    == noticed.filter(it => model.is_newly_back(it)).map(it => it.wording)
+    == decided
+      .filter(it => it.wording is not none and model.is_newly_back(it))
+      .map(it => it.wording)
 }
 
 fn wordings(notices: [ShownNotice]) -> List<Wording?> {
