@@ -1,6 +1,8 @@
 import test_tabs { css, role, wait }
 import server/scenarios
-import ./helpers { close_problem, days, engineer, open_problem, put_back, record_measure }
+import ./helpers {
+  close_problem, days, decide, engineer, left_over_measure, open_problem, put_back, record_measure,
+}
 import ./links { Choice }
 import ./main { play }
 import ./sample { busy_team }
@@ -186,5 +188,34 @@ test "a measure can't have been taken at a time that hasn't come" with scenarios
     id = ann.send(Server.measures.record(sound, choice))
     expect ann.send(Server.measures.update(id, Edit.of(sound, early))) fails f
       and f.message == "That time hasn't come yet."
+  })
+}
+
+// A scene starts just after 09:00.
+test "a measure's start isn't edited to after it was put back" with scenarios, test_tabs {
+  play(() => {
+    ann = engineer("ann")
+    id = left_over_measure(ann, "Hid PayPal")
+    wait(1h)
+    put_back(ann, id)
+    wait(1h)
+
+    (tab, start) = (ann.open_tab("/measures/{id}/edit"), "In place since, if not just now")
+    before = ann.send(Server.measures.one(id))
+    tab.type(start, "2027-03-01T10:30")
+    tab.click("Save")
+    expect ann.send(Server.measures.one(id)).history == before.history
+    expect tab.attribute(start, "aria-invalid") == "true"
+    expect tab.is_visible("It can't have started after it was put back.")
+
+    tab.type(start, "2027-03-01T10:00")
+    tab.click("Save")
+    expect tab.is_visible("Payments · Taken Mar 1, 2027, 10:00 AM")
+
+    decide(ann, id, :reinstate)
+    tab.click("Edit")
+    tab.type(start, "2027-03-01T10:30")
+    tab.click("Save")
+    expect tab.is_visible("Payments · Taken Mar 1, 2027, 10:30 AM")
   })
 }
