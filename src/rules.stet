@@ -102,6 +102,12 @@ pub State is saved_state.Stored {
     kept_length = tx.keeps_rule("no problem ends before it began", ends_after_beginning)
     proved require kept_length
 
+    kept_starts = tx.keeps_rule(
+      "a measure's start isn't moved to after it left the board",
+      moves_no_start_past_end(before, after),
+    )
+    proved require kept_starts
+
     kept_rows = tx.keeps_rule("nothing is deleted", deletes_nothing(before, after))
     proved require kept_rows
 
@@ -271,6 +277,17 @@ fn State.are_all_closed(self, links: [Link]) -> Bool {
   links.all(
     link => @problems.get(link.problem_id) is some(problem) and problem.closed_at is not none
   )
+}
+
+// An earlier release may have saved such a start, and that measure can still be changed otherwise.
+fn moves_no_start_past_end(before: State, after: State) -> Bool {
+  after.measures.all_changes(before.measures, (_, was, is_now) => {
+    (some(earlier), some(measure)) = (was, is_now) else return true
+    start = measure.details.since else measure.recorded.at
+    start == (earlier.details.since else earlier.recorded.at)
+      or measure.status is :in_place | :ready
+      or start <= (measure.decision?.stamp.at else start)
+  })
 }
 
 fn deletes_nothing(before: State, after: State) -> Bool {

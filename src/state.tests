@@ -135,6 +135,21 @@ test "no problem ends before it began" {
     == "no problem ends before it began"
 }
 
+test "a measure's start isn't moved to after it left the board" {
+  rule = "a measure's start isn't moved to after it left the board"
+  (id, status, broken) = each(
+    ("put back", Status.put_back, rule),
+    ("permanent", Status.permanent, rule),
+    ("withdrawn", Status.withdrawn, rule),
+    ("ready", Status.ready, ""),
+  )
+  var moved = measure(["closed"], status)
+  moved.details.since = now - 1s
+  expect broken_by_saving(:lead, id, moved) == ""
+  moved.details.since = now + 1s
+  expect broken_by_saving(:lead, id, moved) == broken
+}
+
 test "a closing only changes by closing or reopening, as the problem's history says" {
   rule = "a closing only changes by closing or reopening, as the problem's history says"
   closed_now = problem(closed_at: now)
