@@ -5,7 +5,6 @@ Each says what the app does today.
 
 - **May an engineer reopen a left-over measure's problem, or link an open one, and then withdraw the measure?** Yes, if they recorded it, since it's then no longer left over. So they can still take it off the board without the lead, in two steps that the history shows. The alternative is that only a lead withdraws a measure that has ever been left over.
 - **May an engineer close a problem that a colleague linked, unlink it, and reopen it?** Yes, since any engineer may do each of those, and the history shows all three. The alternative is that only whoever linked it, or a lead, unlinks even a closed problem.
-- **May a measure's start be edited to after it was put back?** Yes, and it still counts as put back. The alternative is to refuse that, as for a problem that would begin after its closing.
 
 ## Rules that always hold
 
@@ -33,6 +32,7 @@ Each says what the app does today.
 
 ### The record
 - No problem is closed at a time that hasn't come yet.
+- No edit moves a measure's start to after it was put back, withdrawn or made permanent. The same moment is allowed, and an edit that leaves the start alone is never refused for this. A blank start means the time that it was recorded.
 - No problem or measure is ever deleted.
 - Every change to one goes in its history, under the name of whoever made it, and history is never rewritten.
 - Nothing written on a problem or a measure is lost by an edit, and support never sees an earlier version.

@@ -20,6 +20,7 @@ Invitations that were sent before the app recorded their senders are left alone,
 - A measure has at least one problem, and only loses one by an unlinking that its history shows. Its links are fixed once it has left the board, and a new link is to a problem that exists.
 - A measure's status only changes by a step that its history shows, or when a ready mark is taken off.
 - No problem is closed at a time that hasn't come, or before it began. A closing's time only changes by reopening the problem and closing it again, and the history shows both.
+- A measure's start isn't moved to after it was put back, withdrawn or made permanent.
 - No problem or measure is deleted. Each change to one adds to its history, with the account that made it and the time, and no entry is ever changed or removed.
 
 These are about changes. Of rows that another release saved, a start only checks that their problems exist and that no ready measure has an open one.

@@ -1,6 +1,6 @@
 // What the scenes share. Each of these makes the calls that the page would, from an up-to-date
 // screen.
-import calls { ExportCall, Seen }
+import calls { Edit, ExportCall, Seen }
 import server/scenarios { TestClient }
 import ./decisions { Step }
 import ./links { Choice }
@@ -46,6 +46,13 @@ pub fn left_over_measure(who: TestClient, title: Str, shoppers_cannot: Str = "")
   id = record_measure(who, title, [problem], shoppers_cannot: shoppers_cannot)
   close_problem(who, problem, ago: days(3))
   id
+}
+
+pub fn edit_measure(who: TestClient, id: Str, change: fn(edit MeasureDetails)) {
+  saved = who.send(Server.measures.one(id)).details
+  var edited = copy saved
+  change(edit edited)
+  _ = who.send(Server.measures.update(id, Edit.of(saved, edited)))
 }
 
 pub fn summary(who: TestClient, id: Str) -> Summary { who.send(Server.measures.one(id)).summary }

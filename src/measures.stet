@@ -103,7 +103,24 @@ export mutation update(
   if details == measure.details { return details }
 
   dates.check_past(details.since, tx.now, "since")
+  old_start = measure.in_place_since()
   measure.details = details
+  if measure.in_place_since() != old_start { check_start(measure) }
+
   db.save_measure(edit tx, id, measure, :edited)
   details
+}
+
+// Refuses a start that's after the measure left the board.
+fn check_start(measure: Measure) {
+  ending = match measure.status {
+    :in_place | :ready => return
+    :put_back => "put back"
+    :permanent => "made permanent"
+    :withdrawn => "withdrawn"
+  }
+
+  if measure.decision is some(decision) and measure.in_place_since() > decision.stamp.at {
+    fail calls.invalid("It can't have started after it was {ending}.", field: "since")
+  }
 }

@@ -1,10 +1,13 @@
 import test_tabs { css, role, wait }
-import server/scenarios
+import server/scenarios { move_clock }
+import ./account { signed_in }
 import ./helpers {
   close_problem, days, decide, engineer, left_over_measure, open_problem, put_back, record_measure,
+  summary, edit_measure,
 }
 import ./links { Choice }
 import ./main { play }
+import ./rows { Step }
 import ./sample { busy_team }
 import ./problems
 import ./board
@@ -217,5 +220,59 @@ test "a measure's start isn't edited to after it was put back" with scenarios, t
     tab.type(start, "2027-03-01T10:30")
     tab.click("Save")
     expect tab.is_visible("Payments · Taken Mar 1, 2027, 10:30 AM")
+  })
+}
+
+test "a measure may start at the very moment that it left the board, and no later"
+    with test_tabs, scenarios {
+  play(() => {
+    lead = signed_in("lead")
+    id = left_over_measure(lead, "Hid PayPal")
+    decide(lead, id, :mark_ready)
+    wait(1h)
+    edit_measure(lead, id, it => it.since = Clock.now() - 1m)
+
+    (step, ending) = each(
+      (Step.put_back, "put back"),
+      (Step.withdraw, "withdrawn"),
+      (Step.make_permanent, "made permanent"),
+    )
+    decide(lead, id, step)
+    ended = summary(lead, id).decided?.at else panic("it was decided")
+    wait(1h)
+    expect edit_measure(lead, id, it => it.since = ended + 1ms) fails e
+      and e.message == "It can't have started after it was {ending}."
+    edit_measure(lead, id, it => it.since = ended)
+    expect summary(lead, id).in_place_since == ended
+  })
+}
+
+// Setting the clock back makes a row like those that an earlier release let people save.
+test "a measure that already starts after it ended can be edited, if its start is left alone"
+    with scenarios, test_tabs {
+  play(() => {
+    ann = engineer("ann")
+    id = left_over_measure(ann, "Hid PayPal")
+    recorded = summary(ann, id).in_place_since
+    move_clock(-1h)
+    put_back(ann, id)
+    move_clock(2h)
+    edit_measure(ann, id, it => it.title = "Hid the PayPal button")
+    edit_measure(ann, id, it => it.since = recorded)
+
+    // The form's field only shows whole minutes.
+    tab = ann.open_tab("/measures/{id}/edit")
+    tab.type("How to put it back", "Flip the flag.")
+    tab.click("Save")
+    expect tab.texts(css(".undo-steps")) == ["Flip the flag."]
+    expect summary(ann, id).in_place_since == recorded
+
+    expect edit_measure(ann, id, it => it.since = recorded - 1m) fails e
+      and e.message == "It can't have started after it was put back."
+
+    // A blank start means the time that it was recorded.
+    edit_measure(ann, id, it => it.since = recorded - 2h)
+    expect edit_measure(ann, id, it => it.since = none) fails f
+      and f.message == "It can't have started after it was put back."
   })
 }
