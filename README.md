@@ -18,6 +18,7 @@ Invitations that were sent before the app recorded their senders are left alone,
 - A measure isn't marked ready, put back or made permanent while one of its problems is open, and one that's marked ready never has an open problem.
 - A measure is marked ready before it's put back. Making it permanent or withdrawing it takes a reason.
 - A measure has at least one problem, and only loses one by an unlinking that its history shows. Its links are fixed once it has left the board, and a new link is to a problem that exists.
+- Only a lead, or whoever linked it, takes an open problem off a measure. A link that stays never changes hands.
 - A measure's status only changes by a step that its history shows, or when a ready mark is taken off.
 - No problem is closed at a time that hasn't come, or before it began. A closing's time only changes by reopening the problem and closing it again, and the history shows both.
 - A measure's start isn't moved to after it was put back, withdrawn or made permanent.

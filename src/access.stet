@@ -61,6 +61,11 @@ pub fn State.measure_to_link(self, engineer: Engineer, id: Str) -> Measure {
   measure
 }
 
+// Otherwise anyone could get round a colleague's open problem by unlinking it.
+pub fn Engineer.may_unlink(self, link: Link, is_open: Bool) -> Bool {
+  not is_open or @id == link.made.user_id or @role is :lead
+}
+
 // Returns why the engineer can't take this step now, or none if they can. The screens ask this too,
 // so they offer only what the server would allow.
 pub fn State.step_refusal(

@@ -1,6 +1,7 @@
 // The links between a measure and the problems that need it.
 import calls { Seen }
 import server/backend { Tx }
+import ./account
 import ./history { Version }
 import ./rows { Link, Problem, ProblemDetails, Stamp, Title }
 import ./state { Engineer, State }
@@ -72,7 +73,18 @@ export mutation remove(edit db: State, edit tx: Tx, seen: Seen<ShownLink>) {
   var measure = db.measure_to_link(engineer, id)
   if not measure.is_linked_to(problem_id) { return }
 
-  is_open = db.problem(engineer, problem_id).is_open()
+  problem = db.problem(engineer, problem_id)
+  is_open = problem.is_open()
+  barred = measure.links.first_where(
+    link => link.problem_id == problem_id and not engineer.may_unlink(link, is_open)
+  )
+  if barred is some(link) {
+    who = account.name_of(db, link.made.user_id)
+    fail calls.forbidden(
+      "{who} linked “{problem.details.title}”, which is open, so only they or the lead can unlink it."
+    )
+  }
+
   seen.check_unchanged(ShownLink {
     measure: Version { id, revision: measure.revision },
     problem_id,

@@ -137,6 +137,70 @@ test "a wrong link is removed, but never the last one" with scenarios, test_tabs
   })
 }
 
+// Ann records a measure for a closed problem, and Bo links an open one. Returns the measure's id
+// and the open problem's.
+fn needed_because_of_bo(ann: TestClient, bo: TestClient) -> (Text, Text) {
+  (timeouts, testing) = (open_problem(ann, "Gateway timeouts"), open_problem(ann, "Card testing"))
+  close_problem(ann, timeouts, ago: days(10))
+  id = record_measure(ann, "Hid PayPal", [timeouts])
+  bo.send(linking(id, testing))
+  (id, testing)
+}
+
+const bos_link = "bo linked “Card testing”, which is open, so only they or the lead can unlink it."
+
+test "a measure's recorder can't unlink a colleague's open problem, even after linking it too"
+    with scenarios, test_tabs {
+  play(() => {
+    ann = engineer("ann")
+    (id, testing) = needed_because_of_bo(ann, engineer("bo"))
+    before = ann.send(Server.measures.one(id))
+    ann.send(linking(id, testing))
+
+    tab = ann.open_tab("/measures/{id}")
+    expect tab.is_visible("Unlink Gateway timeouts") and not tab.is_visible("Unlink Card testing")
+    expect ann.send(unlinking(ann, id, testing)) fails e
+      and e.kind is :forbidden
+      and e.message == bos_link
+    expect decide(ann, id, :mark_ready) fails f and f.message.contains("is still needed")
+    after = ann.send(Server.measures.one(id))
+    expect after.summary == before.summary and after.history == before.history
+  })
+}
+
+test "whoever linked an open problem can unlink it, as can the lead, and anyone once it's closed"
+    with scenarios, test_tabs {
+  play(() => {
+    (ann, bo) = (engineer("ann"), engineer("bo"))
+    (id, testing) = needed_because_of_bo(ann, bo)
+    name = each("bo", "lead", "ann")
+    if name == "ann" { close_problem(bo, testing) }
+
+    tab = signed_in(name).open_tab("/measures/{id}")
+    tab.click("Unlink Card testing")
+    tab.click("Unlink it")
+    expect tab.texts(css(".reasons a")) == ["Gateway timeouts"]
+  })
+}
+
+test "someone who is about to unlink a colleague's problem is stopped when it's reopened"
+    with scenarios, test_tabs {
+  play(() => {
+    (ann, bo) = (engineer("ann"), engineer("bo"))
+    (id, testing) = needed_because_of_bo(ann, bo)
+    close_problem(bo, testing)
+    tab = ann.open_tab("/measures/{id}")
+    tab.click("Unlink Card testing")
+    late = unlinking(ann, id, testing)
+    reopen_problem(bo, testing)
+    wait(2s)
+    expect tab.has_text(css("body"), "This page changed before you could answer")
+    expect not tab.is_visible("Unlink it") and not tab.is_visible("Unlink Card testing")
+    expect ann.send(late) fails e and e.message == bos_link
+    expect summary(ann, id).standing == :needed
+  })
+}
+
 test "a problem that has been reopened isn't unlinked unseen" with scenarios {
   play(() => {
     ann = engineer("ann")

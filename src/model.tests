@@ -14,6 +14,7 @@ pub data ModelProblem { closed_at: Int?, changes: Int = 0 }
 pub data ModelMeasure {
   recorder: Who,
   problems: List<Int>,
+  linked_by: Map<Int, Who>,
   wording: Wording?,
   status: Status = :in_place,
   decided_at: Int = 0,
@@ -58,6 +59,10 @@ pub fn Model.is_newly_back(self, measure: ModelMeasure) -> Bool {
   measure.status is :put_back and @hour - measure.decided_at < 7 * 24 and not is_still_off
 }
 
+pub fn Model.may_unlink(self, who: Who, measure: ModelMeasure, problem: Int) -> Bool {
+  if @is_open(problem) { who is :lead or measure.linked_by.get(problem) == who } else { true }
+}
+
 // Returns the status that the step leads to, or none if it should be refused.
 pub fn Model.after_step(self, who: Who, measure: ModelMeasure, step: Step) -> Status? {
   is_left_over = @left_over_since(measure) is not none
@@ -90,6 +95,7 @@ pub fn Model.link(edit self, who: Who, measure: Int, problem: Int) -> Bool {
   if who is :sam or not @measures[measure].is_in_place() { return false }
   if @measures[measure].problems.has(problem) { return true }
   @measures[measure].problems.push(problem)
+  @measures[measure].linked_by[problem] = who
   @measures[measure].changed_by(who)
   @drop_unsafe_marks(who)
   true
@@ -101,6 +107,7 @@ pub fn Model.unlink(edit self, seen: Model, who: Who, measure: Int, problem: Int
   is_stale = seen.measures[measure].changes != @measures[measure].changes
     or seen.is_open(problem) != @is_open(problem)
   if is_stale or @measures[measure].problems.size == 1 { return false }
+  if not @may_unlink(who, @measures[measure], problem) { return false }
   @measures[measure].problems.retain(other => other != problem)
   @measures[measure].changed_by(who)
   true

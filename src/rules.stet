@@ -68,6 +68,12 @@ pub State is saved_state.Stored {
     )
     proved require kept_links
 
+    kept_open_links = tx.keeps_rule(
+      "only the lead, or whoever linked it, takes an open problem off a measure",
+      is_lead or unlinks_only_own_or_closed(before, after, tx.user_id),
+    )
+    proved require kept_open_links
+
     kept_new_links = tx.keeps_rule(
       "a new link is to a problem that exists, and in one's own name",
       adds_sound_links(before, after, own_stamp),
@@ -212,6 +218,18 @@ fn relinks_only_on_board(before: State, after: State) -> Bool {
   })
 }
 
+// The problem has to be closed on both sides, so a change can't close or reopen it on the way.
+fn unlinks_only_own_or_closed(before: State, after: State, user_id: Str) -> Bool {
+  after.measures.all_changes(before.measures, (_, was, is_now) => {
+    (some(earlier), some(measure)) = (was, is_now) else return true
+    earlier.links.all(link => {
+      measure.links.has(link)
+        or link.made.user_id == user_id
+        or (before.is_closed(link.problem_id) and after.is_closed(link.problem_id))
+    })
+  })
+}
+
 fn adds_sound_links(before: State, after: State, own_stamp: Stamp) -> Bool {
   after.measures.all_changes(before.measures, (_, was, is_now) => {
     measure = is_now else return true
@@ -272,11 +290,13 @@ fn State.are_all_ready_safe(self) -> Bool {
     .all(measure => measure.status is not :ready or @are_all_closed(measure.links))
 }
 
-// The mutations don't use this, so one slip can't change both them and the rules that check them.
+// The mutations don't use these, so one slip can't change both them and the rules that check them.
 fn State.are_all_closed(self, links: [Link]) -> Bool {
-  links.all(
-    link => @problems.get(link.problem_id) is some(problem) and problem.closed_at is not none
-  )
+  links.all(link => @is_closed(link.problem_id))
+}
+
+fn State.is_closed(self, problem_id: Str) -> Bool {
+  @problems.get(problem_id) is some(problem) and problem.closed_at is not none
 }
 
 // An earlier release may have saved such a start, and that measure can still be changed otherwise.

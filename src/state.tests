@@ -38,6 +38,16 @@ fn sample() -> State {
   db.measures.put("needed", measure(["closed", "open"]))
   db.measures.put("left over", measure(["closed"]))
   db.measures.put("bo's", measure(["closed"], by: "bo"))
+  db.measures.put("bo linked", Measure {
+    ..measure(["closed"]),
+    links: measure(["closed", "open"], by: "bo").links,
+  })
+
+  db.measures.put("ann linked", Measure {
+    ..measure(["closed"], by: "bo"),
+    links: measure(["closed", "open"]).links,
+  })
+
   db.measures.put("ready", measure(["closed"], :ready))
   db.measures.put("permanent", measure(["closed"], :permanent))
   db.measures.put("put back", measure(["closed"], :put_back))
@@ -210,6 +220,27 @@ test "a measure only loses a problem by an unlinking in its history" {
   event = each(Event.edited, Event.linked(["closed"]), Event.unlinked("closed"))
   expect broken_by_dropping("needed", ["closed"], event)
     == "a measure only loses a problem by an unlinking in its history"
+}
+
+fn force_unlinking(edit db: State, id: Str, problem_id: Str) {
+  var unlinked = db.measures.get(id) else panic("it's in the sample")
+  unlinked.links = unlinked.links.filter(link => link.problem_id != problem_id)
+  force_measure(edit db, id, unlinked, event: Event.unlinked(problem_id))
+}
+
+// Each of these measures was recorded by one of Ann and Bo, and linked by the other.
+test "only the lead, or whoever linked it, takes an open problem off a measure" {
+  rule = "only the lead, or whoever linked it, takes an open problem off a measure"
+  expect broken_rule(:engineer, db => force_unlinking(edit db, "bo linked", "open")) == rule
+  expect broken_rule(:engineer, db => force_unlinking(edit db, "bo linked", "closed")) == ""
+  expect broken_rule(:engineer, db => force_unlinking(edit db, "ann linked", "open")) == ""
+  expect broken_rule(:lead, db => force_unlinking(edit db, "bo linked", "open")) == ""
+
+  (id, closed_at) = each(("open", some(now)), ("closed", none))
+  expect broken_rule(:engineer, db => {
+    force_problem(edit db, id, problem(closed_at: closed_at))
+    force_unlinking(edit db, "bo linked", id)
+  }) == rule
 }
 
 test "only the lead makes a measure permanent, or changes one that is" {

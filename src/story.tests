@@ -86,7 +86,8 @@ fn record(edit stage: Stage, edit model: Model, who: Who, problems: List<Int>, w
   ids = problems.map(problem => stage.problems[problem])
   cannot = wording?.name else ""
   stage.measures.push(record_measure(stage.client(who), "It", ids, shoppers_cannot: cannot))
-  model.measures.push(ModelMeasure { recorder: who, problems, wording, history: [who] })
+  linked_by = Map.of(problems, problem => (problem, who))
+  model.measures.push(ModelMeasure { recorder: who, problems, linked_by, wording, history: [who] })
 }
 
 fn make_change(stage: Stage, edit model: Model, screens: Screens, who: Who, change: Change) {
@@ -151,6 +152,8 @@ fn expect_same_board(stage: Stage, model: Model, who: Who) {
     row = shown.first() else continue
     expect row.standing == standing_of(model, measure)
     expect row.reasons.map(it => it.id) == measure.problems.map(problem => stage.problems[problem])
+    expect row.reasons.map(it => it.may_unlink)
+      == measure.problems.map(problem => model.may_unlink(who, measure, problem))
     expect row.steps == Step.all.filter(step => model.after_step(who, measure, step) is not none)
   }
 

@@ -7,8 +7,9 @@ import ./history { Version }
 import ./rows { Link, Measure, Status, Step }
 import ./state { Engineer, State }
 
-// One of the problems that a measure is linked to.
-pub data Reason { key id: Text, title: Text, began: Moment, closed_at: Moment?, linked_by: Text }
+// One of the problems that a measure is linked to. `may_unlink` goes by who this engineer is, and
+// not by whether the measure can spare it.
+pub data Reason { key id: Text, title: Text, began: Moment, closed_at: Moment?, linked_by: Text, may_unlink: Bool }
 
 // How long a measure has been left over. `since` is the last closing of its problems.
 pub data Lingering { since: Moment, days: Int }
@@ -87,5 +88,6 @@ pub fn reason(db: State, engineer: Engineer, link: Link) -> Reason {
     began: problem.began(),
     closed_at: problem.closed_at,
     linked_by: account.name_of(db, link.made.user_id),
+    may_unlink: engineer.may_unlink(link, problem.is_open()),
   }
 }

@@ -59,7 +59,7 @@ view ReasonRow(measure: Summary, reason: Reason) {
       </small>
     </div>
     <ProblemBadge is_open={@is_open}/>
-    if measure.standing.is_on_board() and measure.reasons.size > 1 {
+    if measure.standing.is_on_board() and measure.reasons.size > 1 and reason.may_unlink {
       <button
         class="ghost icon small"
         aria-label="Unlink {reason.title}"
