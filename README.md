@@ -13,6 +13,7 @@ Invitations that were sent before the app recorded their senders are left alone,
 
 **No mutation can break these,** including one that's added later (src/rules.stet). Each is also checked on every save.
 - Only a lead makes a measure permanent, changes one that is, withdraws someone else's, or sets someone else's name. Support changes nothing on the board.
+- A left-over measure, marked ready or not, leaves the board only by being put back, or by a lead's decision.
 - Nobody is given a name that matches someone else's. Which texts match is only tested.
 - A problem or a measure is recorded in one's own name, and its recorder never changes. Each new link and each decision is in one's own name too.
 - A measure isn't marked ready, put back or made permanent while one of its problems is open, and one that's marked ready never has an open problem.
@@ -40,7 +41,7 @@ These are about changes. Of rows that another release saved, a start only checks
 **Linking and deciding:**
 - If recording or linking a measure is accepted, the measure has every existing problem that the page sent.
 - A step, a closing or a reopening is refused if its record has changed since the version that the page sends. A step or a closing that's accepted saves the status or the time that was asked for.
-- The table of steps lets any engineer mark a left-over measure ready and put it back, and lets a lead make it permanent, or return any measure to the board.
+- The table of steps lets any engineer mark a left-over measure ready and put it back, and lets a lead make it permanent, or return any measure to the board. It lets a lead withdraw any measure on the board, and a recorder their own while it's needed.
 
 ## What's only tested
 - That a valid change is accepted. src/story.tests plays generated stories of two engineers, the lead and support, who close, reopen, link, unlink, edit, decide and add notes, from fresh screens and old ones. It compares each answer, the board and support's lists with the plain model in src/model.tests.

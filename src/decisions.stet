@@ -45,6 +45,9 @@ fn explain(db: State, engineer: Engineer, measure: Measure, refusal: Refusal) ->
     :lead_only => calls.forbidden("Only the lead decides what's permanent.")
     :recorder_only =>
       calls.forbidden("Only the lead, or whoever recorded it, can withdraw a measure.")
+    :left_over => calls.forbidden(
+      "“{measure.details.title}” is left over, so only the lead can withdraw it. Put it back, or ask the lead."
+    )
     :still_needed => calls.invalid(why_needed(db, engineer, measure))
     :wrong_status => calls.invalid(where_it_stands(db, measure))
   }

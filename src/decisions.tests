@@ -5,7 +5,7 @@ import test_tabs { css, role, wait }
 import server/scenarios { TestClient }
 import ./account { signed_in }
 import ./helpers {
-  close_problem, decide, deciding, engineer, left_over_measure, open_problem, record_measure,
+  close_problem, days, decide, deciding, engineer, left_over_measure, open_problem, record_measure,
   reopen_problem, summary,
 }
 import ./main { play }
@@ -93,7 +93,7 @@ test "a lead who has been demoted can't decide from the screen that they had ope
   })
 }
 
-test "a measure is withdrawn only by whoever recorded it or the lead" with scenarios {
+test "a needed measure is withdrawn only by whoever recorded it or the lead" with scenarios {
   play(() => {
     (ann, bo) = (engineer("ann"), engineer("bo"))
     id = record_measure(ann, "Hid PayPal", [open_problem(ann, "PayPal is down")])
@@ -104,10 +104,66 @@ test "a measure is withdrawn only by whoever recorded it or the lead" with scena
   })
 }
 
+const ask_the_lead = "“Turned off coupons” is left over, so only the lead can withdraw it. Put it back, or ask the lead."
+
+test "only the lead withdraws a left-over measure, whether or not it's marked ready"
+    with scenarios, test_tabs {
+  play(() => {
+    (ann, bo, (sam, _)) = (engineer("ann"), engineer("bo"), invited("sam"))
+    problem = open_problem(ann, "Gateway timeouts")
+    close_problem(ann, problem, ago: days(10))
+    id = record_measure(ann, "Turned off coupons", [problem], shoppers_cannot: "use coupons")
+    tab = ann.open_tab("/board")
+    expect tab.is_visible("Mark ready to undo: Turned off coupons")
+    expect not tab.is_visible("More for Turned off coupons")
+
+    if each(false, true) {
+      tab.click("Mark ready to undo: Turned off coupons")
+      tab.click("More for Turned off coupons")
+      expect tab.texts(role(:menuitem)) == ["Not ready after all"]
+    }
+
+    for who in [ann, bo] {
+      expect decide(who, id, :withdraw) fails e
+        and e.kind is :forbidden
+        and e.message == ask_the_lead
+    }
+
+    expect sam.send(Server.shoppers.limits()).off_now.map(it => it.shoppers_cannot)
+      == ["use coupons"]
+    decide(signed_in("lead"), id, :withdraw)
+    expect sam.send(Server.shoppers.limits()).off_now.is_empty()
+  })
+}
+
+test "a recorder's withdrawal goes by whether the measure is left over when they send it"
+    with scenarios, test_tabs {
+  play(() => {
+    (ann, bo) = (engineer("ann"), engineer("bo"))
+    problem = open_problem(ann, "Card testing")
+    id = record_measure(ann, "Turned off coupons", [problem])
+    tab = ann.open_tab("/measures/{id}")
+    tab.click("More for Turned off coupons")
+    tab.click("Withdraw")
+    tab.type("Why?", "It was never off.")
+
+    close_problem(bo, problem)
+    wait(2s)
+    tab.click("Withdraw it")
+    expect tab.has_text(css("dialog"), ask_the_lead)
+    expect bo.send(Server.board.current()).left_over.map(it => it.id) == [id]
+
+    reopen_problem(bo, problem)
+    wait(2s)
+    tab.click("Withdraw it")
+    expect summary(ann, id).standing == :withdrawn
+  })
+}
+
 test "editing a colleague's measure doesn't make it one's own to withdraw" with scenarios {
   play(() => {
     (ann, bo) = (engineer("ann"), engineer("bo"))
-    id = left_over_measure(ann, "Hid PayPal")
+    id = record_measure(ann, "Hid PayPal", [open_problem(ann, "PayPal is down")])
     details = bo.send(Server.measures.one(id)).details
     renamed = MeasureDetails { ..details, title: "Hid cards" }
     expect bo.send(Server.measures.update(id, Edit.of(details, renamed))) == renamed
@@ -184,7 +240,7 @@ test "a measure is withdrawn from the board, and support stops seeing it"
   play(() => {
     ann = engineer("ann")
     _ = left_over_measure(ann, "Hid PayPal", shoppers_cannot: "pay with PayPal")
-    (tab, supports) = (ann.open_tab("/board"), invited("sam").0.open_tab("/shoppers"))
+    (tab, supports) = (signed_in("lead").open_tab("/board"), invited("sam").0.open_tab("/shoppers"))
     expect supports.texts(css("h3")) == ["Can't pay with PayPal"]
     tab.click("More for Hid PayPal")
     tab.click("Withdraw")
@@ -248,7 +304,7 @@ test "each step's dialog stops once for a colleague's change, from before it ope
       (Step.withdraw, "Return to the board: It", "Return it", Standing.left_over),
     )
     (changes_before, changes_after) = each((true, false), (false, true), (true, true))
-    decide(ann, id, first_step)
+    decide(lead, id, first_step)
     tab = lead.open_tab("/measures/{id}")
 
     if changes_before { reword(ann, id, "pay with PayPal") }

@@ -72,7 +72,9 @@ pub fn Model.after_step(self, who: Who, measure: ModelMeasure, step: Step) -> St
     :unmark if measure.status is :ready => :in_place
     :put_back if is_left_over and measure.status is :ready => :put_back
     :make_permanent if is_left_over and who is :lead => :permanent
-    :withdraw if measure.is_in_place() and (who is :lead or who == measure.recorder) => :withdrawn
+    :withdraw if measure.is_in_place() and who is :lead => :withdrawn
+    :withdraw if measure.is_in_place() and who == measure.recorder and not is_left_over =>
+      :withdrawn
     :reinstate if measure.status is :put_back | :withdrawn => :in_place
     :reinstate if measure.status is :permanent and who is :lead => :in_place
     else => none

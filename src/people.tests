@@ -52,7 +52,7 @@ test "an engineer who has left gets nothing more, by an open tab, a late click o
   play(() => {
     ((ann, ann_id), lead) = (invited("ann", :engineer), signed_in("lead"))
     id = left_over_measure(ann, "Hid PayPal")
-    (tab, late) = (ann.open_tab("/board"), deciding(ann, id, :withdraw))
+    (tab, late) = (ann.open_tab("/board"), deciding(ann, id, :mark_ready))
     lead.send(Server.people.set_disabled(ann_id, true))
     _ = left_over_measure(lead, "Loosened fraud checks")
     wait(10m)

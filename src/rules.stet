@@ -55,6 +55,12 @@ pub State is saved_state.Stored {
     )
     proved require kept_withdrawal
 
+    kept_left_over = tx.keeps_rule(
+      "a left-over measure leaves the board only by being put back, or by the lead's decision",
+      is_lead or clears_left_over_only_by_putting_back(before, after),
+    )
+    proved require kept_left_over
+
     // Otherwise an engineer could make a colleague's measure their own, and then withdraw it.
     kept_recorder = tx.keeps_rule(
       "a problem or a measure is recorded in one's own name, which never changes",
@@ -195,6 +201,14 @@ fn leaves_permanent_alone(before: State, after: State) -> Bool {
 fn withdraws_only_own(before: State, after: State, user_id: Str) -> Bool {
   after.measures.all_changes(before.measures, (_, was, is_now) => {
     is_now?.status != :withdrawn or was?.status == :withdrawn or was?.recorded.user_id == user_id
+  })
+}
+
+fn clears_left_over_only_by_putting_back(before: State, after: State) -> Bool {
+  after.measures.all_changes(before.measures, (_, was, is_now) => {
+    (some(earlier), some(measure)) = (was, is_now) else return true
+    was_left_over = earlier.status is :in_place | :ready and before.are_all_closed(earlier.links)
+    not was_left_over or measure.status is :in_place | :ready | :put_back
   })
 }
 

@@ -22,7 +22,11 @@ test "support sees what's off now, what's back and what's gone for good" with sc
     _ = record_measure(ann, "unnoticed", [problem])
     _ = left_over_measure(ann, "left over", shoppers_cannot: "pay with PayPal")
     decide(ann, left_over_measure(ann, "ready", shoppers_cannot: "pick up"), :mark_ready)
-    decide(ann, left_over_measure(ann, "mistaken", shoppers_cannot: "sign in"), :withdraw)
+    decide(
+      signed_in("lead"),
+      left_over_measure(ann, "mistaken", shoppers_cannot: "sign in"),
+      :withdraw,
+    )
     decide(
       signed_in("lead"),
       left_over_measure(ann, "kept", shoppers_cannot: "pay by check"),

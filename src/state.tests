@@ -254,10 +254,18 @@ test "only the lead makes a measure permanent, or changes one that is" {
 }
 
 test "only the lead withdraws someone else's measure" {
-  expect broken_by_saving(:engineer, "left over", measure(["closed"], :withdrawn)) == ""
+  expect broken_by_saving(:engineer, "needed", measure(["closed", "open"], :withdrawn)) == ""
   expect broken_by_saving(:lead, "bo's", measure(["closed"], :withdrawn, by: "bo")) == ""
   expect broken_by_saving(:engineer, "bo's", measure(["closed"], :withdrawn, by: each("ann", "bo")))
     == "only the lead withdraws someone else's measure"
+}
+
+test "a left-over measure leaves the board only by being put back, or by the lead's decision" {
+  (id, withdrawn) = (each("left over", "ready"), measure(["closed"], :withdrawn))
+  expect broken_by_saving(:lead, id, withdrawn) == ""
+  expect broken_by_saving(:engineer, "ready", measure(["closed"], :put_back)) == ""
+  expect broken_by_saving(:engineer, id, withdrawn)
+    == "a left-over measure leaves the board only by being put back, or by the lead's decision"
 }
 
 test "a problem or a measure is recorded in one's own name, which never changes" {

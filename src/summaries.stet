@@ -9,7 +9,14 @@ import ./state { Engineer, State }
 
 // One of the problems that a measure is linked to. `may_unlink` goes by who this engineer is, and
 // not by whether the measure can spare it.
-pub data Reason { key id: Text, title: Text, began: Moment, closed_at: Moment?, linked_by: Text, may_unlink: Bool }
+pub data Reason {
+  key id: Text,
+  title: Text,
+  began: Moment,
+  closed_at: Moment?,
+  linked_by: Text,
+  may_unlink: Bool,
+}
 
 // How long a measure has been left over. `since` is the last closing of its problems.
 pub data Lingering { since: Moment, days: Int }
