@@ -24,6 +24,7 @@ Invitations that were sent before the app recorded their senders are left alone,
 - No problem is closed at a time that hasn't come, or before it began. A closing's time only changes by reopening the problem and closing it again, and the history shows both.
 - A measure's start isn't moved to after it was put back, withdrawn or made permanent.
 - No problem or measure is deleted. Each change to one adds to its history, with the account that made it and the time, and no entry is ever changed or removed.
+- An edit's entry holds all that was written on the problem or measure, before and after.
 
 These are about changes. Of rows that another release saved, a start only checks that their problems exist and that no ready measure has an open one.
 

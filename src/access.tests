@@ -3,7 +3,7 @@ import server/access_test { Customer }
 import server/scenarios { Reply, TestClient, anonymous }
 import server/two_worlds
 import ./account { signed_in }
-import ./helpers { decide, engineer, left_over_measure }
+import ./helpers { decide, edit_measure, engineer, left_over_measure }
 import ./links { Choice }
 import ./main { play }
 import ./measures { MeasureDetails }
@@ -73,7 +73,8 @@ fn try_reopening(insider: TestClient, outsiders: [TestClient]) {
   }
 }
 
-// Takes a measure to each standing, with `secret` in all that support isn't meant to read.
+// Takes a measure to each standing, with `secret` in all that support isn't meant to read. That
+// includes a notice's earlier versions.
 fn fill_board(lead: TestClient, secret: Str) -> Reply {
   details = ProblemDetails { title: secret, ticket: secret, description: secret }
   problem = lead.send(Server.problems.record(details))
@@ -91,13 +92,18 @@ fn fill_board(lead: TestClient, secret: Str) -> Reply {
   for i, path in paths {
     // The last ends up withdrawn, so even its notice is secret.
     notice = Notice { shoppers_cannot: if i == paths.size - 1 { secret } else { "do thing {i}" } }
-    id = lead.send(recording(secret, notice, Choice { problem_ids: [problem] }))
+    earlier = Notice { shoppers_cannot: secret, advice: secret }
+    id = lead.send(recording(secret, earlier, Choice { problem_ids: [problem] }))
+    edit_measure(lead, id, it => it.notice = notice)
     for step in path { decide(lead, id, step, note: secret) }
     lead.send(Server.history.add_note(id, secret))
   }
 
   still_open = Choice { problem_ids: [], new_problem: secret }
   _ = lead.send(recording(secret, none, still_open))
+  switched_off =
+    lead.send(recording(secret, Notice { shoppers_cannot: secret, advice: secret }, still_open))
+  edit_measure(lead, switched_off, it => it.notice = none)
   lead.post_call(recording(secret, Notice { shoppers_cannot: "use coupons" }, still_open))
 }
 

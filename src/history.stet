@@ -27,7 +27,7 @@ pub fn lines(db: State, engineer: Engineer, id: Str) -> List<Line> {
 fn describe(db: State, engineer: Engineer, event: Event) -> Text {
   match event {
     :recorded => "recorded it"
-    :edited => "edited it"
+    :edited | :edited_problem(_, _) | :edited_measure(_, _) => "edited it"
     :noted => "added a note"
     :closed(_) => "closed it"
     :reopened => "reopened it"

@@ -7,7 +7,7 @@ import ../share/standing { Standing }
 import ./dates
 import ./history
 import ./links
-import ./rows { Measure, Stamp }
+import ./rows { Event, Measure, Stamp }
 import ./state { Engineer, State }
 import ./summaries { Summary, summarize }
 
@@ -103,11 +103,11 @@ export mutation update(
   if details == measure.details { return details }
 
   dates.check_past(details.since, tx.now, "since")
-  old_start = measure.in_place_since()
+  (event, old_start) = (Event.edited_measure(measure.details, details), measure.in_place_since())
   measure.details = details
   if measure.in_place_since() != old_start { check_start(measure) }
 
-  db.save_measure(edit tx, id, measure, :edited)
+  db.save_measure(edit tx, id, measure, event)
   details
 }
 

@@ -5,7 +5,7 @@ import server/backend { Now, Tx, User }
 import ../share/searching { Search }
 import ./dates
 import ./history { Version }
-import ./rows { Problem, Prose, Stamp }
+import ./rows { Event, Problem, Prose, Stamp }
 import ./state { Engineer, State }
 import ./summaries { Summary, summarize }
 
@@ -116,12 +116,13 @@ export mutation update(
   if details == problem.details { return details }
 
   dates.check_past(details.began, tx.now, "began")
+  event = Event.edited_problem(problem.details, details)
   problem.details = details
   if problem.closed_at is some(ended) and problem.began() > ended {
     fail calls.invalid("It can't have begun after it was closed.", field: "began")
   }
 
-  db.save_problem(edit tx, id, problem, :edited)
+  db.save_problem(edit tx, id, problem, event)
   details
 }
 

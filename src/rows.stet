@@ -80,7 +80,7 @@ pub fn Measure.is_linked_to(self, problem_id: Str) -> Bool {
 
 pub type Event =
   | recorded
-  | edited
+  | edited  // Only earlier releases saved this, and they didn't keep what had changed.
   | noted
   | closed(ended: Moment)  // The problem may have ended some time before anyone said so.
   | reopened
@@ -88,6 +88,8 @@ pub type Event =
   | unlinked(problem_id: Text)
   | step(Step)
   | needed_again(problem_id: Text)  // That open problem took off the measure's ready mark.
+  | edited_problem(before: ProblemDetails, after: ProblemDetails)
+  | edited_measure(before: MeasureDetails, after: MeasureDetails)
 
 // One line in the history of a problem or a measure.
 pub data Entry { stamp: Stamp, event: Event, note: Prose = "" }

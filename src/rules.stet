@@ -131,6 +131,12 @@ pub State is saved_state.Stored {
     kept_history = tx.keeps_rule("history is only added to, in one's own name", is_only_added_to)
     proved require kept_history
 
+    kept_versions = tx.keeps_rule(
+      "an edit's entry in the history has all that was written, before and after",
+      keeps_earlier_versions(before, after),
+    )
+    proved require kept_versions
+
     kept_old_links = tx.keeps_rule(
       "a measure only loses a problem by an unlinking in its history",
       loses_only_unlinked(before, after),
@@ -340,6 +346,21 @@ fn records_changes(before: State, after: State) -> Bool {
 
 fn is_new_entry(before: State, after: State, id: Str, entry_id: Str) -> Bool {
   after.history.has((id, entry_id)) and not before.history.has((id, entry_id))
+}
+
+fn keeps_earlier_versions(before: State, after: State) -> Bool {
+  after.problems.all_changes(before.problems, (id, was, is_now) => {
+    (some(earlier), some(problem)) = (was, is_now) else return true
+    event = after.history.get((id, problem.revision))?.event
+    problem.details == earlier.details
+      or event == Event.edited_problem(earlier.details, problem.details)
+  })
+    and after.measures.all_changes(before.measures, (id, was, is_now) => {
+      (some(earlier), some(measure)) = (was, is_now) else return true
+      event = after.history.get((id, measure.revision))?.event
+      measure.details == earlier.details
+        or event == Event.edited_measure(earlier.details, measure.details)
+    })
 }
 
 // So nothing else, such as reopening a problem, brings back a measure that has left the board.

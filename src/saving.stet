@@ -55,6 +55,10 @@ pub fn State.unmark_all_needed(edit self, edit tx: Tx) {
   for done, id in ids {
     invariant every i in 0..done { @is_marked_safely(ids[i]) }
     invariant every key: Text { @measures.row(key)?.links == (old @measures).row(key)?.links }
+    invariant every key: Text {
+      @measures.row(key)?.details == (old @measures).row(key)?.details
+    }
+
     invariant every key: (Text, Text) {
       if (old @history).row(key) is not none { @history.row(key) is not none }
     }

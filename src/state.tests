@@ -1,7 +1,7 @@
 // These tests break each rule on purpose. The mutations never do, so nothing else would notice if
 // one were weakened or removed.
 import ./disguises { Disguises, disguised }
-import ./rows { MeasureDetails, ProblemDetails }
+import ./rows { MeasureDetails, Notice, ProblemDetails }
 
 const now = Moment.from_seconds(1_800_000_000)
 
@@ -155,9 +155,9 @@ test "a measure's start isn't moved to after it left the board" {
   )
   var moved = measure(["closed"], status)
   moved.details.since = now - 1s
-  expect broken_by_saving(:lead, id, moved) == ""
+  expect broken_by_editing(id, moved) == ""
   moved.details.since = now + 1s
-  expect broken_by_saving(:lead, id, moved) == broken
+  expect broken_by_editing(id, moved) == broken
 }
 
 test "a closing only changes by closing or reopening, as the problem's history says" {
@@ -192,6 +192,34 @@ test "history is only added to, in one's own name" {
   expect broken_rule(:lead, db => db.history.put(("open", "1"), rewritten)) == rule
 }
 
+const edit_rule = "an edit's entry in the history has all that was written, before and after"
+
+test "an edit of a measure keeps both versions" {
+  was = measure(["closed"]).details
+  notice = Notice { shoppers_cannot: "use gift cards", advice: "Offer a refund" }
+  edited = Measure { ..measure(["closed"]), details: MeasureDetails { ..was, notice } }
+  expect broken_by_editing("left over", edited) == ""
+
+  no_advice = MeasureDetails { ..was, notice: Notice { ..notice, advice: "" } }
+  event = each(
+    Event.edited,
+    Event.edited_measure(was, no_advice),
+    Event.edited_measure(edited.details, edited.details),
+  )
+  expect broken_by_editing("left over", edited, event: event) == edit_rule
+}
+
+test "an edit of a problem keeps both versions" {
+  was = problem().details
+  edited = Problem { ..problem(), details: ProblemDetails { ..was, ticket: "PAY-12" } }
+  (event, broken) = each(
+    (Event.edited_problem(was, edited.details), ""),
+    (Event.edited_problem(edited.details, was), edit_rule),
+    (Event.edited, edit_rule),
+  )
+  expect broken_rule(:lead, db => force_problem(edit db, "open", edited, event: event)) == broken
+}
+
 test "a new link is to a problem that exists, and in one's own name" {
   rule = "a new link is to a problem that exists, and in one's own name"
   id = each("new", "left over")
@@ -210,6 +238,11 @@ test "a measure's problems exist" {
 
 fn broken_by_saving(role: Role, id: Str, forced: Measure) -> Text {
   broken_rule(role, db => force_measure(edit db, id, forced))
+}
+
+fn broken_by_editing(id: Str, edited: Measure, event: Event? = none) -> Text {
+  fitting = Event.edited_measure(measure(["closed"]).details, edited.details)
+  broken_rule(:lead, db => force_measure(edit db, id, edited, event: event else fitting))
 }
 
 fn broken_by_dropping(id: Str, problems_left: List<Text>, event: Event) -> Text {
