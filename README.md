@@ -6,7 +6,7 @@ A checkout team's board of temporary workarounds. Engineers record each measure 
 
 Open http://127.0.0.1:8081, and sign in with those as the lead. Invite the others from People. `stet run` prints their mail, and needs Node 22.15 or later. A lead can demote or disable any other lead, which cancels that lead's unused invitations.
 
-Invitations that were sent before the app recorded their senders are left alone, and stay good for their week. So if a lead leaves soon after this upgrade, cancel theirs by hand on People. Sending one again makes it the sender's.
+Invitations that were sent before the app recorded their senders are left alone, and stay good for their week. So if a lead leaves soon after this upgrade, cancel theirs by hand on People. Sending one again makes it the sender's. Likewise, edits from before the history kept both versions read only "edited it". Once this release has saved an invitation or an edit, an earlier one won't start on its data.
 
 ## What's proved
 `stet prove` shows all of these. It takes Stet's store and sign-in on trust, and says nothing of a call that panics.
@@ -39,6 +39,9 @@ These are about changes. Of rows that another release saved, a start only checks
 - What's back on comes with the last to be put back first, and the other lists with the last taken first.
 - Nothing else about the board. Take two boards that agree on what support may know, which is `known_to_support` in src/notices.stet. Each query of the board gives support the same reply or refusal on both, and each mutation the same refusal. This covers only the exports that src/privacy.stet lists. It says nothing of timing, or of a mutation that copies a secret into a notice. Support's open page may also be able to tell when something was saved.
 
+**The changes that are worked out for an edit's entry** (`edits.changes_in`):
+- They list no field that stayed the same, and leave nothing out: two different versions never give the same changes. That each is under the right name, and reaches the page, is only tested.
+
 **Linking and deciding:**
 - If recording or linking a measure is accepted, the measure has every existing problem that the page sent.
 - A step, a closing or a reopening is refused if its record has changed since the version that the page sends. A step or a closing that's accepted saves the status or the time that was asked for.
@@ -46,7 +49,8 @@ These are about changes. Of rows that another release saved, a start only checks
 
 ## What's only tested
 - That a valid change is accepted. src/story.tests plays generated stories of two engineers, the lead and support, who close, reopen, link, unlink, edit, decide and add notes, from fresh screens and old ones. It compares each answer, the board and support's lists with the plain model in src/model.tests.
-- That no mutation copies a secret to support. src/access.tests varies every text that they may not read, on measures of each standing, and adds a measure that shoppers don't notice.
+- That disabling or demoting a lead cancels their unused invitations, and no others. src/staffing.tests compares generated stories with a model. Every save also checks that no unused invitation's recorded sender has stopped being a lead.
+- That no mutation copies a secret to support. src/access.tests varies every text that they may not read, including a notice's earlier versions, on measures of each standing, and adds a measure that shoppers don't notice.
 - That visitors and people who have left are refused, and support too outside their page. That test finds each route by itself, so it covers new ones.
 - The days in the Measures table and on a problem's page, and unlinking or editing from an out-of-date screen.
 - That names and wordings match when they differ only in case, spacing or invisible characters, and not otherwise. The proofs and the code share src/reading.stet for this.
@@ -62,7 +66,7 @@ Run them with `stet test --thorough --scripts`, which needs Chromium. The app ca
 - site/src/ is the page, with a file for each screen. share/ has what both sides use.
 - src/sample.tests makes a lifelike board, for tests and screenshots.
 
-The page uses Stet's look, data tables, combobox, dialogs, menus, toasts and tooltips. The board and People are lists and not data tables, since the board's order is the point and mustn't be re-sorted, and People is a handful of names. The board isn't sortable by dragging for the same reason. There are no shortcuts or tabs, since each screen has few actions and an address of its own. Stet has no part for charts, so the timeline is drawn by hand.
+The page uses Stet's look, data tables, combobox, dialogs, menus, toasts and tooltips. The board and People are lists and not data tables, since the board's order is the point and mustn't be re-sorted, and People is a handful of names. The board isn't sortable by dragging for the same reason. There are no shortcuts or tabs, since each screen has few actions and an address of its own. An edit's changes don't use diff_view, which merges two versions or cuts them into a file's lines, since each has to be read and copied whole. Stet has no part for charts, so the timeline is drawn by hand.
 
 ## Putting it online
 Stet's pages are experimental.

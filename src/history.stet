@@ -2,6 +2,7 @@
 import calls
 import server/backend { Tx }
 import ./account
+import ./edits
 import ./rows { Event, Prose }
 import ./state { Engineer, State }
 
@@ -10,7 +11,15 @@ import ./state { Engineer, State }
 pub data Version { id: Text, revision: Text }
 
 // `as_of` is when a problem ended, if it was closed later than that.
-pub data Line { key id: Text, who: Text, what: Text, at: Moment, as_of: Moment?, note: Text }
+pub data Line {
+  key id: Text,
+  who: Text,
+  what: Text,
+  at: Moment,
+  as_of: Moment?,
+  note: Text,
+  changes: List<edits.Change>,
+}
 
 // Gives the newest first.
 pub fn lines(db: State, engineer: Engineer, id: Str) -> List<Line> {
@@ -21,12 +30,17 @@ pub fn lines(db: State, engineer: Engineer, id: Str) -> List<Line> {
     at: entry.stamp.at,
     as_of: if entry.event is :closed(ended) and ended != entry.stamp.at { ended } else { none },
     note: entry.note,
+    changes: edits.changes_in(entry.event),
   })
 }
 
 fn describe(db: State, engineer: Engineer, event: Event) -> Text {
   match event {
     :recorded => "recorded it"
+    :edited_measure(before, after) if before.notice is none and after.notice is not none =>
+      "edited it, and switched support's notice on"
+    :edited_measure(before, after) if before.notice is not none and after.notice is none =>
+      "edited it, and switched support's notice off, so support is no longer told"
     :edited | :edited_problem(_, _) | :edited_measure(_, _) => "edited it"
     :noted => "added a note"
     :closed(_) => "closed it"

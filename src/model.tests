@@ -16,6 +16,7 @@ pub data ModelMeasure {
   problems: List<Int>,
   linked_by: Map<Int, Who>,
   wording: Wording?,
+  rewordings: List<(Wording?, Wording?)> = [],
   status: Status = :in_place,
   decided_at: Int = 0,
   changes: Int = 0,
@@ -131,6 +132,7 @@ pub fn Model.reword(edit self, seen: Model, who: Who, measure: Int, wording: Wor
   if who is :sam or (edited.status is :permanent and who is not :lead) { return false }
   if seen.measures[measure].wording != edited.wording { return false }
   if wording == edited.wording { return true }
+  edited.rewordings.push((edited.wording, wording))
   edited.wording = wording
   edited.changed_by(who)
   true

@@ -1,6 +1,7 @@
 // These tests break each rule on purpose. The mutations never do, so nothing else would notice if
 // one were weakened or removed.
 import ./disguises { Disguises, disguised }
+import ./history
 import ./rows { MeasureDetails, Notice, ProblemDetails }
 
 const now = Moment.from_seconds(1_800_000_000)
@@ -218,6 +219,12 @@ test "an edit of a problem keeps both versions" {
     (Event.edited, edit_rule),
   )
   expect broken_rule(:lead, db => force_problem(edit db, "open", edited, event: event)) == broken
+}
+
+test "an edit that an earlier release saved still reads as it did" {
+  engineer = Engineer.changing(saved_state.fake_tx("ann", now, Role.engineer.rank()))
+  expect history.lines(sample(), engineer, "open").map(line => (line.what, line.changes.size))
+    == [("edited it", 0)]
 }
 
 test "a new link is to a problem that exists, and in one's own name" {

@@ -7,6 +7,7 @@ import ../share/standing { Standing }
 import ./account { signed_in }
 import ./board
 import ./decisions
+import ./edits
 import ./helpers { engineer, open_problem, record_measure, summary }
 import ./history
 import ./links { Choice, ShownLink }
@@ -199,6 +200,13 @@ fn expect_same_pages(stage: Stage, model: Model) {
     page = screens.measures[i]
     expect page.history.map(line => line.who.lower_ascii()).reversed()
       == measure.history.map(who => Text(who.name))
+    expect page.history.reversed().flat_map(line => line.changes)
+      == measure.rewordings.map(((before, after)) => edits.Change {
+        field: "Shoppers can't…",
+        before: :text(before?.name else ""),
+        after: :text(after?.name else ""),
+      })
+
     expect page.summary.reasons.map(it => it.id)
       == measure.problems.map(problem => stage.problems[problem])
   }

@@ -2,6 +2,7 @@
 import locale
 import widgets/relative_time { RelativeTime }
 import ../../src/history { Line }
+import ./edit_changes { EditChanges }
 
 pub view History(id: Text, lines: List<Line>) {
   <section class="stack">
@@ -29,6 +30,7 @@ pub view History(id: Text, lines: List<Line>) {
           </p>
           <small class="muted"><RelativeTime at={line.at} is_past={true}/></small>
           if not line.note.is_blank() { <p class="note prose">{line.note}</p> }
+          <EditChanges changes={line.changes}/>
         </li>
       }
     </ol>
