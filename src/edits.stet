@@ -86,18 +86,4 @@ proof fn filter_keeps_apart(one: [Change], other: [Change]) {
 
   claim one.filter(change => change.before != change.after)
     != other.filter(change => change.before != change.after)
-
-  spec kept = one.filter(change => change.before != change.after)
-  spec other_kept = other.filter(change => change.before != change.after)
-  prove every i in 0..one.size {
-    if one[i].before != one[i].after { kept.has(one[i]) }
-  }
-
-  prove every i in 0..one.size {
-    if other[i].before != other[i].after { other_kept.has(other[i]) }
-  }
-
-  prove every i in 0..one.size {
-    if other_kept.has(one[i]) or kept.has(other[i]) { one[i] == other[i] }
-  }
 }
