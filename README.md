@@ -19,7 +19,7 @@ Invitations that were sent before the app recorded their senders are left alone,
 - A measure isn't marked ready, put back or made permanent while one of its problems is open, and one that's marked ready never has an open problem.
 - A measure is marked ready before it's put back. Making it permanent or withdrawing it takes a reason.
 - A measure has at least one problem, and only loses one by an unlinking that its history shows. Its links are fixed once it has left the board, and a new link is to a problem that exists.
-- Only a lead, or whoever linked it, takes an open problem off a measure. A link that stays never changes hands.
+- Only a lead, or whoever linked it, takes an open problem off a measure. Whose link it is only changes by unlinking it and linking it again.
 - A measure's status only changes by a step that its history shows, or when a ready mark is taken off.
 - No problem is closed at a time that hasn't come, or before it began. A closing's time only changes by reopening the problem and closing it again, and the history shows both.
 - A measure's start isn't moved to after it was put back, withdrawn or made permanent.
@@ -48,7 +48,7 @@ These are about changes. Of rows that another release saved, a start only checks
 - The table of steps lets any engineer mark a left-over measure ready and put it back, and lets a lead make it permanent, or return any measure to the board. It lets a lead withdraw any measure on the board, and a recorder their own while it's needed.
 
 ## What's only tested
-- That a valid change is accepted. src/story.tests plays generated stories of two engineers, the lead and support, who close, reopen, link, unlink, edit, decide and add notes, from fresh screens and old ones. It compares each answer, the board and support's lists with the plain model in src/model.tests.
+- That a valid change is accepted, including an edit that leaves a measure's start alone. src/story.tests plays generated stories of two engineers, the lead and support, who close, reopen, link, unlink, edit, decide and add notes, from fresh screens and old ones. It compares each answer, the board and support's lists with the plain model in src/model.tests.
 - That disabling or demoting a lead cancels their unused invitations, and no others. src/staffing.tests compares generated stories with a model. Every save also checks that no unused invitation's recorded sender has stopped being a lead.
 - That no mutation copies a secret to support. src/access.tests varies every text that they may not read, including a notice's earlier versions, on measures of each standing, and adds a measure that shoppers don't notice.
 - That visitors and people who have left are refused, and support too outside their page. That test finds each route by itself, so it covers new ones.
