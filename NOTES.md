@@ -3,21 +3,36 @@
 ## Open questions
 Each says what the app does today.
 
-- **May an engineer reopen a left-over measure's problem, or link an open one, and then withdraw the measure?** Yes, if they recorded it, since it's then no longer left over. So they can still take it off the board without the lead, in two steps that the history shows. The alternative is that only a lead withdraws a measure that has ever been left over.
-- **May an engineer close a problem that a colleague linked, unlink it, and reopen it?** Yes, since any engineer may do each of those, and the history shows all three. The alternative is that only whoever linked it, or a lead, unlinks even a closed problem.
+- **Should mail that's waiting to be sent pass to whoever answers for the measure now?** No. If Ann is disabled while the relay is down, her waiting mail is dropped, as the ticket says. The leads hear of her measures in any Monday mail of theirs that's still waiting, or else on the next Monday. The alternative is to mail them at once, which could be their second Monday mail that week.
 
 ## Rules that always hold
 
 ### Who may see and do what
 - Nobody gets in without an invitation from the lead, and a visitor sees nothing.
 - Disabling or demoting a lead cancels all their unused invitations at once, and enabling or promoting them again revives none. An invitation belongs to whoever sent it last, and people who have accepted stay. README.md has the exception for old invitations.
-- **Support** sees what shoppers can't do, since when, what to tell them, and whether the cause is over. They never see a problem, a measure's own title, how to undo it, or its history, and they change nothing.
+- **Support** sees what shoppers can't do, since when, what to tell them, and whether the cause is over. They never see a problem, a measure's own title, its owner, how to undo it, or its history, and they change nothing.
 - **Engineers** see the whole board. They record problems and measures, link them, close and reopen problems, mark a measure ready to undo, and confirm that it's been put back.
 - **The lead** does all that an engineer does, and also invites people and gives out roles. There's one at first. A lead may appoint another, and either can then demote the other.
 - Only the lead makes a measure permanent, and only the lead changes one that is. An engineer can still add a note to it.
 - A left-over measure leaves the board only by being put back, or by a lead's decision. So only a lead withdraws one, whether or not it's marked ready.
 - While one of its problems is open, its recorder may withdraw a measure too. Editing one doesn't change who recorded it.
 - Only a lead, or whoever linked it, takes an open problem off a measure. Linking a problem that's already linked doesn't change whose link it is.
+- A recorder may reopen a left-over measure's problem, or link an open one, and then withdraw the measure. An engineer may close a problem that a colleague linked, unlink it, and reopen it. History shows each of those steps.
+
+### Owners
+Someone is *active* if they're an engineer or a lead, have accepted their invitation, and aren't disabled.
+- A measure's owner starts as its recorder, and only changes by a handover, whose history names the old and new owners.
+- Anyone active may hand a measure that's on the board to anyone active, themselves included. That leaves its days and any ready mark alone.
+- Owning gives no extra powers.
+- While its owner isn't active, a measure on the board shows "No owner", and every active lead is mailed in the owner's place. It's theirs again when they're active again, unless it has been handed over.
+
+### Mail about the board
+- It goes only to someone who is active when it's sent.
+- No mail calls a measure left over unless it is when the mail is sent.
+- Every left-over measure is in the Monday mail of its owner, or else of every active lead.
+- An action sends each person one mail at most, and none to whoever acted.
+- Mail that can't be sent never blocks or undoes a change, and one person's doesn't hold up another's. It's tried again for at least two days, through restarts. A crash may send one twice.
+- When a mail goes, it leaves out whatever is no longer true for its reader, and is dropped if nothing remains.
 
 ### Measures
 - Every measure is linked to at least one problem, and that problem exists.
@@ -53,3 +68,17 @@ Each says what the app does today.
 - Support sees permanent measures under "Not coming back". They see one that was put back for a week, unless another measure with the same wording is still in place or permanent. Case, extra spaces and invisible characters don't count.
 - "Switched back on in the last week" has the last to be put back first. Support's other lists have the last taken first.
 - Anyone can change their own name, and history shows people's present names. A lead whom ADMIN_EMAIL adds starts out as "Lead", or "Lead 2" and so on if that's taken. Letters of different alphabets count as different, even if they look alike.
+- A handover is refused if its measure has changed since it was shown, or its owner has stopped or started being active. Otherwise handing a measure to its owner does nothing. A handover counts as a change to the measure.
+- The board, the Measures table and a measure's page show its owner. One that has left the board shows its last owner, active or not.
+- "Mine" narrows the board and its figures to the measures that you own, in the same order. A lead's doesn't include those with no owner.
+
+### What each mail says
+The subject begins with the kind. Each measure comes with its title, a link to its page, and its days if it's left over.
+- **Left over** goes to the owner when closing or unlinking a problem makes a measure left over, or when one returns to the board left over.
+- **Stop** goes to whoever marked it and the owner when an open problem takes off a ready mark. It says not to put the measure back, and names each problem that's open when it's sent, with who linked or reopened that. Nobody is mailed in place of a marker who isn't active.
+- **Yours now** tells the new owner who handed it over. It's dropped if the measure has left the board since.
+- **Monday** goes to everyone active each Monday at 09:00 UTC, unless it would list nothing. It has these parts, and no measure twice. A lead's first two include the measures with no owner.
+  1. Their left-over measures, ready or not, in the board's order.
+  2. Their measures on the board with an open problem that began 30 days ago or more. Each names its oldest open problem, and the oldest comes first, or in a tie the measure that was recorded first.
+  3. For leads, everyone else's measures that have been left over for 14 days or more, with their owners, in the board's order.
+- A Monday mail describes the board as it is when it's sent. If the server was down, it goes once when it's back, however many Mondays were missed, and one that's still waiting gives way to the next. The first goes at the first Monday 09:00 UTC after the server first starts with this feature.
