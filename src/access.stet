@@ -19,6 +19,20 @@ fn check_engineer(id: Str, rank: Int) -> Engineer {
   Engineer { id, role }
 }
 
+// ## Who is active
+// These are the people who can own a measure.
+
+pub fn Engineer.if_active(accounts: Members, id: Str) -> Engineer? {
+  member = try accounts.get(id)
+  role = roles.with_rank(member.role)
+  if role is :support or member.invited or member.disabled { return none }
+  Engineer { id, role }
+}
+
+pub fn Engineer.all_active(accounts: Members) -> List<Engineer> {
+  accounts.list().items.filter_map(member => Engineer.if_active(accounts, member.id))
+}
+
 // ## Problems
 
 pub fn State.all_problems(self, _engineer: Engineer) -> List<(Text, Problem)> {

@@ -1,14 +1,19 @@
-import calls { Seen }
+import calls { Edit, Seen }
 import server/access_test { Customer }
 import server/scenarios { Reply, TestClient, anonymous }
 import server/two_worlds
 import ./account { signed_in }
-import ./helpers { decide, edit_measure, engineer, left_over_measure }
+import ./helpers {
+  close_problem, decide, edit_measure, engineer, handing, left_over_measure, open_problem,
+  reopen_problem,
+}
 import ./links { Choice }
 import ./main { play }
 import ./measures { MeasureDetails }
 import ./people { invited }
 import ./rows { Notice, ProblemDetails, Step }
+import ./board
+import ./owners
 import ./shoppers
 import ./problems
 import ./history
@@ -26,6 +31,7 @@ test "each role can use only its own routes" with scenarios {
     :shared("/_calls/decisions/*"),
     :shared("/_calls/links/*"),
     :shared("/_calls/history/*"),
+    :shared("/_calls/owners/*"),
     :shared("/_calls/shoppers/*"),
   ])
 }
@@ -59,17 +65,24 @@ test "support can't tell what a problem is, what was done about it, or what anyo
 
     limits = sam.send(Server.shoppers.limits())
     expect (limits.off_now.size, limits.permanent.size, limits.back_on.size) == (4, 1, 1)
-    try_reopening(lead, outsiders: [sam, anonymous()])
+    try_hard_calls(lead, outsiders: [sam, anonymous()])
   })
 }
 
-// two_worlds can't make up this call by itself.
-fn try_reopening(insider: TestClient, outsiders: [TestClient]) {
+// two_worlds can't make up these calls by itself.
+fn try_hard_calls(insider: TestClient, outsiders: [TestClient]) {
   closed =
     insider.send(Server.problems.list()).first_where(it => not it.is_open) else panic("none is")
   version = Seen.of(insider.send(Server.problems.one(closed.id)).version)
+  handover = handing(
+    insider,
+    insider.send(Server.board.current()).left_over[0].id,
+    insider.send(Server.owners.active())[0].id,
+  )
   for outsider in outsiders {
     expect outsider.send(Server.problems.reopen(version, "")) fails _
+    expect outsider.send(handover) fails _
+    _ = outsider.post_call(Server.account.rename(Edit.of("sam", "sam")))
   }
 }
 
@@ -124,7 +137,7 @@ test "support can't tell that there's a measure which shoppers don't notice" wit
       () => ann.post_call(recording("Tightened fraud checks", none, choice)),
     )
 
-    try_reopening(ann, outsiders: [sam, anonymous()])
+    try_hard_calls(ann, outsiders: [sam, anonymous()])
   })
 }
 
@@ -147,6 +160,11 @@ fn set_up_users(name: Str) -> Customer {
   expect signed_out.post("/_calls/sign_out", "").status() == 204
   (leaver, leaver_id) = invited("left-{name}", :engineer)
   _ = (left_over_measure(engineer, "{name}'s"), left_over_measure(leaver, "The leaver's"))
+
+  // The test can't make up a reopening that works by itself.
+  problem = open_problem(engineer, "{name}'s")
+  close_problem(engineer, problem)
+  reopen_problem(engineer, problem)
 
   // `leavers` may go on using what's shared, which is everything here, so they go in `refused`.
   lead.send(Server.people.set_disabled(leaver_id, true))

@@ -3,8 +3,9 @@
 import calls { Edit, ExportCall, Seen }
 import server/scenarios { TestClient }
 import ./decisions { Step }
-import ./links { Choice }
+import ./links { Choice, ShownLink }
 import ./measures { MeasureDetails }
+import ./owners { ShownOwner }
 import ./people { invited }
 import ./problems { ProblemDetails }
 import ./rows { Notice }
@@ -69,4 +70,23 @@ pub fn decide(who: TestClient, id: Str, step: Step, note: Str = "Because.") {
 pub fn put_back(who: TestClient, id: Str) {
   decide(who, id, :mark_ready)
   decide(who, id, :put_back)
+}
+
+// Makes the call without sending it, as `deciding` does.
+pub fn handing(who: TestClient, id: Str, to_id: Str) -> ExportCall<()> {
+  measure = summary(who, id)
+  is_active = who.send(Server.owners.active()).has(measure.owner)
+  Server.owners.hand_over(Seen.of(ShownOwner { measure: measure.version, is_active }), to_id)
+}
+
+pub fn hand_over(who: TestClient, id: Str, to_id: Str) { who.send(handing(who, id, to_id)) }
+
+pub fn link(who: TestClient, id: Str, problem_id: Str) {
+  who.send(Server.links.add(id, Choice { problem_ids: [problem_id] }))
+}
+
+pub fn unlink(who: TestClient, id: Str, problem_id: Str) {
+  is_open = who.send(Server.problems.one(problem_id)).closed_at is none
+  shown = ShownLink { measure: summary(who, id).version, problem_id, is_open }
+  who.send(Server.links.remove(Seen.of(shown)))
 }

@@ -54,6 +54,8 @@ fn describe(db: State, engineer: Engineer, event: Event) -> Text {
     :step(:withdraw) => "withdrew it"
     :step(:reinstate) => "returned it to the board"
     :needed_again(id) => "took off its ready mark, since {title_of(db, engineer, id)} is open"
+    :handed_over(from_id, to_id) =>
+      "handed it from {account.name_of(db, from_id)} to {account.name_of(db, to_id)}"
   }
 }
 

@@ -13,6 +13,7 @@ pub data ModelProblem { closed_at: Int?, changes: Int = 0 }
 
 pub data ModelMeasure {
   recorder: Who,
+  owner: Who,
   problems: List<Int>,
   linked_by: Map<Int, Who>,
   wording: Wording?,
@@ -135,6 +136,16 @@ pub fn Model.reword(edit self, seen: Model, who: Who, measure: Int, wording: Wor
   edited.rewordings.push((edited.wording, wording))
   edited.wording = wording
   edited.changed_by(who)
+  true
+}
+
+pub fn Model.hand_over(edit self, seen: Model, who: Who, measure: Int, to: Who) -> Bool {
+  edit handed = @measures[measure]
+  if who is :sam or to is :sam or not handed.is_in_place() { return false }
+  if seen.measures[measure].changes != handed.changes { return false }
+  if to == handed.owner { return true }
+  handed.owner = to
+  handed.changed_by(who)
   true
 }
 

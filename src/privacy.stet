@@ -9,6 +9,7 @@ import ./decisions
 import ./history { Version }
 import ./links
 import ./measures
+import ./owners
 import ./problems
 import ./roles { Role }
 import ./rows { MeasureDetails, ProblemDetails, Prose, Step }
@@ -84,6 +85,7 @@ pub type Mutation =
   | unlink(Seen<links.ShownLink>)
   | take_step(seen: Seen<Version>, step: Step, note: Prose)
   | add_note(id: Text, note: Prose)
+  | hand_over(seen: Seen<owners.ShownOwner>, to_id: Text)
 
 fn send(edit db: State, edit tx: Tx, mutation: Mutation) {
   match mutation {
@@ -97,6 +99,7 @@ fn send(edit db: State, edit tx: Tx, mutation: Mutation) {
     :unlink(seen) => links.remove(edit db, edit tx, seen)
     :take_step(seen, step, note) => decisions.take_step(edit db, edit tx, seen, step, note: note)
     :add_note(id, note) => history.add_note(edit db, edit tx, id, note)
+    :hand_over(seen, to_id) => owners.hand_over(edit db, edit tx, seen, to_id)
   }
 }
 

@@ -8,6 +8,7 @@ import ./decisions
 import ./history
 import ./links
 import ./measures
+import ./owners
 import ./people
 import ./problems
 import ./reset
@@ -29,6 +30,7 @@ pub fn add(edit router: backend.Router) {
   history.add_routes(edit router)
   links.add_routes(edit router)
   measures.add_routes(edit router)
+  owners.add_routes(edit router)
   people.add_routes(edit router)
   problems.add_routes(edit router)
   reset.add_routes(edit router)

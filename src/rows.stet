@@ -60,7 +60,7 @@ pub type Step = mark_ready | unmark | put_back | make_permanent | withdraw | rei
 pub data Decision { stamp: Stamp, note: Prose }
 
 // A temporary workaround. `decision` is the one that gave it its status, if any did, and `revision`
-// is the id of the history entry for its last change.
+// is the id of the history entry for its last change. `handed_to` is none until it's handed over.
 pub data Measure {
   details: MeasureDetails,
   recorded: Stamp,
@@ -68,11 +68,13 @@ pub data Measure {
   status: Status = :in_place,
   decision: Decision? = none,
   revision: Text = "",
+  handed_to: Text? = none,
 }
   // With no problems at all, it would never have a last closing, and so would never come up.
   where links.size >= 1
 
 pub fn Measure.in_place_since(self) -> Moment { @details.since else @recorded.at }
+pub fn Measure.owner_id(self) -> Str { @handed_to else @recorded.user_id }
 
 pub fn Measure.is_linked_to(self, problem_id: Str) -> Bool {
   @links.any(link => link.problem_id == problem_id)
@@ -90,6 +92,7 @@ pub type Event =
   | needed_again(problem_id: Text)  // That open problem took off the measure's ready mark.
   | edited_problem(before: ProblemDetails, after: ProblemDetails)
   | edited_measure(before: MeasureDetails, after: MeasureDetails)
+  | handed_over(from_id: Text, to_id: Text)
 
 // One line in the history of a problem or a measure.
 pub data Entry { stamp: Stamp, event: Event, note: Prose = "" }

@@ -160,6 +160,18 @@ pub State is saved_state.Stored {
       records_closings(before, after),
     )
     proved require kept_closings
+
+    kept_owners = tx.keeps_rule(
+      "a measure's owner only changes on the board, by a handover that changes nothing else",
+      changes_owners_by_handovers(before, after),
+    )
+    proved require kept_owners
+
+    kept_active = tx.keeps_rule(
+      "a measure is only handed to someone who is active",
+      hands_only_to_active(before, after, tx.members),
+    )
+    proved require kept_active
   }
 
   // These run after every change too, and a new release tests them on all the rows that it finds.
@@ -189,7 +201,7 @@ fn gives_distinct_names(before: State, after: State) -> Bool {
 }
 
 // This reads every row, since a rule isn't told which accounts have changed.
-fn has_no_orphaned_invitation(db: State, accounts: members.Members) -> Bool {
+fn has_no_orphaned_invitation(db: State, accounts: Members) -> Bool {
   db.invited_by.all().to_list().all(((id, sender_id)) => {
     accounts.get(id)?.invited != true
       or (accounts.get(sender_id) is some(sender)
@@ -412,4 +424,32 @@ fn records_closings(before: State, after: State) -> Bool {
       (earlier, later) => earlier == later
     }
   })
+}
+
+fn changes_owners_by_handovers(before: State, after: State) -> Bool {
+  after.measures.all_changes(before.measures, (id, was, is_now) => {
+    measure = is_now else return true
+    earlier = was else return measure.handed_to is none
+    if measure.handed_to == earlier.handed_to { return true }
+
+    to_id = measure.handed_to else return false
+    handover = Event.handed_over(earlier.handed_to else earlier.recorded.user_id, to_id)
+    earlier.status is :in_place | :ready
+      and after.history.get((id, measure.revision))?.event == handover
+      and measure == Measure { ..earlier, handed_to: to_id, revision: measure.revision }
+  })
+}
+
+fn hands_only_to_active(before: State, after: State, accounts: Members) -> Bool {
+  after.measures.all_new_values(
+    before.measures,
+    measure => measure.handed_to,
+    handed_to => {
+      id = handed_to else return true
+      accounts.get(id) is some(member)
+        and member.role >= Role.engineer.rank()
+        and not member.invited
+        and not member.disabled
+    },
+  )
 }

@@ -5,7 +5,7 @@ part access, left_over, notices, rules, saving
 
 import calls
 import server/backend { Tx, User }
-import server/members
+import server/members { Members }
 import server/saved_state
 import server/store
 import ../share/areas { Area }

@@ -14,7 +14,8 @@ import ./links { Choice, ShownLink }
 import ./main { play }
 import ./measures { MeasureDetails, MeasurePage }
 import ./model { Model, ModelMeasure, ModelProblem, Who, Wording }
-import ./people { invited }
+import ./owners { ShownOwner }
+import ./people { id_of, invited }
 import ./problems { ProblemPage }
 import ./rows { Notice, Step }
 import ./shoppers { ShownNotice }
@@ -30,6 +31,7 @@ type Change =
   | step(measure: MeasureIndex, step: Step)
   | reword(measure: MeasureIndex, wording: Wording?)
   | note(measure: MeasureIndex)
+  | hand_over(measure: MeasureIndex, to: Who)
 
 // A `late` change is made from the screens as they were at the last `look`.
 type Move = fresh(Who, Change) | late(Who, Change) | look | pass(Hours)
@@ -88,7 +90,14 @@ fn record(edit stage: Stage, edit model: Model, who: Who, problems: List<Int>, w
   cannot = wording?.name else ""
   stage.measures.push(record_measure(stage.client(who), "It", ids, shoppers_cannot: cannot))
   linked_by = Map.of(problems, problem => (problem, who))
-  model.measures.push(ModelMeasure { recorder: who, problems, linked_by, wording, history: [who] })
+  model.measures.push(ModelMeasure {
+    recorder: who,
+    owner: who,
+    problems,
+    linked_by,
+    wording,
+    history: [who],
+  })
 }
 
 fn make_change(stage: Stage, edit model: Model, screens: Screens, who: Who, change: Change) {
@@ -140,6 +149,11 @@ fn make_change(stage: Stage, edit model: Model, screens: Screens, who: Who, chan
       call = Server.history.add_note(stage.measures[measure], "Hmm.")
       expect stage.accepts(who, call) == model.add_note(who, measure)
     }
+    :hand_over(measure, to) => {
+      shown = ShownOwner { measure: screens.measures[measure].summary.version, is_active: true }
+      call = Server.owners.hand_over(Seen.of(shown), id_of(stage.client(:lead), to.name))
+      expect stage.accepts(who, call) == model.hand_over(screens.model, who, measure, to)
+    }
   }
 }
 
@@ -151,6 +165,8 @@ fn expect_same_board(stage: Stage, model: Model, who: Who) {
     listed = current.left_over.first_where(it => it.id == stage.measures[i])
     expect listed?.lingering?.days == model.days(measure)
     row = shown.first() else continue
+    expect row.owner.name.lower_ascii() == measure.owner.name
+    expect row.owner.is_me == (measure.owner == who)
     expect row.standing == standing_of(model, measure)
     expect row.reasons.map(it => it.id) == measure.problems.map(problem => stage.problems[problem])
     expect row.reasons.map(it => it.may_unlink)

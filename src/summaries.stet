@@ -24,12 +24,17 @@ pub data Lingering { since: Moment, days: Int }
 // The decision that gave a measure its standing.
 pub data Decided { by: Text, at: Moment, note: Text }
 
+// This is sent even while they aren't active, since a query of the board can't see the accounts.
+// `owners.active` says who is.
+pub data Owner { key id: Text, name: Text, is_me: Bool }
+
 // `steps` are those that this engineer may take now.
 pub data Summary {
   key id: Text,
   version: Version,
   title: Text,
   area: Area,
+  owner: Owner,
   shoppers_cannot: Text?,
   in_place_since: Moment,
   reasons: List<Reason>,
@@ -61,6 +66,7 @@ pub fn summarize(db: State, engineer: Engineer, id: Str, measure: Measure, now: 
     version: Version { id, revision: measure.revision },
     title: measure.details.title,
     area: measure.details.area,
+    owner: owner(db, engineer, measure.owner_id()),
     shoppers_cannot: measure.details.notice?.shoppers_cannot,
     in_place_since: measure.in_place_since(),
     reasons: measure.links.map(link => reason(db, engineer, link)),
@@ -85,6 +91,10 @@ table standing_of(status: Status, is_left_over: Bool) -> Standing {
   :put_back  | _     => :put_back
   :permanent | _     => :permanent
   :withdrawn | _     => :withdrawn
+}
+
+pub fn owner(db: State, engineer: Engineer, id: Str) -> Owner {
+  Owner { id, name: account.name_of(db, id), is_me: id == engineer.id }
 }
 
 pub fn reason(db: State, engineer: Engineer, link: Link) -> Reason {
