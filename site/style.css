@@ -33,7 +33,6 @@ fieldset[name=code] { display: contents }
 .record section > * { margin-block: 0 }
 .record h2 { font-size: 1rem }
 .record-heading { flex: 1 1 12rem }
-.record-heading + .button { flex: none }
 .record .list small { white-space: normal }
 .record-heading .row { --gap: .6rem; margin-top: .5rem }
 .prose { white-space: pre-wrap; overflow-wrap: anywhere }

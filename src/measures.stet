@@ -9,7 +9,7 @@ import ./history
 import ./links
 import ./rows { Event, Measure, Stamp }
 import ./state { Engineer, State }
-import ./summaries { Summary, summarize }
+import ./summaries { Owner, Summary, summarize }
 
 pub type MeasureDetails = rows.MeasureDetails
 
@@ -19,6 +19,7 @@ pub data ListedMeasure {
   title: Text,
   shoppers_cannot: Text?,
   standing: Standing,
+  owner: Owner,
   area: Area,
   taken: Moment,
   days: Int?,
@@ -38,6 +39,7 @@ fn listed(measure: Summary) -> ListedMeasure {
     title: measure.title,
     shoppers_cannot: measure.shoppers_cannot,
     standing: measure.standing,
+    owner: measure.owner,
     area: measure.area,
     taken: measure.in_place_since,
     days: measure.lingering?.days,

@@ -127,7 +127,7 @@ test "the table has every measure, with its status and days, and can be narrowed
     tab.type(css("input[type=search]"), "guest")
     wait(1s)
     expect tab.texts(css("tbody td")).map(cell => Text(cell.trim()))[1..]
-      == ["Still needed", "Accounts", "Feb 3, 2027", ""]
+      == ["Still needed", "Ana", "Accounts", "Feb 3, 2027", ""]
     expect tab.texts(css("tbody a")) == ["Disabled guest checkout"]
   })
 }

@@ -1,4 +1,5 @@
 import tasks
+import test_tabs { css, wait }
 import server/scenarios { TestClient }
 import ./cast { Absence, cast }
 import ./decisions { Step }
@@ -123,5 +124,98 @@ test "of two people who take a measure at once, only one does" with scenarios {
     statuses = tasks.map_index(2, i => racers[i].0.post_call(racers[i].1).status())
     expect statuses.sorted() == [200, 400]
     expect summary(team.ann, a).owner.name == if statuses[0] == 200 { "Bo" } else { "Kim" }
+  })
+}
+
+test "a measure is handed over from its page, which offers only active people"
+    with scenarios, test_tabs {
+  play(() => {
+    team = cast()
+    a = left_over_measure(team.ann, "A")
+    tab = team.marta.open_tab("/measures/{a}")
+    expect tab.texts(css(".owner")) == ["Owner: Ann"]
+    tab.click("Hand over")
+    expect tab.texts(css("dialog option")) == ["Choose someone", "Ann", "Bo", "Kim", "Marta"]
+    tab.type(css("dialog select"), "Bo")
+    tab.click("Hand it over")
+    expect tab.texts(css(".owner")) == ["Owner: Bo"]
+    expect tab.screen().contains("handed it from Ann to Bo")
+
+    put_back(team.bo, a)
+    wait(2s)
+    expect not tab.is_visible("Hand over")
+  })
+}
+
+test "a handover is refused if a colleague's lands while its dialog is open"
+    with scenarios, test_tabs {
+  play(() => {
+    team = cast()
+    a = left_over_measure(team.ann, "A")
+    tab = team.kim.open_tab("/measures/{a}")
+    tab.click("Hand over")
+    tab.type(css("dialog select"), "Kim")
+    hand_over(team.marta, a, team.id("Bo"))
+    wait(each(0s, 1m))
+    tab.click("Hand it over")
+    expect tab.screen().contains("because this has changed since you")
+    expect summary(team.kim, a).owner.name == "Bo"
+  })
+}
+
+test "Mine narrows the board and its figures, and keeps the order" with scenarios, test_tabs {
+  play(() => {
+    team = cast()
+    [newer, older, open] =
+      ["Newer", "Older", "Open"].map(it => open_problem(team.ann, it)) else panic("there are three")
+    _ = record_measure(team.ann, "A", [newer])
+    _ = record_measure(team.bo, "B", [older])
+    hand_over(team.bo, record_measure(team.bo, "C", [older]), team.id("Ann"))
+    hand_over(team.ann, record_measure(team.ann, "D", [open]), team.id("Bo"))
+    _ = record_measure(team.ann, "E", [open])
+    close_problem(team.ann, newer, ago: days(1))
+    close_problem(team.ann, older, ago: days(5))
+
+    tab = team.ann.open_tab("/board")
+    expect tab.texts(css(".title")) == ["B", "C", "A", "E", "D"]
+    expect tab.texts(css(".owner"))
+      == ["Owner: Bo", "Owner: Ann", "Owner: Ann", "Owner: Ann", "Owner: Bo"]
+    tab.click("Mine")
+    tab.reload()
+    expect tab.texts(css(".title")) == ["C", "A", "E"]
+    expect tab.texts(css(".stats dd")) == ["2", "0", "5 days", "1"]
+    tab.click("All")
+    expect tab.count(css(".title")) == 5
+
+    kims = team.kim.open_tab("/board?mine=true")
+    expect kims.texts(css(".empty"))
+      == ["Nothing of yours is left over.", "Nothing of yours is still needed."]
+  })
+}
+
+test "a measure on the board shows no owner for as long as its owner isn't active"
+    with scenarios, test_tabs {
+  play(() => {
+    (team, how) = (cast(), each(Absence.all))
+    a = left_over_measure(team.ann, "A")
+    _ = record_measure(team.ann, "B", [open_problem(team.ann, "Timeouts")])
+    put_back(team.ann, left_over_measure(team.ann, "C"))
+    (board, page) = (team.kim.open_tab("/board"), team.bo.open_tab("/measures/{a}"))
+    table = team.kim.open_tab("/measures?sort=title")
+
+    team.set_absent("Ann", how, true)
+    wait(2s)
+    expect board.texts(css(".owner")) == ["No owner", "No owner"]
+    expect page.texts(css(".owner")) == ["No owner"]
+    expect table.texts(css("tbody td:nth-child(3)")) == ["No owner", "No owner", "Ann"]
+    expect team.kim.open_tab("/board?mine=true").count(css(".title")) == 0
+
+    page.click("Hand over")
+    page.type(css("dialog select"), "Bo")
+    page.click("Hand it over")
+    team.set_absent("Ann", how, false)
+    wait(2s)
+    expect board.texts(css(".owner")) == ["Owner: Bo", "Owner: Ann"]
+    expect table.texts(css("tbody td:nth-child(3)")) == ["Bo", "Ann", "Ann"]
   })
 }

@@ -10,8 +10,9 @@
 .bar { position: absolute; inset: auto auto 0 0; height: 4px; background: var(--lingering) }
 
 .about { flex: 1 1 13rem; min-width: 0; overflow-wrap: anywhere }
-.title { font-size: 1.05rem; font-weight: 600; color: inherit; text-decoration: none }
+.title { margin-inline-end: .6rem; font-size: 1.05rem; font-weight: 600; color: inherit; text-decoration: none }
 .title:hover { text-decoration: underline }
+.about :global(.owner) { display: inline-block; font-size: .8rem }
 .marked { display: grid; justify-items: center; gap: .15rem; margin: 0 }
 .effect { margin: 0 }
 

@@ -2,9 +2,11 @@
 import icons { Icon }
 import locale
 import ../../src/measures { MeasureDetails }
+import ../../src/owners
 import ../../src/summaries { Summary }
 import ./badges { StandingBadge }
 import ./history_list { History }
+import ./owner_parts { HandOver, OwnerName }
 import ./reasons_list { Reasons }
 import ./shell { Shell }
 import ./step_buttons { StepButtons }
@@ -13,6 +15,7 @@ import ./timeline { Timeline }
 
 view MeasureScreen(id: Text) at "/measures/{id}" in Shell {
   live page = await Server.measures.one(id)
+  live active = await Server.owners.active()
   live measure = @page.summary
   var question: Question? = none
 
@@ -23,11 +26,15 @@ view MeasureScreen(id: Text) at "/measures/{id}" in Shell {
       <p class="row muted">
         <StandingBadge standing={@measure.standing}/>
         <span>"{@measure.area.label} · Taken {locale.date_time(@measure.in_place_since)}"</span>
+        <OwnerName measure={@measure} active={@active}/>
       </p>
     </div>
-    if @page.may_edit {
-      <a class="button ghost" href="/measures/{id}/edit"><Icon name={icons.pencil}/>"Edit"</a>
-    }
+    <div class="row">
+      <HandOver measure={@measure} active={@active}/>
+      if @page.may_edit {
+        <a class="button ghost" href="/measures/{id}/edit"><Icon name={icons.pencil}/>"Edit"</a>
+      }
+    </div>
   </header>
   <div class="verdict" class.lingering={@measure.lingering is not none} tabindex="-1">
     <Verdict measure={@measure}/>

@@ -4,8 +4,11 @@ import locale
 import extra/data_table { DataTable, FilterOption, Query }
 import ../../share/areas { Area }
 import ../../share/standing { Standing }
-import ../../src/measures
+import ../../src/measures { ListedMeasure }
+import ../../src/owners
+import ../../src/summaries { Owner }
 import ./badges { StandingBadge }
+import ./owner_parts { is_ownerless }
 import ./shell { Shell }
 
 view MeasuresScreen(
@@ -15,12 +18,15 @@ view MeasuresScreen(
   edit page: Int = 1,
   edit page_size: Int = 25,
 ) at "/measures" in Shell {
-  live listed = await Server.measures.list()
+  live all = await Server.measures.list()
+  live active = await Server.owners.active()
+  live listed = @all.map(measure => as_shown(measure, @active))
   live standings = Standing.all.map(it => FilterOption { value: it.name, label: it.label })
   live parts = Area.all.map(it => FilterOption { value: it.name, label: it.label })
   live columns = [
     data_table.column("title", "Measure", cell_class: "wrap", also_shows: ["shoppers_cannot"]),
     data_table.column("standing", "Status", options: @standings),
+    data_table.column("owner.name", "Owner", cell_class: "wrap"),
     data_table.column("area", "Part of checkout", options: @parts),
     data_table.column("taken", "Taken"),
     data_table.column("days", "Days left over"),
@@ -65,4 +71,10 @@ view MeasuresScreen(
       }
     }
   </DataTable>
+}
+
+// The table searches and sorts by the row, so that has to say "No owner" itself.
+fn as_shown(take measure: ListedMeasure, active: [Owner]) -> ListedMeasure {
+  if is_ownerless(measure.owner, measure.standing, active) { measure.owner.name = "No owner" }
+  measure
 }
