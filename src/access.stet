@@ -20,7 +20,7 @@ fn check_engineer(id: Str, rank: Int) -> Engineer {
 }
 
 // ## Who is active
-// These are the people who can own a measure.
+// These are the people who can own a measure, and be mailed about the board.
 
 pub fn Engineer.if_active(accounts: Members, id: Str) -> Engineer? {
   member = try accounts.get(id)
@@ -31,6 +31,11 @@ pub fn Engineer.if_active(accounts: Members, id: Str) -> Engineer? {
 
 pub fn Engineer.all_active(accounts: Members) -> List<Engineer> {
   accounts.list().items.filter_map(member => Engineer.if_active(accounts, member.id))
+}
+
+// Whether they're mailed about this owner's measures. The leads stand in for one who isn't active.
+pub fn Engineer.answers_for(self, accounts: Members, owner_id: Str) -> Bool {
+  @id == owner_id or (@role is :lead and Engineer.if_active(accounts, owner_id) is none)
 }
 
 // ## Problems
@@ -47,6 +52,10 @@ pub fn State.problem(self, _engineer: Engineer, id: Str) -> Problem {
 
 pub fn State.all_measures(self, _engineer: Engineer) -> List<(Text, Measure)> {
   @measures.all().to_list()
+}
+
+pub fn State.measures_for(self, engineer: Engineer, problem_id: Str) -> List<(Text, Measure)> {
+  @all_measures(engineer).filter(((_, measure)) => measure.is_linked_to(problem_id))
 }
 
 pub fn State.measure(self, _engineer: Engineer, id: Str) -> Measure {

@@ -36,7 +36,7 @@ export query current(user: User, db: State, now: Now) -> Board {
   }
 }
 
-fn summarize_board(db: State, engineer: Engineer, now: Moment) -> List<Summary> {
+pub fn summarize_board(db: State, engineer: Engineer, now: Moment) -> List<Summary> {
   claim if db.has_all_problems() { succeeds }
   claim if succeeds { splits_like(result, db, db.saved_measures()) }
   claim if succeeds { are_true(result, db, now) }
@@ -54,7 +54,7 @@ fn summarize_board(db: State, engineer: Engineer, now: Moment) -> List<Summary> 
 }
 
 // Returns the measures that are left over, with the one that has lingered longest first.
-fn ranked(measures: [Summary]) -> List<Summary> {
+pub fn ranked(measures: [Summary]) -> List<Summary> {
   claim is_permutation(result, measures.filter(measure => measure.lingering is not none))
   claim every i in 1..result.size {
     result[i - 1].lingering is some(higher)

@@ -3,6 +3,7 @@ import calls { CallError, Seen }
 import server/backend { Tx }
 import ./account
 import ./history { Version }
+import ./outbox
 import ./rows { Decision, Measure, Prose, Stamp }
 import ./state { Engineer, State }
 import ./steps { Refusal }
@@ -38,6 +39,7 @@ export mutation take_step(
   measure.status = steps.status_after(step)
   measure.decision = Decision { stamp: Stamp { user_id: engineer.id, at: tx.now }, note }
   db.save_measure(edit tx, id, measure, :step(step), note: note)
+  if step is :reinstate { outbox.tell_left_over(db, edit tx, [(id, measure)]) }
 }
 
 fn explain(db: State, engineer: Engineer, measure: Measure, refusal: Refusal) -> CallError {

@@ -3,6 +3,7 @@ import calls { Seen }
 import server/backend { Tx }
 import ./account
 import ./history { Version }
+import ./outbox
 import ./rows { Link, Problem, ProblemDetails, Stamp, Title }
 import ./state { Engineer, State }
 
@@ -98,4 +99,5 @@ export mutation remove(edit db: State, edit tx: Tx, seen: Seen<ShownLink>) {
 
   measure.links = others
   db.save_links(edit tx, id, measure, :unlinked(problem_id))
+  if is_open { outbox.tell_left_over(db, edit tx, [(id, measure)]) }
 }

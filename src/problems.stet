@@ -5,6 +5,7 @@ import server/backend { Now, Tx, User }
 import ../share/searching { Search }
 import ./dates
 import ./history { Version }
+import ./outbox
 import ./rows { Event, Problem, Prose, Stamp }
 import ./state { Engineer, State }
 import ./summaries { Summary, summarize }
@@ -90,8 +91,7 @@ export query one(user: User, db: State, now: Now, id: Text) -> ProblemPage {
     details: problem.details,
     began: problem.began(),
     closed_at: problem.closed_at,
-    measures: db.all_measures(engineer)
-      .filter(((_, measure)) => measure.is_linked_to(id))
+    measures: db.measures_for(engineer, id)
       .map(((measure_id, measure)) => summarize(db, engineer, measure_id, measure, now)),
     history: history.lines(db, engineer, id),
   }
@@ -142,8 +142,8 @@ export mutation close(
     db.saved_problem(seen.value.id)?.closed_at == (ended else tx.now)
   }
 
-  id = seen.value.id
-  var problem = db.problem(Engineer.changing(tx), id)
+  (engineer, id) = (Engineer.changing(tx), seen.value.id)
+  var problem = db.problem(engineer, id)
   if not problem.is_open() {
     fail calls.invalid("Someone has already closed this problem.")
   }
@@ -161,6 +161,7 @@ export mutation close(
 
   problem.closed_at = closed_at
   db.save_problem(edit tx, id, problem, :closed(closed_at), note: note)
+  outbox.tell_left_over(db, edit tx, db.measures_for(engineer, id))
 }
 
 export mutation reopen(edit db: State, edit tx: Tx, seen: Seen<Version>, note: Prose = "") {

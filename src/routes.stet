@@ -8,6 +8,7 @@ import ./decisions
 import ./history
 import ./links
 import ./measures
+import ./outbox
 import ./owners
 import ./people
 import ./problems
@@ -38,6 +39,7 @@ pub fn add(edit router: backend.Router) {
   backend.add_sign_out(edit router, database)
   router.background(() => account_mail.send_codes(database))
   router.background(() => account_mail.send_links(database))
+  router.background(() => outbox.send_all())
 }
 
 // Says who sent each request.
