@@ -68,7 +68,7 @@ pub fn send_all() {
 
 fn send(mailer: Mailer, site_url: Href, errand: Errand) {
   now = Clock.now()
-  letter = write(site_url, errand, now) else return
+  letter = current_letter(site_url, errand, now) else return
   address = smtp.Address.parse_international(letter.address)
     else fail jobs.give_up(error.other("the reader's address can't be mailed"))
   message = smtp.Mail {
@@ -80,11 +80,16 @@ fn send(mailer: Mailer, site_url: Href, errand: Errand) {
 
   // A relay can be slow. If the mail has gone out of date by its last line, it's written afresh.
   jobs.require_sent(
-    mail.try_send_smtp_if(mailer.relay, "", message, () => write(site_url, errand, now) == letter)
+    mail.try_send_smtp_if(
+      mailer.relay,
+      "",
+      message,
+      () => current_letter(site_url, errand, now) == letter,
+    )
   )
 }
 
-fn write(site_url: Href, errand: Errand, now: Moment) -> Letter? {
+fn current_letter(site_url: Href, errand: Errand, now: Moment) -> Letter? {
   (db, accounts) = (database.state(), database.members())
   wording.write(db, accounts, site_url, errand.reader_id, errand.topic, now) catch e {
     fail error.other("the board can't be read: {e.message}")
