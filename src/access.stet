@@ -113,6 +113,15 @@ pub fn State.history_of(self, _engineer: Engineer, id: Str) -> List<(Text, Entry
   @history.all().under(id).reversed().map(row => (row.key().1, row.value()))
 }
 
+pub fn State.last_reopening(self, _engineer: Engineer, problem_id: Str) -> Stamp? {
+  for row in @history.all().under(problem_id).reversed() {
+    entry = row.value()
+    if entry.event is :reopened { return entry.stamp }
+  }
+
+  none
+}
+
 pub fn State.check_exists(self, _engineer: Engineer, id: Str) {
   if not @problems.has(id) and not @measures.has(id) { fail calls.not_found() }
 }

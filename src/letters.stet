@@ -7,10 +7,14 @@ import ./state { Engineer, State }
 import ./summaries { Summary }
 
 // What there is to tell someone, as it waits in the outbox.
-pub type Topic = left_over(measure_ids: List<Text>)
+pub type Topic =
+  | left_over(measure_ids: List<Text>)
+  | stop(measure_ids: List<Text>, marked_by_reader: List<Text>)
+  | yours_now(measure_id: Text, handed_by: Text)
+
 pub Topic is Json
 
-pub type Heading = left_over
+pub type Heading = left_over | stop | yours_now(handed_by: Text)
 
 pub data Section { heading: Heading, measures: List<Summary> }
 
@@ -28,6 +32,16 @@ pub fn sections(
     :left_over(measure_ids) => {
       ids = Set.of(measure_ids)
       [Section { heading: :left_over, measures: ranked(theirs.filter(it => ids.has(it.id))) }]
+    }
+    :stop(measure_ids, marked_by_reader) => {
+      (ids, marked) = (Set.of(measure_ids), Set.of(marked_by_reader))
+      needed = on_board.filter(it => ids.has(it.id) and it.lingering is none)
+      measures = needed.filter(it => marked.has(it.id) or reader.answers_for(accounts, it.owner.id))
+      [Section { heading: :stop, measures }]
+    }
+    :yours_now(id, handed_by) => {
+      measures = on_board.filter(it => it.id == id and it.owner.is_me)
+      [Section { heading: :yours_now(handed_by), measures }]
     }
   }
 

@@ -1,12 +1,14 @@
 // Who is mailed about what, while the mail works.
-import server/scenarios
+import server/scenarios { TestClient }
+import ./account { signed_in }
 import ./cast { Absence, cast }
 import ./decisions { Step }
 import ./helpers {
   close_problem, days, decide, hand_over, left_over_measure, link, open_problem, record_measure,
-  unlink,
+  reopen_problem, summary, unlink,
 }
 import ./inboxes { watch_mail }
+import ./links { Choice }
 import ./main { play }
 import ./rows { Title }
 
@@ -85,6 +87,112 @@ test "each lead gets one mail for their own measures and those with no owner" wi
     close_problem(team.bo, problem, ago: days(1))
     expect mail.read()
       == ["kim, Left over: A (1 day, No owner)", "marta, Left over: A (1 day, No owner); B (1 day)"]
+  })
+}
+
+type Cause = linked | reopened
+
+// Makes a left-over measure needed again, and returns what a Stop mail should say of that.
+fn make_needed(who: TestClient, name: Str, id: Str, cause: Cause) -> Text {
+  match cause {
+    :linked => {
+      link(who, id, open_problem(who, "Card testing"))
+      "Needed for “Card testing”, which {name} linked"
+    }
+    :reopened => {
+      reopen_problem(who, summary(who, id).reasons[0].id)
+      "Needed for “An old problem”, which {name} reopened"
+    }
+  }
+}
+
+test "whoever marked it and the owner are told to stop, once each, unless they did it"
+    with scenarios {
+  (marker, actor, readers) = each<(Str, Str, List<Text>)>(
+    ("Bo", "Marta", ["ann", "bo"]),
+    ("Bo", "Bo", ["ann"]),
+    ("Bo", "Ann", ["bo"]),
+    ("Ann", "Marta", ["ann"]),
+    ("", "Marta", []),
+  )
+  play(() => {
+    a = left_over_measure(cast().ann, "A")
+    if not marker.is_empty() { decide(signed_in(marker), a, :mark_ready) }
+    var mail = watch_mail()
+    why = make_needed(signed_in(actor), actor, a, each(Cause.all))
+    expect mail.read() == readers.map(reader => Text("{reader}, Stop: A ({why})"))
+  })
+}
+
+test "a reopening sends each person one Stop mail, and the leads stand in only for an owner"
+    with scenarios {
+  play(() => {
+    team = cast()
+    problem = open_problem(team.ann, "Timeouts")
+    [a, b, c] = ["A", "B", "C"].map(title => record_measure(team.bo, title, [problem]))
+      else panic("there are three")
+    d = record_measure(team.ann, "D", [problem])
+    close_problem(team.ann, problem)
+    decide(team.ann, a, :mark_ready)
+    for id in [c, d] { decide(team.bo, id, :mark_ready) }
+    team.set_absent("Ann", each(Absence.all), true)
+
+    var mail = watch_mail()
+    reopen_problem(team.kim, problem)
+    why = "Needed for “Timeouts”, which Kim reopened"
+    expect mail.read()
+      == ["bo, Stop: A ({why}); C ({why}); D (No owner, {why})", "marta, Stop: D (No owner, {why})"]
+    expect summary(team.bo, b).standing is :needed
+  })
+}
+
+test "a Stop mail names each open problem, and whoever linked it since it was reopened"
+    with scenarios {
+  play(() => {
+    team = cast()
+    a = left_over_measure(team.ann, "A")
+    (fraud, closed) = (open_problem(team.bo, "Fraud"), open_problem(team.bo, "Closed"))
+    for problem in [fraud, closed] { close_problem(team.bo, problem) }
+    reopen_problem(team.bo, fraud)
+    decide(team.ann, a, :mark_ready)
+
+    var mail = watch_mail()
+    choice = Choice { problem_ids: [fraud, closed], new_problem: "Card testing" }
+    team.marta.send(Server.links.add(a, choice))
+    [letter] = mail.arrived() else panic("there should be one mail")
+    expect letter.header("subject") == "Stop: don't put back 1 measure"
+    expect letter.body.lines() == [
+      "Don't put back what's listed here. It was marked ready to undo, but is needed again:",
+      "",
+      "A",
+      "Needed for “Fraud”, which Marta linked",
+      "Needed for “Card testing”, which Marta linked",
+      "https://app.example/measures/{a}",
+    ]
+  })
+}
+
+test "only the new owner is told of a handover, and not if they took it or had it" with scenarios {
+  play(() => {
+    team = cast()
+    a = left_over_measure(team.ann, "A")
+    decide(team.ann, a, :mark_ready)
+    var mail = watch_mail()
+    hand_over(team.marta, a, team.id("Bo"))
+    [letter] = mail.arrived() else panic("there should be one mail")
+    expect letter.header("to") == "bo@example.com"
+    expect letter.header("subject") == "Yours now: a measure was handed to you"
+    expect letter.body.lines() == [
+      "Marta handed this to you:",
+      "",
+      "A",
+      "Left over for 3 days, and marked ready to undo",
+      "https://app.example/measures/{a}",
+    ]
+
+    hand_over(team.marta, a, team.id("Bo"))
+    hand_over(team.kim, a, team.id("Kim"))
+    expect mail.read() == []
   })
 }
 

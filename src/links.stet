@@ -64,6 +64,7 @@ export mutation add(edit db: State, edit tx: Tx, id: Text, choice: Choice) {
 
   measure.links.extend(added)
   db.save_links(edit tx, id, measure, :linked(added.map(link => link.problem_id)))
+  outbox.tell_to_stop(db, edit tx, [(id, measure)])
 }
 
 // A link as someone saw it. If its problem has been reopened since, they have to look again.

@@ -32,14 +32,39 @@ pub fn tell_left_over(db: State, edit tx: Tx, measures: [(Text, Measure)]) {
 
   for reader in Engineer.all_active(tx.members) {
     theirs = left_over.filter(((_, measure)) => reader.answers_for(tx.members, measure.owner_id()))
+    if not theirs.is_empty() { tell(edit tx, reader.id, :left_over(ids_of(theirs))) }
+  }
+}
+
+// Call this after linking or reopening a problem, with its measures as they are before their ready
+// marks come off.
+pub fn tell_to_stop(db: State, edit tx: Tx, measures: [(Text, Measure)]) {
+  stopped = measures.filter(((_, measure)) => {
+    measure.status is :ready and db.left_over_since(measure) is none
+  })
+
+  if stopped.is_empty() { return }
+
+  for reader in Engineer.all_active(tx.members) {
+    theirs = stopped.filter(((_, measure)) => {
+      was_marked_by(measure, reader) or reader.answers_for(tx.members, measure.owner_id())
+    })
+
+    marked = theirs.filter(((_, measure)) => was_marked_by(measure, reader))
     if not theirs.is_empty() {
-      tell(edit tx, reader.id, :left_over(theirs.map(((id, _)) => id)))
+      tell(edit tx, reader.id, :stop(ids_of(theirs), ids_of(marked)))
     }
   }
 }
 
+fn was_marked_by(measure: Measure, reader: Engineer) -> Bool {
+  measure.decision?.stamp.user_id == reader.id
+}
+
+fn ids_of(measures: [(Text, Measure)]) -> List<Text> { measures.map(((id, _)) => id) }
+
 // Nobody is mailed about what they did themselves.
-fn tell(edit tx: Tx, reader_id: Str, topic: Topic) {
+pub fn tell(edit tx: Tx, reader_id: Str, topic: Topic) {
   if reader_id != tx.user_id {
     Outbox {}.add(edit tx, reader_id, Errand { reader_id, topic })
   }

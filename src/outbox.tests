@@ -3,7 +3,8 @@ import calls { Seen }
 import server/scenarios { kill, listen_at, set_peer, start, wait, write }
 import ./cast { Cast, cast }
 import ./helpers {
-  close_problem, days, hand_over, link, open_problem, put_back, record_measure, summary,
+  close_problem, days, decide, hand_over, left_over_measure, link, open_problem, put_back,
+  record_measure, summary,
 }
 import ./inboxes { watch_mail }
 import ./main { play }
@@ -48,6 +49,46 @@ test "mail outlasts an outage and a restart, and leaves out what's no longer tru
     set_peer("smtp", :ok, optional: true)
     wait(10m)
     expect mail.read() == if meanwhile is :nothing { ["ann, Left over: A (1 day)"] } else { [] }
+  })
+}
+
+test "a Stop mail that has waited reaches only those whom it still concerns" with scenarios {
+  play(() => {
+    team = cast()
+    a = left_over_measure(team.ann, "A")
+    decide(team.bo, a, :mark_ready)
+    (testing, fraud) = (open_problem(team.kim, "Card testing"), open_problem(team.kim, "Fraud"))
+    var mail = watch_mail()
+    set_peer("smtp", :down)
+    link(team.marta, a, testing)
+    hand_over(team.kim, a, team.id("Kim"))
+    is_still_needed = each(false, true)
+    if is_still_needed { link(team.kim, a, fraud) }
+    close_problem(team.kim, testing)
+
+    set_peer("smtp", :ok, optional: true)
+    wait(1m)
+    expect mail.read()
+      == if is_still_needed { ["bo, Stop: A (Needed for “Fraud”, which Kim linked)"] } else { [] }
+  })
+}
+
+test "a Yours now mail that has waited says where the measure stands, if it's still theirs"
+    with scenarios {
+  play(() => {
+    (team, meanwhile) = (cast(), each(Meanwhile.all))
+    a = left_over_measure(team.kim, "A")
+    var mail = watch_mail()
+    set_peer("smtp", :down)
+    hand_over(team.marta, a, team.id("Ann"))
+    happen(team, a, meanwhile)
+    set_peer("smtp", :ok, optional: true)
+    wait(1m)
+    expect mail.read() == match meanwhile {
+      :nothing => ["ann, Yours now: A (3 days)"]
+      :needed_again => ["ann, Yours now: A"]
+      else => []
+    }
   })
 }
 

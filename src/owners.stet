@@ -2,6 +2,7 @@
 import calls { Seen }
 import server/backend { Tx, User }
 import ./history { Version }
+import ./outbox
 import ./reading
 import ./rows { Event }
 import ./state { database, Engineer, State }
@@ -39,4 +40,5 @@ export mutation hand_over(edit db: State, edit tx: Tx, seen: Seen<ShownOwner>, t
   event = Event.handed_over(measure.owner_id(), to_id)
   measure.handed_to = to_id
   db.save_measure(edit tx, id, measure, event)
+  outbox.tell(edit tx, to_id, :yours_now(id, tx.user_id))
 }

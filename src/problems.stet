@@ -169,8 +169,8 @@ export mutation reopen(edit db: State, edit tx: Tx, seen: Seen<Version>, note: P
     (old db).saved_problem(seen.value.id)?.revision == seen.value.revision
   }
 
-  id = seen.value.id
-  var problem = db.problem(Engineer.changing(tx), id)
+  (engineer, id) = (Engineer.changing(tx), seen.value.id)
+  var problem = db.problem(engineer, id)
   if problem.is_open() {
     fail calls.invalid("Someone has already reopened this problem.")
   }
@@ -179,5 +179,6 @@ export mutation reopen(edit db: State, edit tx: Tx, seen: Seen<Version>, note: P
 
   problem.closed_at = none
   db.save_problem(edit tx, id, problem, :reopened, note: note)
+  outbox.tell_to_stop(db, edit tx, db.measures_for(engineer, id))
   db.unmark_all_needed(edit tx)
 }

@@ -1,6 +1,7 @@
 // The words of the mail about the board.
 import unicode
 import server/members { Members }
+import ./account { name_of }
 import ./letters { Heading, Section, Topic }
 import ./state { Engineer, State }
 import ./summaries { Summary }
@@ -22,10 +23,12 @@ pub fn write(
 
   var paragraphs = List<Text>()
   for section in sections {
-    paragraphs.push(introduction(section.heading))
+    paragraphs.push(one_line(introduction(db, section.heading)))
     for measure in section.measures {
       link: Href = "{site_url}/measures/{measure.id}"
-      lines = [measure.title] + facts(accounts, measure) + ["{link}"]
+      var lines = [measure.title] + facts(accounts, measure)
+      if section.heading is :stop { lines.append(why_needed(db, reader, measure.id)) }
+      lines.push("{link}")
       paragraphs.push(lines.map(one_line).join("\n"))
     }
   }
@@ -42,11 +45,18 @@ fn subject(topic: Topic, count: Int) -> Text {
   measures = count.with_noun("measure", "measures")
   match topic {
     :left_over(_) => "Left over: {measures} to put back"
+    :stop(_, _) => "Stop: don't put back {measures}"
+    :yours_now(_, _) => "Yours now: a measure was handed to you"
   }
 }
 
-table introduction(heading: Heading) -> Str {
-  :left_over => "Left over, with every problem closed. Put each back, or ask a lead to make it permanent:"
+fn introduction(db: State, heading: Heading) -> Text {
+  match heading {
+    :left_over =>
+      "Left over, with every problem closed. Put each back, or ask a lead to make it permanent:"
+    :stop => "Don't put back what's listed here. It was marked ready to undo, but is needed again:"
+    :yours_now(handed_by) => "{name_of(db, handed_by)} handed this to you:"
+  }
 }
 
 // The lines that go between a measure's title and its link.
@@ -58,6 +68,23 @@ fn facts(accounts: Members, measure: Summary) -> List<Text> {
   }
 
   if Engineer.if_active(accounts, measure.owner.id) is none { lines.push("No owner") }
+  lines
+}
+
+// Names each open problem, and whoever last linked or reopened it.
+fn why_needed(db: State, reader: Engineer, measure_id: Str) -> List<Text> {
+  var lines = List<Text>()
+  for link in db.measure(reader, measure_id).links {
+    problem = db.problem(reader, link.problem_id)
+    if not problem.is_open() { continue }
+    (who, did) = match db.last_reopening(reader, link.problem_id) {
+      some(reopening) if reopening.at >= link.made.at => (reopening.user_id, "reopened")
+      else => (link.made.user_id, "linked")
+    }
+
+    lines.push("Needed for “{problem.details.title}”, which {name_of(db, who)} {did}")
+  }
+
   lines
 }
 
