@@ -9,7 +9,7 @@ pub fn watch_mail() -> Inboxes {
   Inboxes { since: checkpoint() }
 }
 
-// Returns each mail that has come since the last look, sorted by its reader.
+// Waits five seconds, and returns each mail that has come since the last look, sorted by reader.
 pub fn Inboxes.arrived(edit self) -> List<OutgoingCall> {
   wait(5s)
   mails = @since.outgoing_calls("MAIL").sorted_by(mail => mail.header("to"))
@@ -20,7 +20,7 @@ pub fn Inboxes.arrived(edit self) -> List<OutgoingCall> {
 // The same, with each in a line, such as "ann, Left over: A (3 days); B (1 day, No owner)".
 pub fn Inboxes.read(edit self) -> List<Text> { @arrived().map(in_brief) }
 
-fn in_brief(mail: OutgoingCall) -> Text {
+pub fn in_brief(mail: OutgoingCall) -> Text {
   paragraphs = mail.body.replace("\r\n", "\n")
     .trim()
     .split_text("\n\n")

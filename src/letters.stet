@@ -4,17 +4,21 @@ import json { Json }
 import server/members { Members }
 import ./board { ranked, summarize_board }
 import ./state { Engineer, State }
-import ./summaries { Summary }
+import ./summaries { Reason, Summary }
 
 // What there is to tell someone, as it waits in the outbox.
 pub type Topic =
   | left_over(measure_ids: List<Text>)
   | stop(measure_ids: List<Text>, marked_by_reader: List<Text>)
   | yours_now(measure_id: Text, handed_by: Text)
+  | monday(until: Moment)  // At that time, the next Monday's mail takes its place.
 
 pub Topic is Json
 
-pub type Heading = left_over | stop | yours_now(handed_by: Text)
+pub type Heading = left_over | stop | yours_now(handed_by: Text) | long_open | others_left_over
+
+pub const long_open_days = 30
+pub const others_days = 14
 
 pub data Section { heading: Heading, measures: List<Summary> }
 
@@ -43,7 +47,36 @@ pub fn sections(
       measures = on_board.filter(it => it.id == id and it.owner.is_me)
       [Section { heading: :yours_now(handed_by), measures }]
     }
+    :monday(until) if now >= until => []
+    :monday(_) => [
+      Section { heading: :left_over, measures: ranked(theirs) },
+      Section { heading: :long_open, measures: long_open(theirs, now) },
+      Section {
+        heading: :others_left_over,
+        measures: others_left_over(on_board, accounts, reader),
+      },
+    ]
   }
 
   all.filter(section => not section.measures.is_empty())
+}
+
+// Returns those whose problem may be over with nobody having closed it, the oldest first.
+fn long_open(measures: [Summary], now: Moment) -> List<Summary> {
+  measures
+    .filter(it => oldest_open(it) is some(problem) and now - problem.began >= 24h * long_open_days)
+    .sorted_by(it => oldest_open(it)?.began else panic("each has an open problem"))
+}
+
+pub fn oldest_open(measure: Summary) -> Reason? {
+  measure.reasons.filter(reason => reason.closed_at is none).min_by(reason => reason.began)
+}
+
+fn others_left_over(on_board: [Summary], accounts: Members, reader: Engineer) -> List<Summary> {
+  if reader.role is not :lead { return [] }
+  ranked(on_board.filter(it => {
+    it.lingering is some(lingering)
+      and lingering.days >= others_days
+      and not reader.answers_for(accounts, it.owner.id)
+  }))
 }

@@ -8,6 +8,7 @@ import ./decisions
 import ./history
 import ./links
 import ./measures
+import ./mondays
 import ./outbox
 import ./owners
 import ./people
@@ -40,6 +41,7 @@ pub fn add(edit router: backend.Router) {
   router.background(() => account_mail.send_codes(database))
   router.background(() => account_mail.send_links(database))
   router.background(() => outbox.send_all())
+  router.background(() => mondays.run())
 }
 
 // Says who sent each request.

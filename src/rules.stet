@@ -9,7 +9,7 @@ pub State is saved_state.Stored {
 
   fn rules(before: State, after: State, edit tx: saved_state.Tx) {
     // A new table won't compile until it's listed here, as a reminder to give it rules.
-    State { names, invited_by, problems, measures, history } = after
+    State { names, invited_by, problems, measures, history, mondays } = after
     is_lead = tx.role >= Role.lead.rank()
     own_stamp = Stamp { user_id: tx.user_id, at: tx.now }
 
@@ -172,6 +172,13 @@ pub State is saved_state.Stored {
       hands_only_to_active(before, after, tx.members),
     )
     proved require kept_active
+
+    is_monday_kept = mondays.all_changes(before.mondays, (_, _, next) => {
+      next is some(due) and tx.now < due <= tx.now + 168h
+    })
+
+    kept_monday = tx.keeps_rule("the next Monday mail is never over a week away", is_monday_kept)
+    proved require kept_monday
   }
 
   // These run after every change too, and a new release tests them on all the rows that it finds.

@@ -31,9 +31,18 @@ pub type State {
 
   // By the id of a problem or a measure, and then the entry's own, which keeps them in order.
   history: store.Table<(Text, Text), Entry> = store.Table(),
+
+  // When the next Monday mail is due, in a single row.
+  pub mondays: store.Table<Text, Moment, store.InMemory, MondayIndexes> = store.Table(),
 }
 
 pub State is store.Tables
+
+pub data MondayIndexes { due: store.Due }
+
+pub MondayIndexes is store.Indexes<Text, Moment> {
+  fn add_keys(edit self, _row: Text, time: Moment) { @due.add(time) }
+}
 
 pub const database = saved_state.Database<State>.new()
 

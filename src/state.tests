@@ -55,6 +55,7 @@ fn sample() -> State {
   db.measures.put("withdrawn", measure(["closed"], :withdrawn))
   db.measures.put("dangling", measure(["lost"]))
   db.history.put(("open", "1"), entry_by("ann"))
+  db.mondays.put("next", now + 1h)
   db
 }
 
@@ -421,4 +422,12 @@ test "a measure is only handed to someone who is active" {
   force_measure(edit after, "left over", handed, event: Event.handed_over("ann", kim))
   saved_state.run_rules(sample(), after, edit tx)
   expect tx.broken_rule.map(rule => "{rule.text()}") == some(Text(active_rule))
+}
+
+test "the next Monday mail is never over a week away" {
+  expect broken_rule(:lead, db => db.mondays.put("next", now + 168h)) == ""
+  expect broken_rule(:lead, db => db.mondays.put("next", each(now, now + 168h + 1ms)))
+    == "the next Monday mail is never over a week away"
+  expect broken_rule(:lead, db => db.mondays.remove("next"))
+    == "the next Monday mail is never over a week away"
 }

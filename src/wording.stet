@@ -2,6 +2,7 @@
 import unicode
 import server/members { Members }
 import ./account { name_of }
+import ./dates
 import ./letters { Heading, Section, Topic }
 import ./state { Engineer, State }
 import ./summaries { Summary }
@@ -26,9 +27,14 @@ pub fn write(
     paragraphs.push(one_line(introduction(db, section.heading)))
     for measure in section.measures {
       link: Href = "{site_url}/measures/{measure.id}"
-      var lines = [measure.title] + facts(accounts, measure)
-      if section.heading is :stop { lines.append(why_needed(db, reader, measure.id)) }
-      lines.push("{link}")
+      details: List<Text> = match section.heading {
+        :left_over | :yours_now(_) => []
+        :stop => why_needed(db, reader, measure.id)
+        :long_open => [how_long_open(measure, now)]
+        :others_left_over => ["Owner: {measure.owner.name}"]
+      }
+
+      lines = [measure.title] + facts(accounts, measure) + details + ["{link}"]
       paragraphs.push(lines.map(one_line).join("\n"))
     }
   }
@@ -47,6 +53,7 @@ fn subject(topic: Topic, count: Int) -> Text {
     :left_over(_) => "Left over: {measures} to put back"
     :stop(_, _) => "Stop: don't put back {measures}"
     :yours_now(_, _) => "Yours now: a measure was handed to you"
+    :monday(_) => "Monday: {measures} to look at"
   }
 }
 
@@ -56,10 +63,12 @@ fn introduction(db: State, heading: Heading) -> Text {
       "Left over, with every problem closed. Put each back, or ask a lead to make it permanent:"
     :stop => "Don't put back what's listed here. It was marked ready to undo, but is needed again:"
     :yours_now(handed_by) => "{name_of(db, handed_by)} handed this to you:"
+    :long_open => "Waiting on a problem that began {letters.long_open_days} days ago or more. If that's over, close it:"
+    :others_left_over => "Other people's, left over for {letters.others_days} days or more:"
   }
 }
 
-// The lines that go between a measure's title and its link.
+// What every kind of mail says below a measure's title.
 fn facts(accounts: Members, measure: Summary) -> List<Text> {
   var lines = List<Text>()
   if measure.lingering is some(lingering) {
@@ -86,6 +95,11 @@ fn why_needed(db: State, reader: Engineer, measure_id: Str) -> List<Text> {
   }
 
   lines
+}
+
+fn how_long_open(measure: Summary, now: Moment) -> Text {
+  problem = letters.oldest_open(measure) else panic("it's listed for an open problem")
+  "“{problem.title}” began {dates.whole_days(problem.began, now)} days ago"
 }
 
 // A title or a name may have line breaks, which could pass for the mail's own.

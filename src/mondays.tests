@@ -1,0 +1,192 @@
+import server/scenarios { TestClient, checkpoint, kill, move_clock, set_peer, start, wait }
+import ./account { signed_in }
+import ./cast { Absence, cast }
+import ./helpers { close_problem, days, decide, hand_over, open_problem, record_measure }
+import ./inboxes { watch_mail }
+import ./main { play }
+import ./people { send_invitation }
+
+// That's 2027-03-08 at 09:00 UTC. A scene starts just after the one before.
+const first_monday = Moment.from_seconds(1_804_496_400)
+
+// This moves only the server's clock, and not the one that the helpers read.
+fn move_to(time: Moment) { move_clock(time - Moment.from_ms(checkpoint().at)) }
+
+// Returns a measure that will have been left over for this long on the first Monday.
+fn left_over_by_then(who: TestClient, title: Str, length: Duration) -> Text {
+  problem = open_problem(who, "An old problem")
+  id = record_measure(who, title, [problem])
+  close_problem(who, problem, ago: Clock.now() - (first_monday - length))
+  id
+}
+
+fn open_by_then(who: TestClient, title: Str, length: Duration) -> Text {
+  open_problem(who, title, ago: Clock.now() - (first_monday - length))
+}
+
+test "each person is sent their own measures, and the leads what has lingered" with scenarios {
+  play(() => {
+    team = cast()
+    c = left_over_by_then(team.ann, "C", days(14) - 1h)
+    b = left_over_by_then(team.ann, "B", days(14))
+    a = left_over_by_then(team.ann, "A", days(20))
+    decide(team.ann, a, :mark_ready)
+    d = record_measure(team.ann, "D", [open_by_then(team.ann, "Timeouts", days(30))])
+    _ = record_measure(team.ann, "E", [open_by_then(team.ann, "Fraud", days(29))])
+    f = left_over_by_then(team.marta, "F", days(16))
+
+    var mail = watch_mail()
+    move_to(first_monday - 6s)
+    expect mail.read() == []
+    [anns, kims, martas] = mail.arrived() else panic("there should be three mails")
+    expect [anns, kims, martas].map(it => (it.header("to"), it.header("subject"))) == [
+      ("ann@example.com", "Monday: 4 measures to look at"),
+      ("kim@example.com", "Monday: 3 measures to look at"),
+      ("marta@example.com", "Monday: 3 measures to look at"),
+    ]
+    expect anns.body.lines().join("\n") == """
+      Left over, with every problem closed. Put each back, or ask a lead to make it permanent:
+
+      A
+      Left over for 20 days, and marked ready to undo
+      https://app.example/measures/{a}
+
+      B
+      Left over for 14 days
+      https://app.example/measures/{b}
+
+      C
+      Left over for 13 days
+      https://app.example/measures/{c}
+
+      Waiting on a problem that began 30 days ago or more. If that's over, close it:
+
+      D
+      “Timeouts” began 30 days ago
+      https://app.example/measures/{d}
+      """
+    expect martas.body.lines().join("\n") == """
+      Left over, with every problem closed. Put each back, or ask a lead to make it permanent:
+
+      F
+      Left over for 16 days
+      https://app.example/measures/{f}
+
+      Other people's, left over for 14 days or more:
+
+      A
+      Left over for 20 days, and marked ready to undo
+      Owner: Ann
+      https://app.example/measures/{a}
+
+      B
+      Left over for 14 days
+      Owner: Ann
+      https://app.example/measures/{b}
+      """
+    expect inboxes.in_brief(kims)
+      == "kim, Monday: A (20 days, and marked ready to undo, Owner: Ann); F (16 days, Owner: Marta); B (14 days, Owner: Ann)"
+  })
+}
+
+test "each measure names its oldest open problem, and the oldest comes first" with scenarios {
+  play(() => {
+    team = cast()
+    [young, old, older, closed] = [5, 40, 50, 90].map(
+      age => open_by_then(team.ann, "P{age}", days(age + 7))
+    ) else panic("there are four")
+    _ = record_measure(team.ann, "A", [closed, young, old])
+    _ = record_measure(team.ann, "B", [old, older])
+    _ = record_measure(team.ann, "C", [old])
+    _ = record_measure(team.ann, "D", [closed, young])
+    decide(team.ann, record_measure(team.ann, "E", [older]), :withdraw)
+    close_problem(team.ann, closed)
+
+    var mail = watch_mail()
+    move_to(first_monday)
+    expect mail.read() == [
+      "ann, Monday: B (“P50” began 57 days ago); A (“P40” began 47 days ago); C (“P40” began 47 days ago)",
+    ]
+  })
+}
+
+test "the active leads stand in for an owner who isn't active, until they're back" with scenarios {
+  play(() => {
+    (team, how) = (cast(), each(Absence.all))
+    _ = send_invitation(team.marta, "cy", :lead)
+    (first, second) = (open_problem(team.ann, "Timeouts"), open_problem(team.ann, "Fraud"))
+    (a, _) = (record_measure(team.ann, "A", [first]), record_measure(team.ann, "B", [second]))
+    close_problem(team.ann, first, ago: days(1) + 1h)
+    team.set_absent("Ann", how, true)
+    var mail = watch_mail()
+    close_problem(team.kim, second)
+    expect mail.read() == ["marta, Left over: B (0 days, No owner)"]
+
+    // By the second of these, both would also be among those that have lingered for 14 days.
+    for (week, listed) in [
+      (0, "A (8 days, No owner); B (6 days, No owner)"),
+      (2, "A (22 days, No owner); B (20 days, No owner)"),
+    ] {
+      move_to(first_monday + days(7 * week))
+      expect mail.read() == ["kim, Monday: {listed}", "marta, Monday: {listed}"]
+    }
+
+    hand_over(team.bo, a, team.id("Bo"))
+    team.set_absent("Ann", how, false)
+    move_to(first_monday + days(21))
+    expect mail.read() == [
+      "ann, Monday: B (27 days)",
+      "bo, Monday: A (29 days)",
+      "kim, Monday: A (29 days, Owner: Bo); B (27 days, Owner: Ann)",
+      "marta, Monday: A (29 days, Owner: Bo); B (27 days, Owner: Ann)",
+    ]
+  })
+}
+
+test "Mondays that the server missed make one mail, and the next comes on time" with scenarios {
+  play(() => {
+    _ = left_over_by_then(signed_in("lead"), "A", days(10))
+    var mail = watch_mail()
+    move_to(first_monday - days(1))
+    expect mail.read() == []
+    kill()
+    move_to(first_monday + days(9))
+    start([])
+    expect mail.read() == ["lead, Monday: A (19 days)"]
+
+    kill()
+    start([])
+    move_to(first_monday + days(14) - 6s)
+    expect mail.read() == []
+    expect mail.read() == ["lead, Monday: A (24 days)"]
+  })
+}
+
+test "a Monday mail that's still waiting gives way to the next" with scenarios {
+  play(() => {
+    _ = left_over_by_then(signed_in("lead"), "A", days(10))
+    var mail = watch_mail()
+    set_peer("smtp", :down, optional: true)
+    move_to(first_monday)
+    expect mail.read() == []
+    kill()
+    set_peer("smtp", :ok)
+    move_to(first_monday + days(8))
+    start([])
+    wait(10m)
+    expect mail.read() == ["lead, Monday: A (18 days)"]
+  })
+}
+
+test "whatever fails on Monday morning, the mail goes" with scenarios {
+  set_time_limit(5m)
+  play(() => {
+    _ = left_over_by_then(signed_in("lead"), "A", days(10))
+    var mail = watch_mail()
+    move_to(first_monday - 3s)
+    simulate(() => wait(5s))
+    wait(30m)
+    mails = mail.read()
+    expect not mails.is_empty() and mails.all(it => it == "lead, Monday: A (10 days)")
+  })
+}
