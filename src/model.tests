@@ -8,18 +8,23 @@ pub type Who = ann | bo | lead | sam
 // What a measure stops shoppers from doing. There are few, so that measures often share one.
 pub type Wording = pay | sign_in
 
-// `changes` counts the changes to each, which a note isn't.
-pub data ModelProblem { closed_at: Int?, changes: Int = 0 }
+// How many days before the story each problem began.
+pub const problem_ages = [23, 40, 10]
+
+// `changes` counts the changes to each, which a note isn't. `turn` puts the closings in order.
+pub data ModelProblem { closed_at: Int?, changes: Int = 0, turn: Int = 0 }
 
 pub data ModelMeasure {
   recorder: Who,
   owner: Who,
   problems: List<Int>,
   linked_by: Map<Int, Who>,
+  reopened_by: Map<Int, Who> = Map(),  // since it was linked
   wording: Wording?,
   rewordings: List<(Wording?, Wording?)> = [],
   status: Status = :in_place,
   decided_at: Int = 0,
+  decided_by: Who? = none,
   changes: Int = 0,
   history: List<Who>,
 }
@@ -29,7 +34,10 @@ pub data Model {
   problems: List<ModelProblem> = [],
   measures: List<ModelMeasure> = [],
   last_decided_first: List<Int> = [],
+  in_support: List<Who> = [:sam],
 }
+
+pub fn Model.is_active(self, who: Who) -> Bool { not @in_support.has(who) }
 
 pub fn ModelMeasure.is_in_place(self) -> Bool { @status is :in_place | :ready }
 
@@ -69,7 +77,7 @@ pub fn Model.may_unlink(self, who: Who, measure: ModelMeasure, problem: Int) -> 
 pub fn Model.after_step(self, who: Who, measure: ModelMeasure, step: Step) -> Status? {
   is_left_over = @left_over_since(measure) is not none
   match step {
-    _ if who is :sam => none
+    _ if not @is_active(who) => none
     :mark_ready if is_left_over and measure.status is :in_place => :ready
     :unmark if measure.status is :ready => :in_place
     :put_back if is_left_over and measure.status is :ready => :put_back
@@ -88,25 +96,31 @@ pub fn Model.after_step(self, who: Who, measure: ModelMeasure, step: Step) -> St
 
 // Closes a problem that the screen shows as open, and reopens one that it shows as closed.
 pub fn Model.flip(edit self, seen: Model, who: Who, problem: Int, hours_ago: Int) -> Bool {
-  if who is :sam or seen.problems[problem].changes != @problems[problem].changes { return false }
+  if not @is_active(who) or seen.problems[problem].changes != @problems[problem].changes { return false }
   @problems[problem].closed_at = if @is_open(problem) { @hour - hours_ago } else { none }
   @problems[problem].changes += 1
+  @problems[problem].turn = @problems.sum(it => it.changes)
+  if @is_open(problem) {
+    for edit measure in @measures { measure.reopened_by[problem] = who }
+  }
+
   @drop_unsafe_marks(who)
   true
 }
 
 pub fn Model.link(edit self, who: Who, measure: Int, problem: Int) -> Bool {
-  if who is :sam or not @measures[measure].is_in_place() { return false }
+  if not @is_active(who) or not @measures[measure].is_in_place() { return false }
   if @measures[measure].problems.has(problem) { return true }
   @measures[measure].problems.push(problem)
   @measures[measure].linked_by[problem] = who
+  _ = @measures[measure].reopened_by.swap_remove(problem)
   @measures[measure].changed_by(who)
   @drop_unsafe_marks(who)
   true
 }
 
 pub fn Model.unlink(edit self, seen: Model, who: Who, measure: Int, problem: Int) -> Bool {
-  if who is :sam or not @measures[measure].is_in_place() { return false }
+  if not @is_active(who) or not @measures[measure].is_in_place() { return false }
   if not @measures[measure].problems.has(problem) { return true }
   is_stale = seen.measures[measure].changes != @measures[measure].changes
     or seen.is_open(problem) != @is_open(problem)
@@ -122,6 +136,7 @@ pub fn Model.take_step(edit self, seen: Model, who: Who, measure: Int, step: Ste
   status = @after_step(who, @measures[measure], step) else return false
   @measures[measure].status = status
   @measures[measure].decided_at = @hour
+  @measures[measure].decided_by = who
   @last_decided_first.retain(other => other != measure)
   @last_decided_first.insert(0, measure)
   @measures[measure].changed_by(who)
@@ -129,8 +144,9 @@ pub fn Model.take_step(edit self, seen: Model, who: Who, measure: Int, step: Ste
 }
 
 pub fn Model.reword(edit self, seen: Model, who: Who, measure: Int, wording: Wording?) -> Bool {
+  if not @is_active(who) { return false }
   edit edited = @measures[measure]
-  if who is :sam or (edited.status is :permanent and who is not :lead) { return false }
+  if edited.status is :permanent and who is not :lead { return false }
   if seen.measures[measure].wording != edited.wording { return false }
   if wording == edited.wording { return true }
   edited.rewordings.push((edited.wording, wording))
@@ -140,9 +156,11 @@ pub fn Model.reword(edit self, seen: Model, who: Who, measure: Int, wording: Wor
 }
 
 pub fn Model.hand_over(edit self, seen: Model, who: Who, measure: Int, to: Who) -> Bool {
+  if not @is_active(who) or not @is_active(to) { return false }
+  owner = copy @measures[measure].owner
+  if seen.is_active(owner) != @is_active(owner) { return false }
   edit handed = @measures[measure]
-  if who is :sam or to is :sam or not handed.is_in_place() { return false }
-  if seen.measures[measure].changes != handed.changes { return false }
+  if not handed.is_in_place() or seen.measures[measure].changes != handed.changes { return false }
   if to == handed.owner { return true }
   handed.owner = to
   handed.changed_by(who)
@@ -150,7 +168,7 @@ pub fn Model.hand_over(edit self, seen: Model, who: Who, measure: Int, to: Who) 
 }
 
 pub fn Model.add_note(edit self, who: Who, measure: Int) -> Bool {
-  if who is :sam { return false }
+  if not @is_active(who) { return false }
   @measures[measure].history.push(who)
   true
 }

@@ -1,5 +1,5 @@
-// Plays generated stories against the real server, and compares it after each move with the model
-// in model.tests.
+// Plays generated stories against the real server, and compares it after each move with the models
+// in model.tests and mail_model.tests.
 import calls { Edit, ExportCall, Seen }
 import test_tabs { wait }
 import server/scenarios { TestClient, kill, start }
@@ -8,15 +8,18 @@ import ./account { signed_in }
 import ./board
 import ./decisions
 import ./edits
-import ./helpers { engineer, open_problem, record_measure, summary }
+import ./helpers { days, engineer, open_problem, record_measure, summary }
 import ./history
+import ./inboxes { Inboxes, watch_mail }
 import ./links { Choice, ShownLink }
+import ./mail_model { Waiting }
 import ./main { play }
 import ./measures { MeasureDetails, MeasurePage }
-import ./model { Model, ModelMeasure, ModelProblem, Who, Wording }
+import ./model { Model, ModelMeasure, ModelProblem, Who, Wording, problem_ages }
 import ./owners { ShownOwner }
 import ./people { id_of, invited }
 import ./problems { ProblemPage }
+import ./roles { Role }
 import ./rows { Notice, Step }
 import ./shoppers { ShownNotice }
 
@@ -33,8 +36,16 @@ type Change =
   | note(measure: MeasureIndex)
   | hand_over(measure: MeasureIndex, to: Who)
 
-// A `late` change is made from the screens as they were at the last `look`.
-type Move = fresh(Who, Change) | late(Who, Change) | look | pass(Hours)
+// A `late` change is made from the screens as they were at the last `look`. `transfer` moves Ann
+// or Bo to support or back, and `switch_mail` stops mail from being sent, or lets it go.
+type Move =
+  | fresh(Who, Change)
+  | late(Who, Change)
+  | look
+  | pass(Hours)
+  | transfer(is_ann: Bool)
+  | switch_mail
+
 type Story = List<Move> where it.size <= 30
 
 // What someone who opened every page at one time has in front of them.
@@ -64,8 +75,9 @@ fn Stage.accepts<T: Owned>(self, who: Who, call: ExportCall<T>) -> Bool {
 fn set_scene() -> (Stage, Model) {
   clients: List<TestClient> = [engineer("ann"), engineer("bo"), signed_in("lead"), invited("sam").0]
   var stage = Stage { clients }, model = Model {}
-  for title in ["0", "1", "2"] {
-    stage.problems.push(open_problem(stage.client(:ann), title))
+  wait(30m)  // So each Monday's mail goes in the middle of one of the model's hours.
+  for i, age in problem_ages {
+    stage.problems.push(open_problem(stage.client(:ann), "{i}", ago: days(age)))
     model.problems.push(ModelProblem { closed_at: none })
   }
 
@@ -88,7 +100,8 @@ fn set_scene() -> (Stage, Model) {
 fn record(edit stage: Stage, edit model: Model, who: Who, problems: List<Int>, wording: Wording?) {
   ids = problems.map(problem => stage.problems[problem])
   cannot = wording?.name else ""
-  stage.measures.push(record_measure(stage.client(who), "It", ids, shoppers_cannot: cannot))
+  title: Text = "M{stage.measures.size}"
+  stage.measures.push(record_measure(stage.client(who), title, ids, shoppers_cannot: cannot))
   linked_by = Map.of(problems, problem => (problem, who))
   model.measures.push(ModelMeasure {
     recorder: who,
@@ -150,11 +163,22 @@ fn make_change(stage: Stage, edit model: Model, screens: Screens, who: Who, chan
       expect stage.accepts(who, call) == model.add_note(who, measure)
     }
     :hand_over(measure, to) => {
-      shown = ShownOwner { measure: screens.measures[measure].summary.version, is_active: true }
+      shown = ShownOwner {
+        measure: screens.measures[measure].summary.version,
+        is_active: screens.model.is_active(screens.model.measures[measure].owner),
+      }
+
       call = Server.owners.hand_over(Seen.of(shown), id_of(stage.client(:lead), to.name))
       expect stage.accepts(who, call) == model.hand_over(screens.model, who, measure, to)
     }
   }
+}
+
+fn transfer(stage: Stage, edit model: Model, who: Who) {
+  (lead, was_active) = (copy stage.client(:lead), model.is_active(who))
+  role: Role = if was_active { :support } else { :engineer }
+  lead.send(Server.people.set_role(id_of(lead, who.name), role))
+  if was_active { model.in_support.push(who) } else { model.in_support.retain(it => it != who) }
 }
 
 fn expect_same_board(stage: Stage, model: Model, who: Who) {
@@ -233,28 +257,64 @@ fn expect_same_pages(stage: Stage, model: Model) {
   }
 }
 
+// `waiting` is the mail that the model says hasn't been sent yet.
+data Post { inboxes: Inboxes, waiting: List<Waiting> = [], is_down: Bool = false }
+
+fn Post.expect_same_mail(edit self, model: Model) {
+  due: List<Waiting> = if @is_down { [] } else { replace(edit @waiting, []) }
+  expect @inboxes.read().sorted() == due.filter_map(mail => mail.sent(model)).sorted()
+}
+
+fn pass_time(edit model: Model, edit post: Post, hours: Int) {
+  end = model.hour + hours
+  while model.hour < end {
+    until_monday = 167 - model.hour % 168
+    length = until_monday.clamp(1, end - model.hour)
+    wait(1h * length)
+    if until_monday == 0 {
+      post.waiting = mail_model.after_monday(model, post.waiting)
+      post.expect_same_mail(model)
+    }
+
+    model.hour += length
+  }
+}
+
 fn tell(story: [Move]) {
   var (stage, model) = set_scene()
-  var screens = stage.look(model)
+  var screens = stage.look(model), post = Post { inboxes: watch_mail() }
   for move in story {
+    before = copy model
     match move {
       :fresh(who, change) => make_change(stage, edit model, stage.look(model), who, change)
       :late(who, change) => make_change(stage, edit model, screens, who, change)
       :look => screens = stage.look(model)
       :pass(hours) => {
-        wait(1h * hours)
-        model.hour += hours
+        pass_time(edit model, edit post, hours)
         stage.clients = Who.all.map(who => signed_in(who.name))  // Sessions expire.
+      }
+      :transfer(is_ann) => transfer(stage, edit model, if is_ann { :ann } else { :bo })
+      :switch_mail => {
+        // With no sender, nothing is even tried, so it doesn't matter when the tries would fall.
+        post.is_down = not post.is_down
+        start([if post.is_down { "MAIL_FROM=" } else { "MAIL_FROM=app@example.com" }])
       }
     }
 
-    for who in [Who.ann, :bo, :lead] { expect_same_board(stage, model, who) }
+    if move is :fresh(actor, _) | :late(actor, _) {
+      post.waiting.append(mail_model.caused(before, model, actor))
+    }
+
+    post.expect_same_mail(model)
+    for who in Who.all.filter(it => model.is_active(it)) { expect_same_board(stage, model, who) }
     expect_same_for_support(stage, model)
   }
 
   kill()
-  start([])
-  expect_same_board(stage, model, :ann)
+  start(["MAIL_FROM=app@example.com"])
+  post.is_down = false
+  post.expect_same_mail(model)
+  expect_same_board(stage, model, if model.is_active(:ann) { :ann } else { :lead })
   expect_same_for_support(stage, model)
   expect_same_pages(stage, model)
 }
@@ -306,5 +366,35 @@ test "the server agrees with the model through a fortnight of crossed wires"
     :pass(1),
     :pass(1),
     :pass(167),
+  ]))
+}
+
+test "the server agrees with the model while owners come and go, and mail waits"
+    with scenarios, test_tabs {
+  play(() => tell([
+    :fresh(:ann, :step(1, :mark_ready)),
+    :fresh(:ann, :hand_over(0, :bo)),
+    :pass(168),
+
+    // Ann's mail waits, and goes if she's active again by then. Bo's loses what he hands on.
+    :switch_mail,
+    :fresh(:lead, :flip(0, 0)),
+    :fresh(:bo, :flip(2, 30)),
+    :transfer(true),
+    :fresh(:bo, :hand_over(0, :lead)),
+    :transfer(true),
+    :switch_mail,
+
+    // The lead stands in for Bo, and two Mondays with no mail make one.
+    :transfer(false),
+    :fresh(:ann, :flip(0, 200)),
+    :switch_mail,
+    :pass(200),
+    :pass(200),
+    :switch_mail,
+    :fresh(:ann, :link(1, 2)),
+    :fresh(:ann, :flip(1, 0)),
+    :transfer(false),
+    :pass(168),
   ]))
 }
