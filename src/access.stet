@@ -23,6 +23,11 @@ fn check_engineer(id: Str, rank: Int) -> Engineer {
 // These are the people who can own a measure, and be mailed about the board.
 
 pub fn Engineer.if_active(accounts: Members, id: Str) -> Engineer? {
+  claim (result is not none) == is_active(accounts, id)
+  claim if result is some(it) {
+    it.id == id and (it.role is :lead) == is_active_lead(accounts, id)
+  }
+
   member = try accounts.get(id)
   role = roles.with_rank(member.role)
   if role is :support or member.invited or member.disabled { return none }
@@ -128,6 +133,16 @@ pub fn State.check_exists(self, _engineer: Engineer, id: Str) {
 
 // ## For claims
 // Code can't call these, so they need no Engineer.
+
+pub spec fn is_active(accounts: Members, id: Str) -> Bool {
+  accounts.get(id) is some(member)
+    and member.role >= Role.engineer.rank()
+    and not (member.invited or member.disabled)
+}
+
+pub spec fn is_active_lead(accounts: Members, id: Str) -> Bool {
+  is_active(accounts, id) and accounts.get(id) is some(member) and member.role >= Role.lead.rank()
+}
 
 pub spec fn State.saved_problem(self, id: Str) -> Problem? { @problems.row(id) }
 pub spec fn State.saved_measure(self, id: Str) -> Measure? { @measures.row(id) }

@@ -40,6 +40,17 @@ pub fn summarize_board(db: State, engineer: Engineer, now: Moment) -> List<Summa
   claim if db.has_all_problems() { succeeds }
   claim if succeeds { splits_like(result, db, db.saved_measures()) }
   claim if succeeds { are_true(result, db, now) }
+  claim if succeeds {
+    every shown in result { db.saved_measure(shown.id)?.status.is_on_board() == true }
+  }
+
+  claim if succeeds {
+    every (id, measure) in db.saved_measures() {
+      if measure.status.is_on_board() {
+        any shown in result { shown.id == id and shown.is_true_of(db, measure, now) }
+      }
+    }
+  }
 
   on_board = db.all_measures(engineer).filter(((_, measure)) => measure.status.is_on_board())
   prove every i in 0..on_board.size { db.saved_measure(on_board[i].0) == on_board[i].1 }

@@ -1,6 +1,7 @@
 // Counting days and weeks, and checking the times that people type.
 import calls
 import time
+import server/backend { Now }
 
 // The start of the year 2000. Anything earlier is a slip in typing the year.
 const earliest = Moment.from_seconds(946_684_800)
@@ -35,7 +36,10 @@ pub spec fn are_whole_days(days: Int, since: Moment, now: Moment) -> Bool {
 const a_monday_at_nine = Moment.from_seconds(4 * 86_400 + 9 * 3_600)
 
 // Returns the first Monday 09:00 UTC that's later than `now`.
-pub fn next_monday_at_nine(now: Moment) -> Moment {
+pub fn next_monday_at_nine(now: Now) -> Moment {
+  claim now < result <= now + 168h
+  claim (result.micros() - a_monday_at_nine.micros()) % (7 * 86_400_000_000) == 0
+
   into_week = (now.ms() - a_monday_at_nine.ms()).floor_mod(168h.ms())
   Moment.from_ms(now.ms() - into_week) + 168h
 }

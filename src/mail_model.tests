@@ -46,7 +46,8 @@ pub fn caused(before: Model, after: Model, actor: Who) -> List<Waiting> {
 
 pub fn after_monday(model: Model, waiting: [Waiting]) -> List<Waiting> {
   readers = Who.all.filter(who => model.is_active(who))
-  waiting.filter(it => it.kind is not :monday) + readers.map(reader => Waiting { reader, kind: :monday })
+  waiting.filter(it => it.kind is not :monday)
+    + readers.map(reader => Waiting { reader, kind: :monday })
 }
 
 // Returns the mail as inboxes.tests would read it, or none if it should be dropped.
@@ -61,7 +62,9 @@ pub fn Waiting.sent(self, model: Model) -> Text? {
       mail(@reader, "Stop", stopped.map(i => entry(model, i, why_needed(model, model.measures[i]))))
     }
     :yours_now => {
-      kept = @measures.filter(i => model.measures[i].is_in_place() and model.measures[i].owner == @reader)
+      kept = @measures.filter(
+        i => model.measures[i].is_in_place() and model.measures[i].owner == @reader
+      )
       mail(@reader, "Yours now", kept.map(i => entry(model, i, [])))
     }
   }
@@ -83,10 +86,14 @@ fn monday(model: Model, reader: Who) -> Text? {
   theirs = all(model).filter(i => told_of(model, i) == reader)
   var entries = ranked(model, theirs).map(i => entry(model, i, []))
 
-  for i in theirs.filter(it => is_needed(model, it)).sorted_by(it => -problem_ages[oldest_open(model, it)]) {
+  for i in theirs
+      .filter(it => is_needed(model, it))
+      .sorted_by(it => -problem_ages[oldest_open(model, it)]) {
     problem = oldest_open(model, i)
     age = problem_ages[problem] + model.hour / 24
-    if age >= 30 { entries.push(entry(model, i, ["“{problem}” began {age} days ago"])) }
+    if age >= 30 {
+      entries.push(entry(model, i, ["“{problem}” began {age} days ago"]))
+    }
   }
 
   for i in ranked(model, all(model)) {
@@ -125,4 +132,6 @@ fn mail(reader: Who, kind: Str, entries: [Text]) -> Text? {
   if entries.is_empty() { none } else { "{reader.name}, {kind}: {entries.join("; ")}" }
 }
 
-fn name(who: Who) -> Str { if who is :lead { "Lead" } else { who.name } }
+fn name(who: Who) -> Str {
+  if who is :lead { "Lead" } else { who.name }
+}

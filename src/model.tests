@@ -96,7 +96,10 @@ pub fn Model.after_step(self, who: Who, measure: ModelMeasure, step: Step) -> St
 
 // Closes a problem that the screen shows as open, and reopens one that it shows as closed.
 pub fn Model.flip(edit self, seen: Model, who: Who, problem: Int, hours_ago: Int) -> Bool {
-  if not @is_active(who) or seen.problems[problem].changes != @problems[problem].changes { return false }
+  if not @is_active(who) or seen.problems[problem].changes != @problems[problem].changes {
+    return false
+  }
+
   @problems[problem].closed_at = if @is_open(problem) { @hour - hours_ago } else { none }
   @problems[problem].changes += 1
   @problems[problem].turn = @problems.sum(it => it.changes)

@@ -20,6 +20,12 @@ export query active(user: User) -> List<Owner> {
 pub data ShownOwner { measure: Version, is_active: Bool }
 
 export mutation hand_over(edit db: State, edit tx: Tx, seen: Seen<ShownOwner>, to_id: Text) {
+  spec shown = seen.value.measure
+  claim if succeeds { (old db).saved_measure(shown.id)?.revision == shown.revision }
+  claim if succeeds {
+    db.saved_measure(shown.id) is some(saved) and saved.owner_id() == to_id
+  }
+
   id = seen.value.measure.id
   var measure = db.measure(Engineer.changing(tx), id)
   if not measure.status.is_on_board() {

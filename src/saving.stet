@@ -59,6 +59,10 @@ pub fn State.unmark_all_needed(edit self, edit tx: Tx) {
       @measures.row(key)?.details == (old @measures).row(key)?.details
     }
 
+    invariant every key: Text {
+      @measures.row(key)?.handed_to == (old @measures).row(key)?.handed_to
+    }
+
     invariant every key: (Text, Text) {
       if (old @history).row(key) is not none { @history.row(key) is not none }
     }

@@ -44,9 +44,11 @@ pub data Summary {
   steps: List<Step>,
 }
 
-// Whether this names the measure, and says rightly if it's left over and for how long.
+// Whether this names the measure and its owner, and says rightly if it's left over and for how
+// long.
 pub spec fn Summary.is_true_of(self, db: State, measure: Measure, now: Moment) -> Bool {
   @title == measure.details.title
+    and @owner.id == (measure.handed_to else measure.recorded.user_id)
     and (@standing is :left_over) == (db.is_left_over(measure) and measure.status is :in_place)
     and (@standing is :ready) == (measure.status is :ready)
     and (@lingering is not none) == db.is_left_over(measure)

@@ -18,6 +18,23 @@ pub fn write(
   topic: Topic,
   now: Moment,
 ) -> Letter? {
+  claim if succeeds and result is some(letter) {
+    state.is_active(accounts, reader_id) and accounts.get(reader_id)?.name == letter.address
+  }
+
+  // The harm to avoid is a left-over measure that nobody hears of, week after week.
+  claim if db.has_all_problems() and topic is :monday(until) and now < until {
+    every (_, measure) in db.saved_measures() {
+      is_theirs = if state.is_active(accounts, measure.owner_id()) {
+        reader_id == measure.owner_id()
+      } else {
+        state.is_active_lead(accounts, reader_id)
+      }
+
+      if db.is_left_over(measure) and is_theirs { succeeds and result is not none }
+    }
+  }
+
   reader = try Engineer.if_active(accounts, reader_id)
   sections = letters.sections(db, accounts, reader, topic, now)
   if sections.is_empty() { return none }
