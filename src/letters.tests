@@ -1,4 +1,5 @@
 // Who is mailed about what, while the mail works.
+import test_tabs { css }
 import server/scenarios { TestClient }
 import ./account { signed_in }
 import ./cast { Absence, cast }
@@ -12,7 +13,8 @@ import ./links { Choice }
 import ./main { play }
 import ./rows { Title }
 
-test "an owner gets one mail for all that a closing or an unlinking leaves over" with scenarios {
+test "an owner gets one mail for all that a closing or an unlinking leaves over"
+    with scenarios, test_tabs {
   play(() => {
     team = cast()
     var mail = watch_mail()
@@ -41,6 +43,8 @@ test "an owner gets one mail for all that a closing or an unlinking leaves over"
 
     unlink(team.marta, b, testing)
     expect mail.read() == ["ann, Left over: B (3 days)"]
+    expect team.ann.open_tab("/board?mine=true").texts(css(".title")) == ["A", "B", "C"]
+    expect team.bo.open_tab("/board?mine=true").texts(css(".title")) == ["D"]
   })
 }
 
@@ -53,11 +57,12 @@ test "an owner is told when a measure returns to the board, but only if it's lef
     decide(team.ann, a, :mark_ready)
     hand_over(team.marta, a, team.id("Bo"))
     var mail = watch_mail()
-    decide(team.marta, a, each(Step.put_back, Step.make_permanent, Step.withdraw))
+    step = each(Step.put_back, Step.make_permanent, Step.withdraw)
+    decide(team.marta, a, step)
     decide(team.marta, b, :withdraw)
     decide(team.marta, b, :reinstate)
     expect mail.read() == []
-    decide(team.marta, a, :reinstate)
+    decide(if step is :make_permanent { team.marta } else { team.ann }, a, :reinstate)
     expect mail.read() == ["bo, Left over: A (3 days)"]
   })
 }

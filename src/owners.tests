@@ -7,6 +7,7 @@ import ./helpers {
   close_problem, days, decide, hand_over, handing, left_over_measure, open_problem, put_back,
   record_measure, summary, unlink,
 }
+import ./inboxes { watch_mail }
 import ./main { play }
 import ./measures
 import ./people { send_invitation }
@@ -87,7 +88,9 @@ test "owning gives no powers, takes none from the recorder, and isn't shown to s
     problems = [open_problem(team.ann, "Timeouts"), open_problem(team.ann, "Card testing")]
     b = record_measure(team.ann, "B", problems, shoppers_cannot: "pay by card")
     sent_to_sam = team.sam.post_call(Server.shoppers.limits()).body
+    var mail = watch_mail()
     hand_over(team.bo, b, team.id("Bo"))
+    expect mail.read() == []
     expect summary(team.bo, b).owner.is_me and not summary(team.ann, b).owner.is_me
     expect team.sam.post_call(Server.shoppers.limits()).body == sent_to_sam
 
