@@ -28,7 +28,7 @@ Measures that were saved before there were owners belong to their recorders. The
 - No problem or measure is deleted. Each change to one adds to its history, with the account that made it and the time, and no entry is ever changed or removed.
 - An edit's entry holds all that was written on the problem or measure, before and after.
 - A measure's owner starts as its recorder. It only changes on the board, by a handover whose entry names the old and new owners, and which changes nothing else about the measure. The new owner is active at that time.
-- The next Monday mail is never put off by more than a week, or canceled.
+- The time of the next Monday mail is never removed, or set more than a week ahead. That it's a Monday at 09:00 UTC, and that the mail then goes, is only tested.
 
 These are about changes. Of rows that another release saved, a start only checks that their problems exist and that no ready measure has an open one.
 
@@ -48,7 +48,6 @@ These are about changes. Of rows that another release saved, a start only checks
 - One is only written for someone who is active, and to their own address.
 - What it lists as left over is left over, with the right days. What it lists under Stop, or for an old problem, is still needed, and what it lists as yours now is the reader's.
 - A Monday mail that's written for a left-over measure's owner lists that measure, and so does each active lead's if the owner isn't active.
-- Each Monday mail is planned for a Monday at 09:00 UTC, within a week.
 
 These are about the board and the accounts that the writing is given. Whom a mail is queued for, its words, and that it's still true when the relay takes it are only tested.
 
