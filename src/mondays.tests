@@ -178,15 +178,23 @@ test "a Monday mail that's still waiting gives way to the next" with scenarios {
   })
 }
 
+// The days are counted as the mail goes, so the measure is hours from a whole day, in case the
+// clock is moved just then.
+fn expect_mail_despite_faults(replay: Str = "") {
+  _ = left_over_by_then(signed_in("lead"), "A", days(10) + 12h)
+  var mail = watch_mail()
+  move_to(first_monday - 3s)
+  simulate(replay: replay, () => wait(5s))
+  wait(30m)
+  mails = mail.read()
+  expect not mails.is_empty() and mails.all(it => it == "lead, Monday: A (10 days)")
+}
+
 test "whatever fails on Monday morning, the mail goes" with scenarios {
   set_time_limit(5m)
-  play(() => {
-    _ = left_over_by_then(signed_in("lead"), "A", days(10))
-    var mail = watch_mail()
-    move_to(first_monday - 3s)
-    simulate(() => wait(5s))
-    wait(30m)
-    mails = mail.read()
-    expect not mails.is_empty() and mails.all(it => it == "lead, Monday: A (10 days)")
-  })
+  play(() => expect_mail_despite_faults())
+}
+
+test "the mail goes if the clock is set back just after nine" with scenarios {
+  play(() => expect_mail_despite_faults(replay: "jump_back(date, 21)"))
 }
