@@ -3,7 +3,7 @@
 ## Open questions
 Each says what the app does today.
 
-- **Should mail that's waiting to be sent pass to whoever answers for the measure now?** No. If Ann is disabled while the relay is down, her waiting mail is dropped, as the ticket says. The leads hear of her measures in any Monday mail of theirs that's still waiting, or else on the next Monday. The alternative is to mail them at once, which could be their second Monday mail that week.
+- **May an engineer fold a left-over measure that they recorded?** No. The ticket lets the recorder fold, but a fold withdraws the extra, and only a lead withdraws a left-over measure. So they ask a lead, or keep the left-over one and fold the other into it. Allowing it would let an engineer clear a left-over measure from the board by folding it into any other.
 
 ## Rules that always hold
 
@@ -33,6 +33,7 @@ Someone is *active* if they're an engineer or a lead, have accepted their invita
 - An action sends each person one mail at most, and none to whoever acted.
 - Mail that can't be sent never blocks or undoes a change, and one person's doesn't hold up another's. It's tried again for at least two days, through restarts. A crash may send one twice.
 - When a mail goes, it leaves out whatever is no longer true for its reader, and is dropped if nothing remains.
+- Mail that's waiting is never passed on to whoever answers for the measure now. If Ann is disabled while the relay is down, the leads hear of her measures only in their Monday mail, whether that's still waiting or the next.
 
 ### Measures
 - Every measure is linked to at least one problem, and that problem exists.
@@ -44,6 +45,17 @@ Someone is *active* if they're an engineer or a lead, have accepted their invita
 - A measure is only confirmed put back after it was marked ready. One that's withdrawn never counts as put back.
 - Once a measure has left the board, its links are fixed, and reopening one of its problems doesn't bring it back.
 - Support is told about every measure that shoppers notice, until it's put back or withdrawn.
+
+### Folds
+A measure that was recorded twice is cleaned up by folding the *extra* into the one that's *kept*.
+- A fold withdraws the extra, so only someone who may withdraw it folds it: a lead, or its recorder while it's still needed.
+- After a fold, the kept measure has every problem that either had. It gains those that it lacked just as if whoever folded had linked them, and the only mail is what that linking would send. Its owner and all that's written on it stay as they are.
+- A fold happens whole or not at all. Each one's history shows it and names the other, even if no problem was gained.
+- A fold is refused, with a message that says why, if:
+  - either measure has changed since it was shown, or has left the board;
+  - they're the same measure;
+  - the extra is marked ready to undo;
+  - only the extra has a notice for support. The message says to give the kept one a notice first.
 
 ### The record
 - No problem is closed at a time that hasn't come yet.
@@ -61,7 +73,7 @@ Someone is *active* if they're an engineer or a lead, have accepted their invita
 - Any engineer can take a ready mark off, unlink a closed problem other than the last, or return a measure that was put back or withdrawn to the board. The same engineer may mark a measure ready and confirm it.
 - Support's search and the problem picker find what has all the typed words, in any order. They use the first 700 bytes.
 - A form is stopped while its problem picker has words that were typed but not picked.
-- Making a measure permanent or withdrawing it takes a reason. Withdrawing is for one that was recorded by mistake, or lifted while its problem was still open.
+- Making a measure permanent, or withdrawing it other than by a fold, takes a reason. Withdrawing is for one that was recorded by mistake, or lifted while its problem was still open.
 - Someone who may not unlink an open problem isn't offered it, and the refusal names who linked it. An engineer isn't offered withdrawing a left-over measure, and the refusal says to put it back or ask the lead.
 - The history's entry for an edit shows each field that changed, and no other, with its whole value before and after. It says when support's notice was switched on or off. Long texts are folded away until they're opened. Saving with nothing changed adds no entry, and entries from before edits were kept read only "edited it".
 - A step is refused if its measure has changed since it was shown, and a closing or a reopening if its problem has. A new note doesn't count as a change, and a change to a problem doesn't count as one to its measures.
@@ -69,6 +81,9 @@ Someone is *active* if they're an engineer or a lead, have accepted their invita
 - "Switched back on in the last week" has the last to be put back first. Support's other lists have the last taken first.
 - Anyone can change their own name, and history shows people's present names. A lead whom ADMIN_EMAIL adds starts out as "Lead", or "Lead 2" and so on if that's taken. Letters of different alphabets count as different, even if they look alike.
 - A handover is refused if its measure has changed since it was shown, or its owner has stopped or started being active. Otherwise handing a measure to its owner does nothing. A handover counts as a change to the measure.
+- "Fold into another" is on a measure's page for whoever may withdraw it. It lists the others on the board by title, and finds those whose title has all the typed words.
+- A folded measure's page says which measure it was folded into, and links to it. Returning it to the board undoes the fold, and then only its history tells of it. The kept one's problems stay until someone unlinks them.
+- A fold counts as a change to the kept measure even if it gains no problem, so that nobody withdraws it as the duplicate from a screen that's out of date.
 - The board, the Measures table and a measure's page show its owner. One that has left the board shows its last owner, active or not.
 - "Mine" narrows the board and its figures to the measures that you own, in the same order. A lead's doesn't include those with no owner.
 
