@@ -89,6 +89,19 @@ pub fn State.measure_to_link(self, engineer: Engineer, id: Str) -> Measure {
   measure
 }
 
+// A fold withdraws the extra measure, so it's no way round the limits on who may do that.
+pub fn State.measure_to_fold(self, engineer: Engineer, id: Str) -> Measure {
+  measure = @measure(engineer, id)
+  title: Text = "“{measure.details.title}”"
+  match @step_refusal(engineer, measure, :withdraw) {
+    none => measure
+    some(:wrong_status) => fail calls.invalid("{title} has left the board, so it can't be folded.")
+    some(:left_over) =>
+      fail calls.forbidden("{title} is left over, so only the lead can fold it into another.")
+    some(_) => fail calls.forbidden("Only the lead, or whoever recorded it, can fold a measure.")
+  }
+}
+
 // Otherwise anyone could get round a colleague's open problem by unlinking it.
 pub fn Engineer.may_unlink(self, link: Link, is_open: Bool) -> Bool {
   not is_open or @id == link.made.user_id or @role is :lead

@@ -4,8 +4,8 @@ import server/scenarios { Reply, TestClient, anonymous }
 import server/two_worlds
 import ./account { signed_in }
 import ./helpers {
-  close_problem, decide, edit_measure, engineer, handing, left_over_measure, open_problem,
-  reopen_problem,
+  close_problem, decide, edit_measure, engineer, fold, folding, handing, left_over_measure,
+  open_problem, reopen_problem,
 }
 import ./links { Choice }
 import ./main { play }
@@ -29,6 +29,7 @@ test "each role can use only its own routes" with scenarios {
     :shared("/_calls/measures/*"),
     :shared("/_calls/board/*"),
     :shared("/_calls/decisions/*"),
+    :shared("/_calls/folds/*"),
     :shared("/_calls/links/*"),
     :shared("/_calls/history/*"),
     :shared("/_calls/owners/*"),
@@ -79,7 +80,10 @@ fn try_hard_calls(insider: TestClient, outsiders: [TestClient]) {
     insider.send(Server.board.current()).left_over[0].id,
     insider.send(Server.owners.active())[0].id,
   )
+  listed = insider.send(Server.measures.list())
+  a_fold = folding(insider, listed[listed.size - 1].id, listed[0].id)
   for outsider in outsiders {
+    expect outsider.send(a_fold) fails _
     expect outsider.send(Server.problems.reopen(version, "")) fails _
     expect outsider.send(handover) fails _
     _ = outsider.post_call(Server.account.rename(Edit.of("sam", "sam")))
@@ -87,7 +91,7 @@ fn try_hard_calls(insider: TestClient, outsiders: [TestClient]) {
 }
 
 // Takes a measure to each standing, with `secret` in all that support isn't meant to read. That
-// includes a notice's earlier versions.
+// includes a notice's earlier versions, and that of a measure that's folded into another.
 fn fill_board(lead: TestClient, secret: Str) -> Reply {
   details = ProblemDetails { title: secret, ticket: secret, description: secret }
   problem = lead.send(Server.problems.record(details))
@@ -110,6 +114,9 @@ fn fill_board(lead: TestClient, secret: Str) -> Reply {
     edit_measure(lead, id, it => it.notice = notice)
     for step in path { decide(lead, id, step, note: secret) }
     lead.send(Server.history.add_note(id, secret))
+    if path.is_empty() {
+      fold(lead, lead.send(recording(secret, earlier, Choice { problem_ids: [problem] })), id)
+    }
   }
 
   still_open = Choice { problem_ids: [], new_problem: secret }

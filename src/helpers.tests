@@ -10,6 +10,7 @@ import ./people { invited }
 import ./problems { ProblemDetails }
 import ./rows { Notice }
 import ./summaries { Summary }
+import ./folds
 
 pub fn engineer(name: Str) -> TestClient { invited(name, :engineer).0 }
 
@@ -58,6 +59,10 @@ pub fn edit_measure(who: TestClient, id: Str, change: fn(edit MeasureDetails)) {
 
 pub fn summary(who: TestClient, id: Str) -> Summary { who.send(Server.measures.one(id)).summary }
 
+pub fn history_of(who: TestClient, id: Str) -> List<Text> {
+  who.send(Server.measures.one(id)).history.map(line => Text("{line.who} {line.what}"))
+}
+
 // Makes the call without sending it, so that a scene can let it go out of date.
 pub fn deciding(who: TestClient, id: Str, step: Step, note: Str = "Because.") -> ExportCall<()> {
   Server.decisions.take_step(Seen.of(summary(who, id).version), step, note)
@@ -80,6 +85,15 @@ pub fn handing(who: TestClient, id: Str, to_id: Str) -> ExportCall<()> {
 }
 
 pub fn hand_over(who: TestClient, id: Str, to_id: Str) { who.send(handing(who, id, to_id)) }
+
+// Makes the call without sending it, as `deciding` does.
+pub fn folding(who: TestClient, extra_id: Str, kept_id: Str) -> ExportCall<()> {
+  Server.folds.fold(Seen.of(summary(who, extra_id).version), Seen.of(summary(who, kept_id).version))
+}
+
+pub fn fold(who: TestClient, extra_id: Str, kept_id: Str) {
+  who.send(folding(who, extra_id, kept_id))
+}
 
 pub fn link(who: TestClient, id: Str, problem_id: Str) {
   who.send(Server.links.add(id, Choice { problem_ids: [problem_id] }))

@@ -45,7 +45,7 @@ fn describe(db: State, engineer: Engineer, event: Event) -> Text {
     :noted => "added a note"
     :closed(_) => "closed it"
     :reopened => "reopened it"
-    :linked(ids) => "linked it to {ids.map(id => title_of(db, engineer, id)).join(" and ")}"
+    :linked(ids) => "linked it to {titles_of(db, engineer, ids)}"
     :unlinked(id) => "unlinked it from {title_of(db, engineer, id)}"
     :step(:mark_ready) => "marked it ready to undo"
     :step(:unmark) => "took off its ready mark"
@@ -56,11 +56,22 @@ fn describe(db: State, engineer: Engineer, event: Event) -> Text {
     :needed_again(id) => "took off its ready mark, since {title_of(db, engineer, id)} is open"
     :handed_over(from_id, to_id) =>
       "handed it from {account.name_of(db, from_id)} to {account.name_of(db, to_id)}"
+    :folded_into(id) => "folded it into {measure_title(db, engineer, id)}"
+    :took_in(id, gained) if gained.is_empty() => "folded {measure_title(db, engineer, id)} into it"
+    :took_in(id, gained) => "folded {measure_title(db, engineer, id)} into it, which linked it to {titles_of(db, engineer, gained)}"
   }
 }
 
 fn title_of(db: State, engineer: Engineer, problem_id: Str) -> Text {
   "“{db.problem(engineer, problem_id).details.title}”"
+}
+
+fn titles_of(db: State, engineer: Engineer, problem_ids: [Text]) -> Text {
+  problem_ids.map(id => title_of(db, engineer, id)).join(" and ")
+}
+
+fn measure_title(db: State, engineer: Engineer, id: Str) -> Text {
+  "“{db.measure(engineer, id).details.title}”"
 }
 
 export mutation add_note(edit db: State, edit tx: Tx, id: Text, note: Prose) {

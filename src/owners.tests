@@ -1,21 +1,17 @@
 import tasks
 import test_tabs { css, wait }
-import server/scenarios { TestClient }
+import server/scenarios
 import ./cast { Absence, cast }
 import ./decisions { Step }
 import ./helpers {
-  close_problem, days, decide, hand_over, handing, left_over_measure, open_problem, put_back,
-  record_measure, summary, unlink,
+  close_problem, days, decide, hand_over, handing, history_of, left_over_measure, open_problem,
+  put_back, record_measure, summary, unlink,
 }
 import ./inboxes { watch_mail }
 import ./main { play }
 import ./measures
 import ./people { send_invitation }
 import ./shoppers
-
-fn history_of(who: TestClient, id: Str) -> List<Text> {
-  who.send(Server.measures.one(id)).history.map(line => Text("{line.who} {line.what}"))
-}
 
 test "a handover is in the history, and leaves the days and the ready mark alone" with scenarios {
   play(() => {

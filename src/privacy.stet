@@ -6,6 +6,7 @@ import ../share/searching { Search }
 import ./account
 import ./board
 import ./decisions
+import ./folds
 import ./history { Version }
 import ./links
 import ./measures
@@ -86,6 +87,7 @@ pub type Mutation =
   | take_step(seen: Seen<Version>, step: Step, note: Prose)
   | add_note(id: Text, note: Prose)
   | hand_over(seen: Seen<owners.ShownOwner>, to_id: Text)
+  | fold(extra: Seen<Version>, kept: Seen<Version>)
 
 fn send(edit db: State, edit tx: Tx, mutation: Mutation) {
   match mutation {
@@ -100,6 +102,7 @@ fn send(edit db: State, edit tx: Tx, mutation: Mutation) {
     :take_step(seen, step, note) => decisions.take_step(edit db, edit tx, seen, step, note: note)
     :add_note(id, note) => history.add_note(edit db, edit tx, id, note)
     :hand_over(seen, to_id) => owners.hand_over(edit db, edit tx, seen, to_id)
+    :fold(extra, kept) => folds.fold(edit db, edit tx, extra, kept)
   }
 }
 

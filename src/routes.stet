@@ -5,6 +5,7 @@ import ./account
 import ./account_mail
 import ./board
 import ./decisions
+import ./folds
 import ./history
 import ./links
 import ./measures
@@ -29,6 +30,7 @@ pub fn add(edit router: backend.Router) {
   account.add_routes(edit router)
   board.add_routes(edit router)
   decisions.add_routes(edit router)
+  folds.add_routes(edit router)
   history.add_routes(edit router)
   links.add_routes(edit router)
   measures.add_routes(edit router)

@@ -57,7 +57,8 @@ pub fn Status.is_on_board(self) -> Bool { self is :in_place | :ready }
 // steps.stet says where each of these leads, and who may take it.
 pub type Step = mark_ready | unmark | put_back | make_permanent | withdraw | reinstate
 
-pub data Decision { stamp: Stamp, note: Prose }
+// If a fold withdrew the measure, `folded_into` is the id of the one that was kept.
+pub data Decision { stamp: Stamp, note: Prose, folded_into: Text? = none }
 
 // A temporary workaround. `decision` is the one that gave it its status, if any did, and `revision`
 // is the id of the history entry for its last change. `handed_to` is none until it's handed over.
@@ -93,6 +94,8 @@ pub type Event =
   | edited_problem(before: ProblemDetails, after: ProblemDetails)
   | edited_measure(before: MeasureDetails, after: MeasureDetails)
   | handed_over(from_id: Text, to_id: Text)
+  | folded_into(kept_id: Text)
+  | took_in(extra_id: Text, problem_ids: List<Text>)  // It gained those problems by a fold.
 
 // One line in the history of a problem or a measure.
 pub data Entry { stamp: Stamp, event: Event, note: Prose = "" }

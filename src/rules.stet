@@ -144,7 +144,7 @@ pub State is saved_state.Stored {
     proved require kept_old_links
 
     kept_steps = tx.keeps_rule(
-      "a measure's status changes by a step in its history, in one's own name",
+      "a measure's status changes by a step or a fold in its history, in one's own name",
       changes_status_by_steps(before, after, own_stamp),
     )
     proved require kept_steps
@@ -393,6 +393,8 @@ fn changes_status_by_steps(before: State, after: State, own_stamp: Stamp) -> Boo
     match entry.event {
       :step(step) => leads_to(step, measure.status)
         and measure.decision == Decision { stamp: own_stamp, note: entry.note }
+      :folded_into(kept_id) => measure.status is :withdrawn
+        and measure.decision == Decision { stamp: own_stamp, note: "", folded_into: kept_id }
       :needed_again(_) =>
         earlier.status is :ready and measure.status is :in_place and measure.decision is none
       else => false
@@ -410,12 +412,14 @@ table leads_to(step: Step, status: Status) -> Bool {
   _                     | _          => false
 }
 
+// A fold's reason is the measure that was kept.
 fn gives_reasons(before: State, after: State) -> Bool {
   after.measures.all_new_values(
     before.measures,
     measure => (measure.status, measure.decision),
     ((status, decision)) => status is not :permanent | :withdrawn
-      or (decision is some(made) and not made.note.is_blank()),
+      or (decision is some(made) and not made.note.is_blank())
+      or (status is :withdrawn and decision?.folded_into is not none),
   )
 }
 

@@ -354,7 +354,7 @@ test "a measure that's marked ready has no open problem" {
   expect broken_rule(:lead, db => force_problem(edit db, "closed", problem())) == rule
 }
 
-const step_rule = "a measure's status changes by a step in its history, in one's own name"
+const step_rule = "a measure's status changes by a step or a fold in its history, in one's own name"
 
 test "a status doesn't change unless the history has the step that leads to it" {
   event = each(Event.edited, Event.needed_again("open"), Event.step(:withdraw))

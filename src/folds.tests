@@ -1,0 +1,238 @@
+import server/scenarios { TestClient }
+import ./board
+import ./cast { Cast, cast }
+import ./decisions { Step }
+import ./helpers {
+  close_problem, days, decide, deciding, edit_measure, fold, folding, hand_over, history_of,
+  left_over_measure, link, open_problem, record_measure, summary, unlink,
+}
+import ./inboxes { watch_mail }
+import ./main { play }
+import ./measures
+import ./shoppers
+
+// Ann's A has been left over for 18 days, and Bo's B is needed for card testing.
+data Coupons { a: Text, b: Text, card_testing: Text }
+
+fn record_twice(team: Cast) -> Coupons {
+  leak = open_problem(team.ann, "Leaked code")
+  a = record_measure(team.ann, "A", [leak], shoppers_cannot: "enter a coupon code")
+  close_problem(team.ann, leak, ago: days(18))
+  card_testing = open_problem(team.bo, "Card testing")
+  b = record_measure(team.bo, "B", [card_testing], shoppers_cannot: "use coupons")
+  Coupons { a, b, card_testing }
+}
+
+fn left_over_for(who: TestClient, title: Str, count: Int) -> Text {
+  problem = open_problem(who, "{title}'s problem")
+  id = record_measure(who, title, [problem])
+  close_problem(who, problem, ago: days(count))
+  id
+}
+
+fn links_of(team: Cast, id: Str) -> List<Text> {
+  summary(team.marta, id).reasons.map(it => Text("{it.title}, by {it.linked_by}"))
+}
+
+// Expects the call to be refused, and to change nothing and mail nobody. Returns the message.
+fn refusal_of(team: Cast, who: TestClient, call: calls.ExportCall<()>) -> Text {
+  var mail = watch_mail(), message = ""
+  before = all_records(team)
+  who.send(call) catch e { message = copy e.message }
+  expect not message.is_empty() and all_records(team) == before and mail.read() == []
+  message
+}
+
+fn all_records(team: Cast) -> List<measures.MeasurePage> {
+  team.marta.send(Server.measures.list()).map(listed => measures.MeasurePage {
+    ..team.marta.send(Server.measures.one(listed.id)),
+    now: Moment.from_seconds(0),
+  })
+}
+
+test "the kept measure gains the extra's problem, and the extra is withdrawn" with scenarios {
+  play(() => {
+    team = cast()
+    Coupons { a, b, card_testing } = record_twice(team)
+    written = team.ann.send(Server.measures.one(a)).details
+    var mail = watch_mail()
+    fold(team.bo, b, a)
+
+    kept = team.ann.send(Server.measures.one(a))
+    expect (kept.summary.standing, kept.summary.owner.name) == (:needed, "Ann")
+    expect kept.details == written
+    expect links_of(team, a) == ["Leaked code, by Ann", "Card testing, by Bo"]
+    expect summary(team.ann, b).standing is :withdrawn
+    expect history_of(team.ann, a)
+      == ["Bo folded “B” into it, which linked it to “Card testing”", "Ann recorded it"]
+    expect history_of(team.ann, b) == ["Bo folded it into “A”", "Bo recorded it"]
+
+    limits = team.sam.send(Server.shoppers.limits())
+    expect limits.off_now.map(it => (it.shoppers_cannot, it.outlook))
+      == [("enter a coupon code", :problem_open)]
+    expect limits.back_on == [] and mail.read() == []
+
+    close_problem(team.bo, card_testing)
+    expect mail.read() == ["ann, Left over: A (0 days)"]
+  })
+}
+
+test "a fold that brings an open problem takes off the ready mark, and says to stop"
+    with scenarios {
+  play(() => {
+    team = cast()
+    Coupons { a, b, .. } = record_twice(team)
+    decide(team.ann, a, :mark_ready)
+    confirming = deciding(team.ann, a, :put_back)
+    var mail = watch_mail()
+    fold(team.bo, b, a)
+    expect summary(team.ann, a).standing is :needed
+    expect mail.read() == ["ann, Stop: A (Needed for “Card testing”, which Bo linked)"]
+    expect refusal_of(team, team.ann, confirming)
+      == "“A” is still needed. Bo linked it to “Card testing”, which is open."
+  })
+}
+
+test "a problem that both have stays as it was linked, and the rest are the folder's"
+    with scenarios {
+  play(() => {
+    team = cast()
+    (timeouts, fraud) = (open_problem(team.ann, "Timeouts"), open_problem(team.ann, "Fraud"))
+    a = record_measure(team.ann, "A", [timeouts])
+    b = record_measure(team.bo, "B", [timeouts, fraud])
+    (folder, name) = each((copy team.bo, "Bo"), (copy team.marta, "Marta"))
+    fold(folder, b, a)
+    expect links_of(team, a) == ["Timeouts, by Ann", "Fraud, by {name}"]
+    expect links_of(team, b) == ["Timeouts, by Bo", "Fraud, by Bo"]
+  })
+}
+
+test "a fold that brings no problem is still in both histories, and is a change" with scenarios {
+  play(() => {
+    team = cast()
+    timeouts = open_problem(team.ann, "Timeouts")
+    (a, b) = (record_measure(team.ann, "A", [timeouts]), record_measure(team.bo, "B", [timeouts]))
+    withdrawing = deciding(team.ann, a, :withdraw, note: "Bo has recorded this too.")
+    fold(team.bo, b, a)
+    expect links_of(team, a) == ["Timeouts, by Ann"]
+    expect history_of(team.ann, a) == ["Bo folded “B” into it", "Ann recorded it"]
+    expect history_of(team.ann, b) == ["Bo folded it into “A”", "Bo recorded it"]
+    expect team.ann.send(withdrawing) fails e and e.code == "changed_elsewhere"
+  })
+}
+
+test "a lead folds a left-over measure, and the days count from the later closing" with scenarios {
+  play(() => {
+    (team, is_ready) = (cast(), each(false, true))
+    (a, b) = (left_over_for(team.ann, "A", 20), left_over_for(team.bo, "B", 5))
+    if is_ready { decide(team.ann, a, :mark_ready) }
+    var mail = watch_mail()
+    fold(team.marta, b, a)
+    current = team.marta.send(Server.board.current())
+    expect current.left_over.map(it => (it.title, it.lingering?.days)) == [("A", some(5))]
+    expect (current.left_over[0].standing is :ready) == is_ready
+    expect current.needed == [] and mail.read() == []
+  })
+}
+
+test "a measure that's marked ready isn't folded" with scenarios {
+  play(() => {
+    team = cast()
+    (a, b) = (left_over_for(team.ann, "A", 20), left_over_for(team.bo, "B", 5))
+    decide(team.bo, b, :mark_ready)
+    expect refusal_of(team, team.marta, folding(team.marta, b, a))
+      == "“B” is marked ready to undo, so someone may be putting it back."
+  })
+}
+
+test "only a lead folds a left-over measure, even one that was needed when it was shown"
+    with scenarios {
+  play(() => {
+    team = cast()
+    Coupons { a, b, card_testing } = record_twice(team)
+    call = folding(team.bo, b, a)
+    close_problem(team.ann, card_testing)
+    if each(false, true) { link(team.ann, a, open_problem(team.ann, "Fraud")) }
+    expect refusal_of(team, team.bo, call)
+      == "“B” is left over, so only the lead can fold it into another."
+  })
+}
+
+test "a colleague can't fold a measure, even as its owner, and nor can support" with scenarios {
+  play(() => {
+    team = cast()
+    Coupons { a, b, .. } = record_twice(team)
+    if each(false, true) { hand_over(team.ann, b, team.id("Ann")) }
+    call = folding(team.ann, b, a)
+    expect refusal_of(team, team.ann, call)
+      == "Only the lead, or whoever recorded it, can fold a measure."
+    expect refusal_of(team, team.sam, call) == "Only engineers and the lead can use the board."
+  })
+}
+
+test "a fold takes two different measures that are both on the board" with scenarios {
+  play(() => {
+    team = cast()
+    Coupons { a, b, .. } = record_twice(team)
+    expect refusal_of(team, team.bo, folding(team.bo, b, b))
+      == "A measure can't be folded into itself."
+
+    late = folding(team.bo, b, a)
+    decide(team.ann, a, :mark_ready)
+    decide(team.marta, a, each(Step.put_back, Step.make_permanent, Step.withdraw))
+    for call in [late, folding(team.bo, b, a)] {
+      expect refusal_of(team, team.bo, call)
+        == "“A” has left the board, so nothing can be folded into it."
+    }
+
+    expect refusal_of(team, team.marta, folding(team.marta, a, b))
+      == "“A” has left the board, so it can't be folded."
+  })
+}
+
+test "support's only notice isn't folded away" with scenarios {
+  play(() => {
+    team = cast()
+    Coupons { a, b, .. } = record_twice(team)
+    edit_measure(team.ann, a, it => it.notice = none)
+    expect refusal_of(team, team.bo, folding(team.bo, b, a))
+      == "Support is told about this measure, but not about the one to keep. Give “A” a notice first."
+
+    fold(team.marta, a, b)
+    expect team.sam.send(Server.shoppers.limits()).off_now.map(it => it.shoppers_cannot)
+      == ["use coupons"]
+  })
+}
+
+test "a fold is refused if either measure was handed over since it was shown" with scenarios {
+  play(() => {
+    team = cast()
+    Coupons { a, b, .. } = record_twice(team)
+    late = folding(team.bo, b, a)
+    hand_over(team.marta, each(a, b), team.id("Kim"))
+    expect refusal_of(team, team.bo, late).contains("has changed since you")
+  })
+}
+
+test "returning the extra to the board undoes a fold, and the kept one's problems stay"
+    with scenarios {
+  play(() => {
+    team = cast()
+    Coupons { a, b, card_testing } = record_twice(team)
+    fold(team.bo, b, a)
+    var mail = watch_mail()
+    decide(team.ann, b, :reinstate)
+
+    returned = summary(team.ann, b)
+    expect (returned.standing, returned.owner.name) == (:needed, "Bo")
+    expect links_of(team, b) == ["Card testing, by Bo"]
+    expect history_of(team.ann, b)
+      == ["Ann returned it to the board", "Bo folded it into “A”", "Bo recorded it"]
+    expect links_of(team, a) == ["Leaked code, by Ann", "Card testing, by Bo"]
+    expect team.sam.send(Server.shoppers.limits()).off_now.map(it => it.shoppers_cannot)
+      == ["use coupons", "enter a coupon code"]
+
+    unlink(team.bo, a, card_testing)
+    expect mail.read() == ["ann, Left over: A (18 days)"]
+  })
+}
