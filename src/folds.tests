@@ -1,4 +1,5 @@
-import server/scenarios { TestClient }
+import tasks
+import server/scenarios { TestClient, wait }
 import ./board
 import ./cast { Cast, cast }
 import ./decisions { Step }
@@ -234,5 +235,60 @@ test "returning the extra to the board undoes a fold, and the kept one's problem
 
     unlink(team.bo, a, card_testing)
     expect mail.read() == ["ann, Left over: A (18 days)"]
+  })
+}
+
+test "of two measures that are folded into each other at once, one stays on the board"
+    with scenarios {
+  play(() => {
+    team = cast()
+    Coupons { a, b, .. } = record_twice(team)
+    racers = [(copy team.bo, folding(team.bo, b, a)), (copy team.kim, folding(team.kim, a, b))]
+    statuses = tasks.map_index(2, i => racers[i].0.post_call(racers[i].1).status())
+    expect statuses.sorted() == [200, 400]
+    expect team.ann.send(Server.board.current()).needed.map(it => (it.id, it.reasons.size))
+      == [(if statuses[0] == 200 { a } else { b }, 2)]
+  })
+}
+
+test "a measure isn't both put back and given an open problem by a fold" with scenarios {
+  play(() => {
+    team = cast()
+    Coupons { a, b, .. } = record_twice(team)
+    decide(team.ann, a, :mark_ready)
+    racers = [
+      (copy team.bo, folding(team.bo, b, a)),
+      (copy team.ann, deciding(team.ann, a, :put_back)),
+    ]
+    statuses = tasks.map_index(2, i => racers[i].0.post_call(racers[i].1).status())
+    expect statuses.sorted() == [200, 400]
+    expect (summary(team.ann, a).standing, summary(team.ann, b).standing)
+      == if statuses[0] == 200 { (:needed, :withdrawn) } else { (:put_back, :needed) }
+  })
+}
+
+test "whatever fails, a fold and its mail happen whole or not at all" with scenarios {
+  set_time_limit(5m)
+  play(() => {
+    team = cast()
+    Coupons { a, b, .. } = record_twice(team)
+    decide(team.ann, a, :mark_ready)
+    (call, before) = (folding(team.bo, b, a), all_records(team))
+    var mail = watch_mail()
+    simulate(() => {
+      _ = team.bo.post_call(call)
+      wait(1s)
+    })
+
+    wait(30m)
+    mails = mail.read()
+    if summary(team.ann, b).standing is :withdrawn {
+      expect links_of(team, a) == ["Leaked code, by Ann", "Card testing, by Bo"]
+      expect (history_of(team.ann, a).size, history_of(team.ann, b).size) == (4, 2)
+      expect not mails.is_empty()
+      expect mails.all(it => it == "ann, Stop: A (Needed for “Card testing”, which Bo linked)")
+    } else {
+      expect all_records(team) == before and mails == []
+    }
   })
 }
