@@ -46,6 +46,12 @@ fn ModelMeasure.changed_by(edit self, who: Who) {
   @history.push(who)
 }
 
+fn ModelMeasure.gain(edit self, problem: Int, who: Who) {
+  @problems.push(problem)
+  @linked_by[problem] = who
+  _ = @reopened_by.swap_remove(problem)
+}
+
 pub fn Model.is_open(self, problem: Int) -> Bool { @problems[problem].closed_at is none }
 
 pub fn Model.is_needed(self, measure: ModelMeasure) -> Bool {
@@ -114,9 +120,7 @@ pub fn Model.flip(edit self, seen: Model, who: Who, problem: Int, hours_ago: Int
 pub fn Model.link(edit self, who: Who, measure: Int, problem: Int) -> Bool {
   if not @is_active(who) or not @measures[measure].is_in_place() { return false }
   if @measures[measure].problems.has(problem) { return true }
-  @measures[measure].problems.push(problem)
-  @measures[measure].linked_by[problem] = who
-  _ = @measures[measure].reopened_by.swap_remove(problem)
+  @measures[measure].gain(problem, who)
   @measures[measure].changed_by(who)
   @drop_unsafe_marks(who)
   true
@@ -167,6 +171,30 @@ pub fn Model.hand_over(edit self, seen: Model, who: Who, measure: Int, to: Who) 
   if to == handed.owner { return true }
   handed.owner = to
   handed.changed_by(who)
+  true
+}
+
+pub fn Model.fold(edit self, seen: Model, who: Who, extra: Int, kept: Int) -> Bool {
+  if extra == kept or not @is_active(who) { return false }
+  for i in [extra, kept] {
+    if not @measures[i].is_in_place() or seen.measures[i].changes != @measures[i].changes {
+      return false
+    }
+  }
+
+  folded = copy @measures[extra]
+  if who is not :lead and (who != folded.recorder or not @is_needed(folded)) { return false }
+  if folded.status is :ready { return false }
+  if folded.wording is not none and @measures[kept].wording is none { return false }
+
+  for problem in folded.problems {
+    if not @measures[kept].problems.has(problem) { @measures[kept].gain(problem, who) }
+  }
+
+  @measures[kept].changed_by(who)
+  @measures[extra].status = :withdrawn
+  @measures[extra].changed_by(who)
+  @drop_unsafe_marks(who)
   true
 }
 

@@ -8,6 +8,7 @@ import ./account { signed_in }
 import ./board
 import ./decisions
 import ./edits
+import ./folds
 import ./helpers { days, engineer, open_problem, record_measure, summary }
 import ./history
 import ./inboxes { Inboxes, watch_mail }
@@ -35,6 +36,7 @@ type Change =
   | reword(measure: MeasureIndex, wording: Wording?)
   | note(measure: MeasureIndex)
   | hand_over(measure: MeasureIndex, to: Who)
+  | fold(extra: MeasureIndex, kept: MeasureIndex)
 
 // A `late` change is made from the screens as they were at the last `look`. `transfer` moves Ann
 // or Bo to support or back, and `switch_mail` stops mail from being sent, or lets it go.
@@ -170,6 +172,14 @@ fn make_change(stage: Stage, edit model: Model, screens: Screens, who: Who, chan
 
       call = Server.owners.hand_over(Seen.of(shown), id_of(stage.client(:lead), to.name))
       expect stage.accepts(who, call) == model.hand_over(screens.model, who, measure, to)
+    }
+    :fold(extra, kept) => {
+      call = Server.folds.fold(
+        Seen.of(screens.measures[extra].summary.version),
+        Seen.of(screens.measures[kept].summary.version),
+      )
+
+      expect stage.accepts(who, call) == model.fold(screens.model, who, extra, kept)
     }
   }
 }
@@ -395,6 +405,40 @@ test "the server agrees with the model while owners come and go, and mail waits"
     :fresh(:ann, :link(1, 2)),
     :fresh(:ann, :flip(1, 0)),
     :transfer(false),
+    :pass(168),
+  ]))
+}
+
+test "the server agrees with the model while measures are folded and returned"
+    with scenarios, test_tabs {
+  play(() => tell([
+    // Only the lead folds what's left over, and nobody folds a ready measure or the only notice.
+    :fresh(:bo, :fold(1, 2)),
+    :fresh(:lead, :fold(0, 2)),
+    :fresh(:ann, :fold(2, 1)),
+    :fresh(:bo, :fold(2, 0)),
+    :fresh(:ann, :fold(2, 4)),
+
+    // A fold that brings only closed problems leaves a ready mark on, and puts screens out of date.
+    :look,
+    :fresh(:lead, :fold(1, 0)),
+    :late(:ann, :fold(2, 0)),
+    :late(:ann, :step(0, :put_back)),
+
+    // With Ann away, Stop goes to the lead. What was gained is Bo's to unlink, and not Ann's.
+    :fresh(:ann, :step(1, :reinstate)),
+    :fresh(:ann, :link(1, 2)),
+    :transfer(true),
+    :fresh(:bo, :fold(1, 0)),
+    :transfer(true),
+    :fresh(:ann, :unlink(0, 2)),
+
+    // The kept measure is folded in its turn, and waiting mail leaves it out.
+    :switch_mail,
+    :fresh(:bo, :flip(2, 0)),
+    :fresh(:lead, :fold(0, 2)),
+    :switch_mail,
+    :fresh(:bo, :step(1, :reinstate)),
     :pass(168),
   ]))
 }
