@@ -1,5 +1,6 @@
 import tasks
-import server/scenarios { TestClient, wait }
+import test_tabs { css, role, wait }
+import server/scenarios { TestClient }
 import ./board
 import ./cast { Cast, cast }
 import ./decisions { Step }
@@ -267,7 +268,7 @@ test "a measure isn't both put back and given an open problem by a fold" with sc
   })
 }
 
-test "whatever fails, a fold and its mail happen whole or not at all" with scenarios {
+test "whatever fails, a fold and its mail happen whole or not at all" with scenarios, test_tabs {
   set_time_limit(5m)
   play(() => {
     team = cast()
@@ -290,5 +291,137 @@ test "whatever fails, a fold and its mail happen whole or not at all" with scena
     } else {
       expect all_records(team) == before and mails == []
     }
+  })
+}
+
+test "a measure is folded from its page, which then links to the one that was kept"
+    with scenarios, test_tabs {
+  set_time_limit(2m)
+  play(() => {
+    team = cast()
+    Coupons { a, b, .. } = record_twice(team)
+    decide(team.ann, a, :mark_ready)
+    tab = team.bo.open_tab("/measures/{b}")
+    tab.click("Fold into another")
+    tab.click(role(:option))
+    expect tab.is_focused(
+      css("dialog p", text: "“B” will be withdrawn. This is the measure to keep:")
+    )
+    expect tab.texts(css("dialog .candidate strong")) == ["A"]
+    expect tab.texts(css("dialog .outcome, dialog .alert")) == [
+      "It will be linked to “Card testing”. Support will see only its notice: “Shoppers can't enter a coupon code”.",
+      "It's marked ready to undo, and this will take that mark off.",
+    ]
+    tab.click("Fold it in")
+    expect tab.count(css("dialog")) == 0 and not tab.is_visible("Fold into another")
+    expect tab.texts(css(".verdict p")) == ["Withdrawn. Bo folded it into A on Mar 1, 2027."]
+    expect tab.texts(css(".history .what")) == ["Bo folded it into “A”", "Bo recorded it"]
+
+    tab.click(css(".verdict a"))
+    expect tab.address() == "/measures/{a}"
+    expect tab.texts(css(".verdict p")) == ["Still needed. It has 1 open problem."]
+    expect tab.texts(css(".history .what"))[..2] == [
+      "Bo took off its ready mark, since “Card testing” is open",
+      "Bo folded “B” into it, which linked it to “Card testing”",
+    ]
+  })
+}
+
+test "a page tells of a fold through edits, and not once the measure has been returned"
+    with scenarios, test_tabs {
+  play(() => {
+    team = cast()
+    Coupons { a, b, .. } = record_twice(team)
+    fold(team.bo, b, a)
+    edit_measure(team.ann, a, it => it.title = "Coupons off")
+    edit_measure(team.ann, b, it => it.undo_steps = "See the other one.")
+    tab = team.ann.open_tab("/measures/{b}")
+    expect tab.texts(css(".verdict a")) == ["Coupons off"]
+
+    tab.click("Return to the board: B")
+    tab.click("Return it")
+    expect tab.texts(css(".verdict p")) == ["Still needed. It has 1 open problem."]
+    decide(team.bo, b, :withdraw)
+    wait(2s)
+    expect tab.texts(css(".verdict p")) == ["Withdrawn. Bo said so on Mar 1, 2027.", "“Because.”"]
+    expect tab.texts(css(".history .what")).has("Bo folded it into “Coupons off”")
+  })
+}
+
+test "a fold is offered only to a lead, and to the recorder while the measure is needed"
+    with scenarios, test_tabs {
+  play(() => {
+    team = cast()
+    Coupons { a, b, .. } = record_twice(team)
+    people = [copy team.ann, copy team.bo, copy team.marta, copy team.sam]
+    expect people.map(who => who.open_tab("/measures/{b}").is_visible("Fold into another"))
+      == [false, true, true, false]
+    expect people.map(who => who.open_tab("/measures/{a}").is_visible("Fold into another"))
+      == [false, false, true, false]
+  })
+}
+
+test "the picker has the others on the board by title, and tells namesakes apart"
+    with scenarios, test_tabs {
+  set_time_limit(2m)
+  play(() => {
+    team = cast()
+    problem = open_problem(team.ann, "Timeouts")
+    extra = record_measure(team.bo, "Coupons off", [problem])
+    decide(team.marta, left_over_measure(team.ann, "Coupons hidden"), :make_permanent)
+    tab = team.bo.open_tab("/measures/{extra}")
+    tab.click("Fold into another")
+    expect tab.is_visible("There's no other measure on the board.")
+
+    _ = left_over_measure(team.ann, "PayPal off")
+    _ = left_over_measure(team.ann, "Coupons off")
+    kims = record_measure(team.kim, "Coupons off", [problem])
+    _ = record_measure(team.ann, "a slower search", [problem])
+    wait(2s)
+    expect tab.texts(css(".candidate strong"))
+      == ["a slower search", "Coupons off", "Coupons off", "PayPal off"]
+    tab.type("The measure to keep", "off coup")
+    expect tab.texts(css(".candidate .owner")) == ["Owner: Ann", "Owner: Kim"]
+    tab.click(css(".candidate .owner", text: "Owner: Kim"))
+    expect tab.texts(css(".outcome")) == ["It already has all of the other's problems."]
+    tab.click("Fold it in")
+    expect tab.attribute(css(".verdict a"), "href") == "/measures/{kims}"
+  })
+}
+
+test "a fold is stopped if either measure changes while its dialog is open"
+    with scenarios, test_tabs {
+  set_time_limit(2m)
+  play(() => {
+    team = cast()
+    Coupons { a, b, .. } = record_twice(team)
+    tab = team.bo.open_tab("/measures/{b}")
+    tab.click("Fold into another")
+    tab.click(role(:option))
+    hand_over(team.marta, each(a, b), team.id("Kim"))
+    wait(each(0s, 1m))
+    tab.click("Fold it in")
+    expect tab.screen().contains("has changed since you")
+    expect summary(team.bo, b).standing is :needed
+
+    wait(2s)
+    tab.click("Fold it in")
+    expect summary(team.bo, b).standing is :withdrawn
+  })
+}
+
+test "the dialog says so if the measure that was picked leaves the board"
+    with scenarios, test_tabs {
+  set_time_limit(2m)
+  play(() => {
+    team = cast()
+    Coupons { a, b, .. } = record_twice(team)
+    tab = team.bo.open_tab("/measures/{b}")
+    tab.click("Fold into another")
+    tab.click(role(:option))
+    decide(team.marta, a, :make_permanent)
+    wait(1m)
+    tab.click("Fold it in")
+    expect tab.has_text(css("dialog"), "“A” has left the board, so nothing can be folded into it.")
   })
 }

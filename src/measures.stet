@@ -46,9 +46,13 @@ fn listed(measure: Summary) -> ListedMeasure {
   }
 }
 
+// The measure that another was folded into.
+pub data Kept { id: Text, title: Text }
+
 pub data MeasurePage {
   summary: Summary,
   details: MeasureDetails,
+  folded_into: Kept?,
   may_edit: Bool,
   now: Moment,
   history: List<history.Line>,
@@ -64,6 +68,10 @@ export query one(user: User, db: State, now: Now, id: Text) -> MeasurePage {
   MeasurePage {
     summary: summarize(db, engineer, id, measure, now),
     details: measure.details,
+    folded_into: measure.decision?.folded_into.map(kept_id => Kept {
+      id: kept_id,
+      title: db.measure(engineer, kept_id).details.title,
+    }),
     may_edit: engineer.may_edit(measure),
     now,
     history: history.lines(db, engineer, id),

@@ -25,6 +25,7 @@ pub data ModelMeasure {
   status: Status = :in_place,
   decided_at: Int = 0,
   decided_by: Who? = none,
+  folded_into: Int? = none,
   changes: Int = 0,
   history: List<Who>,
 }
@@ -144,6 +145,7 @@ pub fn Model.take_step(edit self, seen: Model, who: Who, measure: Int, step: Ste
   @measures[measure].status = status
   @measures[measure].decided_at = @hour
   @measures[measure].decided_by = who
+  @measures[measure].folded_into = none
   @last_decided_first.retain(other => other != measure)
   @last_decided_first.insert(0, measure)
   @measures[measure].changed_by(who)
@@ -193,6 +195,7 @@ pub fn Model.fold(edit self, seen: Model, who: Who, extra: Int, kept: Int) -> Bo
 
   @measures[kept].changed_by(who)
   @measures[extra].status = :withdrawn
+  @measures[extra].folded_into = kept
   @measures[extra].changed_by(who)
   @drop_unsafe_marks(who)
   true

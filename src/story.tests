@@ -257,6 +257,7 @@ fn expect_same_pages(stage: Stage, model: Model) {
         after: :text(after?.name else ""),
       })
 
+    expect page.folded_into?.id == measure.folded_into.map(kept => stage.measures[kept])
     expect page.summary.reasons.map(it => it.id)
       == measure.problems.map(problem => stage.problems[problem])
   }

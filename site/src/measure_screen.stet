@@ -1,10 +1,11 @@
 // One measure: why it's there, what shoppers see, and how to put it back.
 import icons { Icon }
 import locale
-import ../../src/measures { MeasureDetails }
+import ../../src/measures { Kept, MeasureDetails }
 import ../../src/owners
 import ../../src/summaries { Summary }
 import ./badges { StandingBadge }
+import ./fold_dialog { Fold }
 import ./history_list { History }
 import ./owner_parts { HandOver, OwnerName }
 import ./reasons_list { Reasons }
@@ -30,6 +31,7 @@ view MeasureScreen(id: Text) at "/measures/{id}" in Shell {
       </p>
     </div>
     <div class="row">
+      <Fold measure={@measure} active={@active}/>
       <HandOver measure={@measure} active={@active}/>
       if @page.may_edit {
         <a class="button ghost" href="/measures/{id}/edit"><Icon name={icons.pencil}/>"Edit"</a>
@@ -37,7 +39,7 @@ view MeasureScreen(id: Text) at "/measures/{id}" in Shell {
     </div>
   </header>
   <div class="verdict" class.lingering={@measure.lingering is not none} tabindex="-1">
-    <Verdict measure={@measure}/>
+    <Verdict measure={@measure} folded_into={@page.folded_into}/>
     <StepButtons measure={@measure} question={edit @question}/>
   </div>
   <Timeline measure={@measure} now={@page.now}/>
@@ -54,7 +56,7 @@ view MeasureScreen(id: Text) at "/measures/{id}" in Shell {
 }
 
 // Says in a sentence or two where the measure stands.
-view Verdict(measure: Summary) {
+view Verdict(measure: Summary, folded_into: Kept?) {
   <div>
     if measure.lingering is some(lingering) {
       <p>
@@ -72,7 +74,13 @@ view Verdict(measure: Summary) {
     if measure.standing is not :needed | :left_over and measure.decided is some(decided) {
       <p>
         <strong>"{measure.standing.label}."</strong>
-        " {decided.by} said so on {locale.moment_date(decided.at)}."
+        if folded_into is some(kept) {
+          " {decided.by} folded it into "
+          <a href="/measures/{kept.id}">{kept.title}</a>
+          " on {locale.moment_date(decided.at)}."
+        } else {
+          " {decided.by} said so on {locale.moment_date(decided.at)}."
+        }
       </p>
       if not decided.note.is_blank() { <p class="prose muted">"“{decided.note}”"</p> }
     }
