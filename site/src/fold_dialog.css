@@ -2,4 +2,4 @@
 .candidate .row { --gap: .6rem; row-gap: .25rem; font-size: .9em }
 form > .candidate { padding: .75rem 1rem; border: 1px solid var(--border); border-radius: var(--radius) }
 p:focus { outline: none }
-.picker :global([role=listbox]) { max-height: 45dvh; overflow-y: auto }
+.picker :global([role=listbox]) { grid-auto-rows: max-content; max-height: 45dvh; overflow-y: auto }

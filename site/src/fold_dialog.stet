@@ -41,8 +41,7 @@ view FoldDialog(extra: Summary, seen: Seen<Version>, active: [Owner], on.close) 
 
   <FormDialog title="Fold this into another measure" on.close={on.close()}>
     if @picked is some(kept) {
-      // One that has left the board stays as it was picked, and the server then says why it won't
-      // do.
+      // If it leaves the board, it stays here as it was picked, and the server's refusal says so.
       <Confirmation
         extra={extra}
         seen={seen}
