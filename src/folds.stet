@@ -2,8 +2,9 @@
 import calls { Seen }
 import server/backend { Tx }
 import ./history { Version }
+import ./links { Choice }
 import ./outbox
-import ./rows { Decision, Link, Measure, Stamp }
+import ./rows { Decision, Measure, Stamp }
 import ./state { Engineer, State }
 
 export mutation fold(
@@ -12,6 +13,31 @@ export mutation fold(
   extra_seen: Seen<Version>,
   kept_seen: Seen<Version>,
 ) {
+  spec extra_shown = extra_seen.value
+  spec kept_shown = kept_seen.value
+  claim if succeeds {
+    (old db).saved_measure(extra_shown.id)?.revision == extra_shown.revision
+      and (old db).saved_measure(kept_shown.id)?.revision == kept_shown.revision
+  }
+
+  // State.rules has the rest, for any measure that's folded.
+  claim if succeeds {
+    db.saved_measure(extra_shown.id) is some(folded)
+      and folded.status is :withdrawn
+      and folded.decision?.folded_into == kept_shown.id
+  }
+
+  // The harm to avoid is that the switch is offered for undoing while either record needed it.
+  claim if succeeds {
+    every id in [extra_shown.id, kept_shown.id] {
+      if (old db).saved_measure(id) is some(was) and (old db).is_needed(was) {
+        db.saved_measure(kept_shown.id) is some(saved)
+          and db.is_needed(saved)
+          and saved.status is not :ready
+      }
+    }
+  }
+
   (engineer, extra_id, kept_id) = (Engineer.changing(tx), extra_seen.value.id, kept_seen.value.id)
   var extra = db.measure_to_fold(engineer, extra_id), kept = db.measure(engineer, kept_id)
   if extra_id == kept_id { fail calls.invalid("A measure can't be folded into itself.") }
@@ -22,11 +48,15 @@ export mutation fold(
     message: "“{kept.details.title}” has changed since you picked it. Look again, and then confirm.",
   )
 
-  stamp = Stamp { user_id: engineer.id, at: tx.now }
-  gained = extra.links.map(link => link.problem_id).filter(id => not kept.is_linked_to(id))
-  kept.links.extend(gained.map(problem_id => Link { problem_id, made: stamp }))
-  db.save_links(edit tx, kept_id, kept, :took_in(extra_id, gained))
+  choice = Choice { problem_ids: extra.links.map(link => link.problem_id) }
+  gained = links.make(edit db, edit tx, choice, none)
+    .filter(link => not kept.is_linked_to(link.problem_id))
+  kept.links.extend(gained)
+  prove every link in extra.links { kept.is_linked_to(link.problem_id) }
+  prove if db.has_open_problem(extra) { db.has_open_problem(kept) }
+  db.save_links(edit tx, kept_id, kept, :took_in(extra_id, gained.map(link => link.problem_id)))
 
+  stamp = Stamp { user_id: engineer.id, at: tx.now }
   extra.status = :withdrawn
   extra.decision = Decision { stamp, note: "", folded_into: kept_id }
   db.save_measure(edit tx, extra_id, extra, :folded_into(kept_id))
