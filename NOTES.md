@@ -33,7 +33,7 @@ Someone is *active* if they're an engineer or a lead, have accepted their invita
 - An action sends each person one mail at most, and none to whoever acted.
 - Mail that can't be sent never blocks or undoes a change, and one person's doesn't hold up another's. It's tried again for at least two days, through restarts. A crash may send one twice.
 - When a mail goes, it leaves out whatever is no longer true for its reader, and is dropped if nothing remains.
-- Mail that's waiting is never passed on to whoever answers for the measure now. If Ann is disabled while the relay is down, the leads hear of her measures only in their Monday mail, whether that's still waiting or the next.
+- Mail that's waiting is never passed on to whoever answers for the measure now. If Ann is disabled while the relay is down, hers is dropped. The leads hear of her measures in any Monday mail of theirs that's still waiting, or else on the next Monday.
 
 ### Measures
 - Every measure is linked to at least one problem, and that problem exists.

@@ -1,6 +1,6 @@
 # Still Switched Off
 
-A checkout team's board of temporary workarounds. Engineers record each measure that they take in an incident, and link it to the problems that need it. Once those have all been closed, the board ranks it by the days that it has lingered, until an engineer confirms putting it back or the lead accepts it as permanent. Each measure has an owner, who is mailed when it's left over or needed again, and each Monday. Support has a page of what shoppers can't do, and what to tell them. NOTES.md has the rules.
+A checkout team's board of temporary workarounds. Engineers record each measure that they take in an incident, and link it to the problems that need it. Once those have all been closed, the board ranks it by the days that it has lingered, until an engineer confirms putting it back or the lead accepts it as permanent. A measure that was recorded twice can be folded into the other record. Each measure has an owner, who is mailed when it's left over or needed again, and each Monday. Support has a page of what shoppers can't do, and what to tell them. NOTES.md has the rules.
 
     ADMIN_EMAIL=you@example.com ADMIN_PASSWORD=… stet run --watch
 
@@ -8,7 +8,7 @@ Open http://127.0.0.1:8081, and sign in with those as the lead. Invite the other
 
 Invitations that were sent before the app recorded their senders are left alone, and stay good for their week. So if a lead leaves soon after this upgrade, cancel theirs by hand on People. Sending one again makes it the sender's. Likewise, edits from before the history kept both versions read only "edited it".
 
-Measures that were saved before there were owners belong to their recorders. The upgrade mails nobody, and the first Monday mail goes at the next Monday 09:00 UTC. **Take a backup first,** since once this release has started, an earlier one won't start on its data.
+Measures that were saved before there were owners belong to their recorders. The upgrade mails nobody, and the first Monday mail goes at the next Monday 09:00 UTC. **Take a backup first,** since once this release has started, an earlier one won't start on its data. Likewise, once a measure has been folded, a release from before folds won't start.
 
 ## What's proved
 `stet prove` shows all of these. It takes Stet's store and sign-in on trust, and says nothing of a call that panics.
@@ -19,15 +19,17 @@ Measures that were saved before there were owners belong to their recorders. The
 - Nobody is given a name that matches someone else's. Which texts match is only tested.
 - A problem or a measure is recorded in one's own name, and its recorder never changes. Each new link and each decision is in one's own name too.
 - A measure isn't marked ready, put back or made permanent while one of its problems is open, and one that's marked ready never has an open problem.
-- A measure is marked ready before it's put back. Making it permanent or withdrawing it takes a reason.
+- A measure is marked ready before it's put back. Making it permanent, or withdrawing it other than by a fold, takes a reason.
 - A measure has at least one problem, and only loses one by an unlinking that its history shows. Its links are fixed once it has left the board, and a new link is to a problem that exists.
 - Only a lead, or whoever linked it, takes an open problem off a measure. Whose link it is only changes by unlinking it and linking it again.
-- A measure's status only changes by a step that its history shows, or when a ready mark is taken off.
+- A measure's status only changes by a step or a fold that its history shows, or when a ready mark is taken off.
 - No problem is closed at a time that hasn't come, or before it began. A closing's time only changes by reopening the problem and closing it again, and the history shows both.
 - A measure's start isn't moved to after it was put back, withdrawn or made permanent.
 - No problem or measure is deleted. Each change to one adds to its history, with the account that made it and the time, and no entry is ever changed or removed.
 - An edit's entry holds all that was written on the problem or measure, before and after.
 - A measure's owner starts as its recorder. It only changes on the board, by a handover whose entry names the old and new owners, and which changes nothing else about the measure. The new owner is active at that time.
+- A fold happens whole. It takes two different measures that are on the board, withdraws the extra, and is in both histories. The kept one stays on the board with every problem that either had, and its earlier links, its owner and all that's written on it are unchanged.
+- A fold doesn't withdraw a measure that's marked ready, or one that has a notice if the kept one has none. The limits above on who withdraws a measure hold for a fold too.
 - The time of the next Monday mail is never removed, or set more than a week ahead. That it's a Monday at 09:00 UTC, and that the mail then goes, is only tested.
 
 These are about changes. Of rows that another release saved, a start only checks that their problems exist and that no ready measure has an open one.
@@ -58,10 +60,11 @@ These are about the board and the accounts that the writing is given. Whom a mai
 - If recording or linking a measure is accepted, the measure has every existing problem that the page sent.
 - A step, a closing or a reopening is refused if its record has changed since the version that the page sends. A step or a closing that's accepted saves the status or the time that was asked for.
 - A handover is refused if its measure has changed since the version that the page sends. After one that's accepted, the owner is whoever was named.
+- A fold is refused if either measure has changed since the version that the page sends. One that's accepted folds the measure that was named into the one that was picked. If either was still needed, the kept one then is, and isn't marked ready.
 - The table of steps lets any engineer mark a left-over measure ready and put it back, and lets a lead make it permanent, or return any measure to the board. It lets a lead withdraw any measure on the board, and a recorder their own while it's needed.
 
 ## What's only tested
-- That a valid change is accepted, including an edit that leaves a measure's start alone. src/story.tests plays generated stories of two engineers, the lead and support, who close, reopen, link, unlink, edit, decide, hand over and add notes, from fresh screens and old ones. It compares each answer, the board and support's lists with the plain model in src/model.tests.
+- That a valid change is accepted, including an edit that leaves a measure's start alone. src/story.tests plays generated stories of two engineers, the lead and support, who close, reopen, link, unlink, edit, decide, hand over, fold and add notes, from fresh screens and old ones. It compares each answer, the board and support's lists with the plain model in src/model.tests.
 - Who gets which mail, and what's in it, in what order. The same stories move engineers to support and back, hold the mail up and let Mondays pass, and compare each mail with src/mail_model.tests.
 - That mail is tried for three days, through outages, refusals and crashes, and that one person's holds up nobody else's. Each is written again just before its last line goes to the relay, and is abandoned for a fresh try if that differs.
 - That missed Mondays make one mail, and that a store from the last release opens (src/upgrade.tests).
@@ -70,6 +73,7 @@ These are about the board and the accounts that the writing is given. Whom a mai
 - That visitors and people who have left are refused, and support too outside their page. That test finds each route by itself, so it covers new ones.
 - The days in the Measures table and on a problem's page, and unlinking or editing from an out-of-date screen.
 - That names and wordings match when they differ only in case, spacing or invisible characters, and not otherwise. The proofs and the code share src/reading.stet for this.
+- That a fold brings the kept measure no other problems, and that a folded measure's page links to the kept one.
 - That a newly named problem is linked, that the page sends the problems and the version that it showed, and that a search finds what's shown.
 - The problems, buttons and wording for shoppers that are sent with each measure on the board.
 - All that the page shows, the wording of refusals and of history, and accounts and invitations.
@@ -78,7 +82,7 @@ These are about the board and the accounts that the writing is given. Whom a mai
 Run them with `stet test --thorough --scripts`, which needs Chromium. The app can't see the store itself, so it takes an engineer's word that something was put back.
 
 ## Finding your way
-- src/ is the server. Start with rows.stet for the data, steps.stet for a measure's life, rules.stet, and access.stet. For the board's mail, outbox.stet has whom to tell and the sending, letters.stet what's listed, wording.stet the words and mondays.stet the schedule. After changing a saved type, run `stet accept`.
+- src/ is the server. Start with rows.stet for the data, steps.stet and folds.stet for a measure's life, rules.stet, and access.stet. For the board's mail, outbox.stet has whom to tell and the sending, letters.stet what's listed, wording.stet the words and mondays.stet the schedule. After changing a saved type, run `stet accept`.
 - site/src/ is the page, with a file for each screen. share/ has what both sides use.
 - src/sample.tests makes a lifelike board, for tests and screenshots.
 
