@@ -84,6 +84,7 @@ fn try_hard_calls(insider: TestClient, outsiders: [TestClient]) {
   a_fold = folding(insider, listed[listed.size - 1].id, listed[0].id)
   for outsider in outsiders {
     expect outsider.send(a_fold) fails _
+    expect outsider.send(Server.problems.search("fraud", [])) fails _
     expect outsider.send(Server.problems.reopen(version, "")) fails _
     expect outsider.send(handover) fails _
     _ = outsider.post_call(Server.account.rename(Edit.of("sam", "sam")))
