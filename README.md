@@ -11,57 +11,60 @@ Invitations that were sent before the app recorded their senders are left alone,
 Measures that were saved before there were owners belong to their recorders. The upgrade mails nobody, and the first Monday mail goes at the next Monday 09:00 UTC. **Take a backup first,** since once this release has started, an earlier one won't start on its data. Likewise, once a measure has been folded, a release from before folds won't start.
 
 ## What's proved
-`stet prove` shows all of these. It takes Stet's store and sign-in on trust, and says nothing of a call that panics.
+`stet prove` shows all of these. It takes Stet's store and sign-in on trust, and says nothing of a call that panics. The proofs are about the server. What the page shows and sends is only tested, and so is that a valid change is accepted.
 
-**No mutation can break these,** including one that's added later (src/rules.stet). Each is also checked on every save.
-- Only a lead makes a measure permanent, changes one that is, withdraws someone else's, or sets someone else's name. Support changes nothing on the board.
+**No single change can break these,** even by a feature that's added later (src/rules.stet). Each is also checked on every save.
+- Only a lead makes a measure permanent, changes one that is, withdraws one that someone else recorded, or sets someone else's name. Support changes nothing on the board.
 - A left-over measure, marked ready or not, leaves the board only by being put back, or by a lead's decision.
 - Nobody is given a name that matches someone else's. Which texts match is only tested.
 - A problem or a measure is recorded in one's own name, and its recorder never changes. Each new link and each decision is in one's own name too.
 - A measure isn't marked ready, put back or made permanent while one of its problems is open, and one that's marked ready never has an open problem.
 - A measure is marked ready before it's put back. Making it permanent, or withdrawing it other than by a fold, takes a reason.
 - A measure has at least one problem, and only loses one by an unlinking that its history shows. Its links are fixed once it has left the board, and a new link is to a problem that exists.
-- Only a lead, or whoever linked it, takes an open problem off a measure. Whose link it is only changes by unlinking it and linking it again.
-- A measure's status only changes by a step or a fold that its history shows, or when a ready mark is taken off.
+- Only a lead, or whoever linked it, takes an open problem off a measure. On that measure, whose link it is only changes by unlinking it and linking it again.
+- A measure's status only changes by a *step*, such as marking it ready or putting it back, by a fold, or when a ready mark is taken off. Its history shows each.
 - No problem is closed at a time that hasn't come, or before it began. A closing's time only changes by reopening the problem and closing it again, and the history shows both.
 - A measure's start isn't moved to after it was put back, withdrawn or made permanent.
 - No problem or measure is deleted. Each change to one adds to its history, with the account that made it and the time, and no entry is ever changed or removed.
 - An edit's entry holds all that was written on the problem or measure, before and after.
 - A measure's owner starts as its recorder. It only changes on the board, by a handover whose entry names the old and new owners, and which changes nothing else about the measure. The new owner is active at that time.
-- A fold happens whole. It takes two different measures that are on the board, withdraws the extra, and is in both histories. The kept one stays on the board with every problem that either had, and its earlier links, its owner and all that's written on it are unchanged.
+- A fold happens whole. It takes two different measures that are on the board, withdraws one of them, the *extra*, and is in both histories.
+- After a fold, the *kept* measure is on the board with every problem that either had. Those that it gained count as linked by whoever folded. Its earlier links, its owner and all that's written on it are unchanged.
 - A fold doesn't withdraw a measure that's marked ready, or one that has a notice if the kept one has none. The limits above on who withdraws a measure hold for a fold too.
 - The time of the next Monday mail is never removed, or set more than a week ahead. That it's a Monday at 09:00 UTC, and that the mail then goes, is only tested.
 
-These are about changes. Of rows that another release saved, a start only checks that their problems exist and that no ready measure has an open one.
+Several changes in a row can do what one can't, and the history shows each. An engineer can reopen the problem of a left-over measure that they recorded, and then withdraw the measure. They can also shed a colleague's open problem, by closing, unlinking and reopening it, or by folding their own measure into another and unlinking it there.
+
+Data that another release saved may not follow these rules. The server only checks, as it starts, that each measure's problems exist and that no ready measure has an open one.
 
 **What the board is sent** (`board.current`):
 - Its left-over list has exactly the measures that are in place with all their problems closed, each once. The others that are in place are listed as still needed.
 - A left-over measure's days are the whole days since its last closing, and the longest comes first. A measure's own page is sent the same days.
-- Each measure comes with its owner's id. Their name, "No owner" and "Mine" are only tested.
+- Each left-over measure comes with the right title and owner. Those of the still-needed ones are only tested, and so are owners' names, "No owner" and "Mine".
 - An engineer isn't refused the board, as long as the measures' problems exist.
 
 **What support is sent** (`shoppers.limits`):
 - Every measure that has a notice and is in place or permanent, however old, with the wording and advice that were written for it.
-- Something is listed as back on exactly when it was put back in the last week, and no measure whose wording matches is in place or permanent.
+- Something is listed as back on exactly when it was put back in the last week, and no measure whose wording matches is in place or permanent. A folded measure is withdrawn, so its wording doesn't count.
 - What's back on comes with the last to be put back first, and the other lists with the last taken first.
-- Nothing else about the board. Take two boards that agree on what support may know, which is `known_to_support` in src/notices.stet. Each query of the board gives support the same reply or refusal on both, and each mutation the same refusal. This covers only the exports that src/privacy.stet lists. It says nothing of timing, or of a mutation that copies a secret into a notice. Support's open page may also be able to tell when something was saved.
+- Nothing else about the board. No reply or refusal to support depends on more than each notice, its part of checkout, when it was taken and where it stands (`known_to_support` in src/notices.stet). This covers only the calls that src/privacy.stet lists. It says nothing of timing, or of a change that copies a secret into a notice. Support's open page may also be able to tell when something was saved.
 
-**What a mail about the board is written from** (`wording.write` and `letters.sections`):
-- One is only written for someone who is active, and to their own address.
-- What it lists as left over is left over, with the right days. What it lists under Stop, or for an old problem, is still needed, and what it lists as yours now is the reader's.
+**What's picked for a mail about the board** (`wording.write` and `letters.sections`):
+- A mail is only written for someone who is active, and to their own address.
+- What it lists as left over is left over, with the right days. What it lists under Stop, or as waiting on an old problem, is still needed. What it lists under Yours now is the reader's.
 - A Monday mail that's written for a left-over measure's owner lists that measure, and so does each active lead's if the owner isn't active.
 
-These are about the board and the accounts that the writing is given. Whom a mail is queued for, its words, and that it's still true when the relay takes it are only tested.
+No proof says that anyone gets a mail, even a Stop. Who is mailed, that the other kinds of mail leave nothing out, that the text has all that was picked, and that it's still true when the relay takes it are only tested.
 
 **The changes that are worked out for an edit's entry** (`edits.changes_in`):
 - They list no field that stayed the same, and leave nothing out: two different versions never give the same changes. That each is under the right name, and reaches the page, is only tested.
 
 **Linking and deciding:**
 - If recording or linking a measure is accepted, the measure has every existing problem that the page sent.
-- A step, a closing or a reopening is refused if its record has changed since the version that the page sends. A step or a closing that's accepted saves the status or the time that was asked for.
-- A handover is refused if its measure has changed since the version that the page sends. After one that's accepted, the owner is whoever was named.
-- A fold is refused if either measure has changed since the version that the page sends. One that's accepted folds the measure that was named into the one that was picked. If either was still needed, the kept one then is, and isn't marked ready.
-- The table of steps lets any engineer mark a left-over measure ready and put it back, and lets a lead make it permanent, or return any measure to the board. It lets a lead withdraw any measure on the board, and a recorder their own while it's needed.
+- A step or a handover is refused if its measure has changed since the version that the page sends. So is a fold if either measure has, and a closing or a reopening if its problem has. That the person saw that version isn't proved, and for a fold's kept measure it can be untrue (REVIEWS.md).
+- A step, a closing or a handover that's accepted saves the status, the time or the owner that was asked for.
+- A fold that's accepted folds the measure that was named into the one that was picked. If either was still needed, the kept one then is, and isn't marked ready.
+- The table of who may take each step (src/steps.stet) lets any engineer mark a left-over measure ready and put it back, and lets a lead make it permanent, or return any measure to the board. It lets a lead withdraw any measure on the board, and a recorder their own while it's needed.
 
 ## What's only tested
 - That a valid change is accepted, including an edit that leaves a measure's start alone. src/story.tests plays generated stories of two engineers, the lead and support, who close, reopen, link, unlink, edit, decide, hand over, fold and add notes, from fresh screens and old ones. It compares each answer, the board and support's lists with the plain model in src/model.tests.
