@@ -32,3 +32,39 @@ Each of these was seen. Each follows a written rule, but could hurt someone.
 6. **A Stop mail that's waiting is dropped by a fold.** Ann marks A ready. While the relay is down, Bo links an open problem to A, and Marta folds A into B. Ann is never told to stop, though the switch is still needed.
 7. **A left-over measure can be in nobody's Monday mail.** Ann is disabled at 09:00 on Monday, while the relay is down, and is enabled before it's back. Nobody is mailed about her measure, left over for 10 days, that week. "Waiting mail is never passed on" allows that, but "Every left-over measure is in the Monday mail of its owner, or else of every active lead" doesn't.
 8. **An engineer can't fold their own left-over measure,** though the ticket lets whoever recorded it. That's the open question in NOTES.md.
+
+## 2027-01-09, of 0edb6ba
+The code is the same as in the review above, so its findings are still open, and aren't repeated.
+
+**Tried,** where that review didn't look:
+- On the built server: upgrading from each of the four earlier releases, and going back; a store that's cut short, damaged, linked, or in use by another server; wrong or missing mail settings; the HTML that's served to support and to visitors.
+- In Chromium: the keyboard, a half-typed date, a slow network, nine windows, a session that ends under a dialog, long words on a phone, and the screens with 2,000 measures.
+- In scenes: a wrong clock; a full disk and a power cut at Monday 09:00; invitations that are expired, disabled or sent again; odd addresses; reloads and Back in forms; support's page through an outage; the dialogs for putting back, handing over and unlinking, eleven minutes after a change.
+
+I found no leak, slowness or panic, and the app lost nothing that was saved. Backups weren't tried, since `stet deploy docker` needs a tool that wasn't installed.
+
+### Bugs
+1. **If the server's clock is wrong for a minute, the Monday mail can stop for a year.** Seen in scenes.
+   - Input: Ann's A is left over. On 1 March 2027 the server's clock is set a year ahead, and a minute later it's corrected.
+   - Right: Ann is mailed on 8 March and each Monday after it. NOTES.md says that the mail "goes to everyone active each Monday at 09:00 UTC".
+   - Seen: one Monday mail goes at once, with A at 368 days. Nobody gets another until March 2028, even after a restart. Other mail still goes, and the board's days are right. The only sign is the store's general warning, in the log, that the clock was set back.
+2. **The problem picker can't find a problem if 20 others match ahead of it.** This one is small.
+   - Input: close "Timeouts", which has no ticket. Then close 20 later problems, such as "Gateway timeouts in region 1". On a measure's page, press "Link a problem" and type `Timeouts`.
+   - Right: "Timeouts" is offered. NOTES.md says that the picker finds "what has all the typed words", and gives no limit on how many.
+   - Seen: the list has only the other 20, and doesn't say that there are more. The whole title has been typed, so no search reaches it. It has to be edited before it can be linked.
+
+Also, a name that's one very long word runs off a phone's screen on a measure's page.
+
+### For the owner to decide
+Each of these was seen. None breaks a written rule, but each could hurt someone.
+
+1. **A measure that's needed today can top the board.** PayPal fails again, so Bo opens "PayPal is down", which was closed 200 days ago, and presses "Record a measure for it". The form doesn't say that the problem is closed. His new measure is at once "Left over for 200 days", anyone may put it back, and support reads "Cause is over". Should the form warn him, or offer to reopen it?
+2. **One incident easily becomes two problems.** Ann and Bo each type "PayPal is down" under "Or a problem that isn't recorded yet", and neither is warned. Ann closes hers. Bo's measure stays "Still needed", and support reads "Problem is ongoing". The picker shows the two alike, and problems can't be folded.
+3. **Someone who is putting a measure back isn't always told to stop.** Ann marks A ready and starts on it. Marta makes it permanent, or Bo takes the mark off and then links an open problem. Ann gets no mail in either case.
+4. **A lead can withdraw a measure that has just become needed.** Marta opens Withdraw on a left-over measure, and Bo reopens its problem. Her dialog shows no change, and her first press is accepted. The dialogs for putting back and making permanent do say "Stop".
+5. **Support can be told two things about one switch.** With "use coupons" in place, putting back "use coupons." adds "Shoppers can use coupons. again". With the same wording, a permanent measure and a needed one show under both "Not coming back" and "Problem is ongoing".
+6. **Support's search is strict about pasted words.** `coupons?`, `cant use` and `Shoppers can't use coupons` each miss the card "Can't use coupons", and say that nothing that's switched off matches.
+7. **People changes invitations without saying so.** To send one again, a lead fills in the form, whose role starts as support, so an invited engineer becomes support unless that's changed. Demoting a lead cancels their invitations with no question or message.
+8. **A lead who has left can still be the reason that someone gets in as a lead.** Marta invites Lee as an engineer, Kim makes Lee a lead, and Kim is disabled. Lee accepts, as a lead. So does someone whom Kim invited before senders were recorded, as README.md warns.
+9. **An engineer can pass for the lead with one Cyrillic letter,** as NOTES.md allows. `Mаrta`, with U+0430, is accepted beside `Marta`, so mending bug 2 of the review above won't stop that.
+10. **Escape throws away what's typed in a dialog,** such as a problem's details, with no question. Opening it again gives an empty form.
