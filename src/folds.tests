@@ -1,12 +1,12 @@
 import tasks
-import test_tabs { css, role, wait }
+import test_tabs { BrowserTab, css, role, wait }
 import server/scenarios { TestClient }
 import ./board
 import ./cast { Cast, cast }
 import ./decisions { Step }
 import ./helpers {
   close_problem, days, decide, deciding, edit_measure, fold, folding, hand_over, history_of,
-  left_over_measure, link, open_problem, record_measure, summary, unlink,
+  left_over_measure, link, open_problem, put_back, record_measure, summary, unlink,
 }
 import ./inboxes { watch_mail }
 import ./main { play }
@@ -203,6 +203,60 @@ test "support's only notice isn't folded away" with scenarios {
     fold(team.marta, a, b)
     expect team.sam.send(Server.shoppers.limits()).off_now.map(it => it.shoppers_cannot)
       == ["use coupons"]
+  })
+}
+
+// Returns the headings of all that support's page lists, once it has caught up.
+fn told(tab: BrowserTab) -> List<Text> {
+  wait(2s)
+  tab.texts(css("h3, .back-on li div"))
+}
+
+test "a folded measure's wording isn't back until the kept measure is" with scenarios, test_tabs {
+  set_time_limit(2m)
+  play(() => {
+    team = cast()
+    put_back(team.ann, left_over_measure(team.ann, "Older", shoppers_cannot: "use coupons"))
+    wait(days(1))
+    Coupons { a, b, card_testing } = record_twice(team)
+    fold(team.bo, b, a)
+    tab = team.sam.open_tab("/shoppers")
+    expect told(tab) == ["Can't enter a coupon code"]
+
+    close_problem(team.bo, card_testing)
+    decide(team.ann, a, :mark_ready)
+    expect told(tab) == ["Can't enter a coupon code"]
+    if each(false, true) {
+      decide(team.marta, a, :make_permanent)
+      expect told(tab) == ["Can't enter a coupon code"]
+    } else {
+      decide(team.ann, a, :put_back)
+      expect told(tab)
+        == ["Shoppers can enter a coupon code again", "Shoppers can use coupons again"]
+    }
+  })
+}
+
+test "a folded measure's wording follows the kept measure into another" with scenarios, test_tabs {
+  set_time_limit(2m)
+  play(() => {
+    team = cast()
+    put_back(team.ann, left_over_measure(team.ann, "Older", shoppers_cannot: "use coupons"))
+    wait(days(1))
+    Coupons { a, b, .. } = record_twice(team)
+    c = left_over_measure(team.marta, "C", shoppers_cannot: "redeem a voucher")
+    fold(team.bo, b, a)
+    fold(team.marta, a, c)
+    tab = team.sam.open_tab("/shoppers")
+    expect told(tab) == ["Can't redeem a voucher"]
+    decide(team.marta, c, :withdraw)
+    expect told(tab) == ["Shoppers can use coupons again"]
+    decide(team.marta, c, :reinstate)
+    expect told(tab) == ["Can't redeem a voucher"]
+
+    // The switch is still off, whether or not the kept measure tells support so.
+    edit_measure(team.marta, c, it => it.notice = none)
+    expect told(tab) == []
   })
 }
 
