@@ -68,11 +68,13 @@ pub fn Model.days(self, measure: ModelMeasure) -> Int? {
   (@hour - try @left_over_since(measure)) / 24
 }
 
-pub fn Model.is_newly_back(self, measure: ModelMeasure) -> Bool {
-  is_still_off = @measures.any(other => {
-    other.wording == measure.wording and other.status is not :put_back | :withdrawn
-  })
+fn Model.is_off(self, measure: ModelMeasure) -> Bool {
+  if measure.folded_into is some(kept) { return @is_off(@measures[kept]) }
+  measure.status is not :put_back | :withdrawn
+}
 
+pub fn Model.is_newly_back(self, measure: ModelMeasure) -> Bool {
+  is_still_off = @measures.any(other => other.wording == measure.wording and @is_off(other))
   measure.status is :put_back and @hour - measure.decided_at < 7 * 24 and not is_still_off
 }
 

@@ -40,6 +40,22 @@ pub spec fn State.known_of(self, measure: Measure) -> ShownNotice? {
   }
 }
 
+// Whether the measure is in place or permanent, or this many folds lead from it to one that is.
+pub spec fn State.is_off_after(self, id: Str, folds: Int) -> Bool {
+  decreases max(folds, 0)
+
+  measure = @saved_measure(id) else return false
+  if measure.status is :withdrawn and measure.decision?.folded_into is some(kept_id) {
+    folds > 0 and @is_off_after(kept_id, folds - 1)
+  } else {
+    folds == 0 and measure.status is :in_place | :ready | :permanent
+  }
+}
+
+pub spec fn State.is_off(self, id: Str) -> Bool {
+  any folds: Int { @is_off_after(id, folds) }
+}
+
 // Anyone who is signed in may read these.
 pub fn State.notices(self, _user: User) -> List<ShownNotice> {
   claim result == @known_to_support()

@@ -110,3 +110,17 @@ pub proof fn support_hears_of_each_measure(
   prove db.known_of(measure) is some(shown) and db.known_to_support().has(shown)
   prove every back in sent.back_on { is_news(back, db.known_to_support(), now) }
 }
+
+// The harm to avoid is that support has a shopper try something that's still switched off.
+pub proof fn nothing_is_back_while_it_is_off(
+  user: User,
+  db: State,
+  now: Now,
+  id: Str,
+  written: Notice,
+) {
+  require db.saved_measure(id)?.details.notice == written and db.is_off(id)
+  claim every back in limits(user, db, now).back_on {
+    reading.key(back.shoppers_cannot) != reading.key(written.shoppers_cannot)
+  }
+}

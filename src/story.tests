@@ -443,3 +443,23 @@ test "the server agrees with the model while measures are folded and returned"
     :pass(168),
   ]))
 }
+
+test "the server agrees with the model while a wording is folded from one measure to the next"
+    with scenarios, test_tabs {
+  play(() => tell([
+    // The measure that's been put back has this wording too.
+    :fresh(:ann, :reword(2, Wording.sign_in)),
+    :fresh(:bo, :reword(1, Wording.pay)),
+    :fresh(:ann, :fold(2, 1)),
+    :fresh(:lead, :fold(1, 0)),
+    :fresh(:lead, :step(0, :withdraw)),
+
+    // Undoing the second fold leaves the first.
+    :fresh(:bo, :step(1, :reinstate)),
+    :fresh(:lead, :step(0, :reinstate)),
+    :fresh(:bo, :flip(2, 0)),
+    :fresh(:lead, :step(1, :make_permanent)),
+    :fresh(:lead, :step(2, :reinstate)),
+    :fresh(:lead, :step(2, :withdraw)),
+  ]))
+}
