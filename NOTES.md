@@ -45,6 +45,7 @@ Someone is *active* if they're an engineer or a lead, have accepted their invita
 - A measure is only confirmed put back after it was marked ready. One that's withdrawn never counts as put back.
 - Once a measure has left the board, its links are fixed, and reopening one of its problems doesn't bring it back.
 - Support is told about every measure that shoppers notice, until it's put back or withdrawn.
+- Support is never told that something is back while a measure with that wording, or one that it was folded into, is in place or permanent. If the kept measure is folded in turn, it's the last one that counts, with or without a notice of its own.
 
 ### Folds
 A measure that was recorded twice is cleaned up by folding the *extra* into the one that's *kept*.
@@ -77,7 +78,7 @@ A measure that was recorded twice is cleaned up by folding the *extra* into the 
 - Someone who may not unlink an open problem isn't offered it, and the refusal names who linked it. An engineer isn't offered withdrawing a left-over measure, and the refusal says to put it back or ask the lead.
 - The history's entry for an edit shows each field that changed, and no other, with its whole value before and after. It says when support's notice was switched on or off. Long texts are folded away until they're opened. Saving with nothing changed adds no entry, and entries from before edits were kept read only "edited it".
 - A step is refused if its measure has changed since it was shown, and a closing or a reopening if its problem has. A new note doesn't count as a change, and a change to a problem doesn't count as one to its measures.
-- Support sees permanent measures under "Not coming back". They see one that was put back for a week, unless another measure with the same wording is still in place or permanent. Case, extra spaces and invisible characters don't count.
+- Support sees permanent measures under "Not coming back". They see one that was put back for a week, unless its wording is still off. Case, extra spaces and invisible characters don't count. They never see a folded measure, even once the kept one is put back.
 - "Switched back on in the last week" has the last to be put back first. Support's other lists have the last taken first.
 - Anyone can change their own name, and history shows people's present names. A lead whom ADMIN_EMAIL adds starts out as "Lead", or "Lead 2" and so on if that's taken. Letters of different alphabets count as different, even if they look alike.
 - A handover is refused if its measure has changed since it was shown, or its owner has stopped or started being active. Otherwise handing a measure to its owner does nothing. A handover counts as a change to the measure.

@@ -45,9 +45,9 @@ Data that another release saved may not follow these rules. The server only chec
 
 **What support is sent** (`shoppers.limits`):
 - Every measure that has a notice and is in place or permanent, however old, with the wording and advice that were written for it.
-- Something is listed as back on exactly when it was put back in the last week, and no measure whose wording matches is in place or permanent. A folded measure is withdrawn, so its wording doesn't count.
+- Something is listed as back on exactly when it was put back in the last week, and no measure whose wording matches is in place or permanent, or has been folded into one that is, through any number of folds. Which wordings match is only tested.
 - What's back on comes with the last to be put back first, and the other lists with the last taken first.
-- Nothing else about the board. No reply or refusal to support depends on more than each notice, its part of checkout, when it was taken and where it stands (`known_to_support` in src/notices.stet). This covers only the calls that src/privacy.stet lists. It says nothing of timing, or of a change that copies a secret into a notice. Support's open page may also be able to tell when something was saved.
+- Nothing else about the board. No reply or refusal to support depends on more than each notice, its part of checkout, when it was taken and where it stands (`known_to_support` in src/notices.stet). A folded measure's notice only shows by keeping its match out of what's back on. This covers only the calls that src/privacy.stet lists. It says nothing of timing, or of a change that copies a secret into a notice. Support's open page may also be able to tell when something was saved.
 
 **What's picked for a mail about the board** (`wording.write` and `letters.sections`):
 - A mail is only written for someone who is active, and to their own address.

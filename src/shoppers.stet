@@ -24,32 +24,19 @@ export query limits(user: User, db: State, now: Now) -> Limits {
       known.filter(it => it.outlook is :problem_open | :cause_over),
     )
     and is_permutation(result.permanent, known.filter(it => it.outlook is :permanent))
-  claim succeeds and is_permutation(result.back_on, known.filter(it => is_news(it, known, now)))
+  claim succeeds and is_permutation(result.back_on, known.filter(it => is_news(it, now)))
   claim succeeds
     and is_newest_first(result.off_now)
     and is_newest_first(result.permanent)
     and is_newest_first(result.back_on)
 
   notices = db.notices(user).sorted_by(notice => notice.since).reversed()
-  proof filter_same(notices, it => is_news(it, notices, now), it => is_news(it, known, now))
+  proof filter_same(notices, it => is_recent(it, now), it => is_news(it, now))
   Limits {
     off_now: notices.filter(notice => notice.outlook is :problem_open | :cause_over),
     permanent: notices.filter(notice => notice.outlook is :permanent),
-    back_on: last_back_first(newly_back(notices, now)),
+    back_on: last_back_first(notices.filter(notice => is_recent(notice, now))),
   }
-}
-
-// Two measures may take away the same thing, and it isn't back until both have been undone.
-fn newly_back(notices: [ShownNotice], now: Moment) -> List<ShownNotice> {
-  claim result == notices.filter(it => is_news(it, notices, now))
-
-  still_off = notices.filter(notice => notice.outlook is not :back_on(_)).map(wording)
-  proof filter_same(
-    notices,
-    it => is_news(it, notices, now),
-    it => is_recent(it, now) and not still_off.has(wording(it)),
-  )
-  notices.filter(notice => is_recent(notice, now) and not still_off.has(wording(notice)))
 }
 
 fn last_back_first(back: [ShownNotice]) -> List<ShownNotice> {
@@ -66,8 +53,6 @@ fn is_recent(notice: ShownNotice, now: Moment) -> Bool {
   notice.outlook is :back_on(at) and now - at < one_week
 }
 
-fn wording(notice: ShownNotice) -> Text { reading.key(notice.shoppers_cannot) }
-
 // Whether the times that the page shows beside these go from the latest to the earliest.
 spec fn is_newest_first(listed: [ShownNotice]) -> Bool {
   every i in 1..listed.size { shown_time(listed[i - 1]) >= shown_time(listed[i]) }
@@ -77,14 +62,9 @@ spec fn shown_time(notice: ShownNotice) -> Moment {
   if notice.outlook is :back_on(at) { at } else { notice.since }
 }
 
-// Whether it was put back less than a week ago, and no measure with the same wording remains.
-spec fn is_news(notice: ShownNotice, known: [ShownNotice], now: Moment) -> Bool {
-  notice.outlook is :back_on(at)
-    and now.micros() - at.micros() < 7 * 86_400_000_000
-    and every other in known {
-      other.outlook is :back_on(_)
-        or reading.key(other.shoppers_cannot) != reading.key(notice.shoppers_cannot)
-    }
+// Whether it was put back less than a week ago.
+spec fn is_news(notice: ShownNotice, now: Moment) -> Bool {
+  notice.outlook is :back_on(at) and now.micros() - at.micros() < 7 * 86_400_000_000
 }
 
 // However long ago a measure was taken, support can answer a shopper who meets it, and is never
@@ -108,7 +88,8 @@ pub proof fn support_hears_of_each_measure(
   claim every back in sent.back_on { back.shoppers_cannot != written.shoppers_cannot }
 
   prove db.known_of(measure) is some(shown) and db.known_to_support().has(shown)
-  prove every back in sent.back_on { is_news(back, db.known_to_support(), now) }
+  prove db.is_off_after(id, state.Folds { count: 0 })
+  nothing_is_back_while_it_is_off(user, db, now, id, written)
 }
 
 // The harm to avoid is that support has a shopper try something that's still switched off.
@@ -122,5 +103,10 @@ pub proof fn nothing_is_back_while_it_is_off(
   require db.saved_measure(id)?.details.notice == written and db.is_off(id)
   claim every back in limits(user, db, now).back_on {
     reading.key(back.shoppers_cannot) != reading.key(written.shoppers_cannot)
+  }
+
+  prove db.is_wording_off(reading.key(written.shoppers_cannot))
+  prove every back in limits(user, db, now).back_on {
+    db.known_to_support().has(back) and is_news(back, now)
   }
 }

@@ -1,7 +1,6 @@
 import test_tabs { css, wait }
 import server/scenarios
 import ./account { signed_in }
-import ./disguises { Disguises, disguised }
 import ./helpers {
   close_problem, days, decide, engineer, left_over_measure, open_problem, put_back, record_measure,
 }
@@ -149,23 +148,4 @@ test "a doubled space doesn't have support told that something is both off and b
     expect tab.texts(css(".off-now h3")) == ["Can't pay with PayPal"]
     expect tab.texts(css(".back-on li div")) == []
   })
-}
-
-test "something is back unless a wording that reads the same is still off" (
-  first: Disguises,
-  second: Disguises,
-) {
-  now = Moment.from_seconds(1_800_000_000)
-  back = ShownNotice {
-    area: :payments,
-    shoppers_cannot: disguised("pay with PayPal", first),
-    advice: "",
-    since: now,
-    outlook: :back_on(now),
-  }
-
-  for other in ["pay with PayPal", "pay with PayPal Credit", "pay with Pay Pal"] {
-    off = ShownNotice { ..back, shoppers_cannot: disguised(other, second), outlook: :cause_over }
-    expect newly_back([back, off], now).is_empty() == (other == "pay with PayPal")
-  }
 }
