@@ -198,3 +198,61 @@ test "whatever fails on Monday morning, the mail goes" with scenarios {
 test "the mail goes if the clock is set back just after nine" with scenarios {
   play(() => expect_mail_despite_faults(replay: "jump_back(date, 21)"))
 }
+
+fn set_clock_for_a_minute(ahead_by: Duration) {
+  move_clock(ahead_by)
+  wait(1m)
+  move_clock(-ahead_by)
+}
+
+test "the mail goes each Monday after the clock was a year ahead for a minute" with scenarios {
+  play(() => {
+    _ = left_over_by_then(signed_in("lead"), "A", days(26) - 3h)
+    move_to(first_monday - days(7) + 1h)
+    set_clock_for_a_minute(days(365))
+    if each(false, true) { start([]) }
+
+    var mail = watch_mail()
+    wait(days(7) - 1h - 2m)
+    expect mail.read() == []
+    wait(1m)
+    expect mail.read() == ["lead, Monday: A (25 days)"]
+    wait(days(7))
+    expect mail.read() == ["lead, Monday: A (32 days)"]
+  })
+}
+
+test "a server that starts with its Monday a year away mails on the next one" with scenarios {
+  play(() => {
+    _ = left_over_by_then(signed_in("lead"), "A", days(26) - 3h)
+    move_clock(days(365))
+    var mail = watch_mail()
+    kill()
+    move_to(first_monday - days(2))
+    start([])
+    expect mail.read() == []
+
+    // That Monday counts even if the server is down for it.
+    kill()
+    move_to(first_monday + days(1))
+    start([])
+    expect mail.read() == ["lead, Monday: A (26 days)"]
+  })
+}
+
+test "setting the clock back an hour doesn't repeat a week's mail" with scenarios {
+  play(() => {
+    _ = left_over_by_then(signed_in("lead"), "A", days(26) - 3h)
+    var mail = watch_mail()
+    move_to(first_monday)
+    expect mail.read() == ["lead, Monday: A (25 days)"]
+    wait(each(0s, 30m))
+    move_clock(-1h)
+    if each(false, true) { start([]) }
+
+    wait(days(7))
+    expect mail.read() == []
+    wait(1h)
+    expect mail.read() == ["lead, Monday: A (32 days)"]
+  })
+}
