@@ -256,3 +256,58 @@ test "setting the clock back an hour doesn't repeat a week's mail" with scenario
     expect mail.read() == ["lead, Monday: A (32 days)"]
   })
 }
+
+table Unit | length: Duration {
+  minutes  | 1m
+  hours    | 1h
+  days     | 24h
+  weeks    | 168h
+  years    | 8_760h
+}
+
+type Count = Int where -50 <= it <= 50
+type Hours = Int where 0 <= it <= 200
+type Upset = set_wrong(Count, Unit) | pass(Hours) | restart
+type Upsets = List<Upset> where it.size <= 5
+
+fn expect_mondays_after(upsets: [Upset]) {
+  _ = left_over_by_then(signed_in("lead"), "A", days(10))
+  var wrong_by = 0s
+  for upset in upsets {
+    match upset {
+      :set_wrong(count, unit) => {
+        move_clock(unit.length * count - wrong_by)
+        wrong_by = unit.length * count
+        wait(1m)
+      }
+      :pass(hours) => wait(1h * hours)
+      :restart => start([])
+    }
+  }
+
+  // In the hour before a Monday's mail, one that went early may stand for it, as tested above.
+  right_time = Clock.now() - wrong_by
+  if dates.next_monday_at_nine(right_time) - right_time <= 1h { wait(1h) }
+  move_clock(-wrong_by)
+  wait(1m)
+
+  var mail = watch_mail(), monday = first_monday
+  while monday < Clock.now() { monday += days(7) }
+  for due in [monday, monday + days(7)] {
+    wait(due - 6s - Clock.now())
+    expect mail.read() == []
+    expect mail.read() == ["lead, Monday: A ({10 + (due - first_monday) / 24h} days)"]
+  }
+}
+
+test "whatever the clock said before, each Monday has one mail once it's right" (upsets: Upsets)
+    with scenarios {
+  set_time_limit(5m)
+  play(() => expect_mondays_after(upsets))
+}
+
+// A quick run has only a few of those. This one is two hours before a Monday's mail.
+test "each Monday has one mail after the clock was ahead or behind by any length" with scenarios {
+  set_time_limit(2m)
+  play(() => expect_mondays_after([:pass(166), :set_wrong(each(3, -3), each(Unit.all))]))
+}
