@@ -30,6 +30,7 @@ Someone is *active* if they're an engineer or a lead, have accepted their invita
 - It goes only to someone who is active when it's sent.
 - No mail calls a measure left over unless it is when the mail is sent.
 - Every left-over measure is in the Monday mail of its owner, or else of every active lead.
+- Whatever the server's clock said before, each Monday's mail goes once it's right, with no restart. Setting the clock back an hour doesn't repeat a week's mail.
 - An action sends each person one mail at most, and none to whoever acted.
 - Mail that can't be sent never blocks or undoes a change, and one person's doesn't hold up another's. It's tried again for at least two days, through restarts. A crash may send one twice.
 - When a mail goes, it leaves out whatever is no longer true for its reader, and is dropped if nothing remains.
@@ -98,3 +99,4 @@ The subject begins with the kind. Each measure comes with its title, a link to i
   2. Their measures on the board with an open problem that began 30 days ago or more. Each names its oldest open problem, and the oldest comes first, or in a tie the measure that was recorded first.
   3. For leads, everyone else's measures that have been left over for 14 days or more, with their owners, in the board's order.
 - A Monday mail describes the board as it is when it's sent. If the server was down, it goes once when it's back, however many Mondays were missed, and one that's still waiting gives way to the next. The first goes at the first Monday 09:00 UTC after the server first starts with this feature.
+- A clock that jumps ahead past a Monday 09:00 sends a stray Monday mail, even if it's only coming back from being behind. One that's set back by over 90 minutes is taken to have been wrong, so the mail goes at its next Monday 09:00, even if that week has had one. If the server was down as the clock was set back, a mail that has gone for a Monday at most 90 minutes away stands for it.

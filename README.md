@@ -31,7 +31,7 @@ Measures that were saved before there were owners belong to their recorders. The
 - A fold happens whole. It takes two different measures that are on the board, withdraws one of them, the *extra*, and is in both histories.
 - After a fold, the *kept* measure is on the board with every problem that either had. Those that it gained count as linked by whoever folded. Its earlier links, its owner and all that's written on it are unchanged.
 - A fold doesn't withdraw a measure that's marked ready, or one that has a notice if the kept one has none. The limits above on who withdraws a measure hold for a fold too.
-- The time of the next Monday mail is never removed, or set more than a week ahead. That it's a Monday at 09:00 UTC, and that the mail then goes, is only tested.
+- The time of the next Monday mail is never removed, or set more than a week ahead of the server's clock. That it's a Monday at 09:00 UTC, that it's set again when that clock is corrected, and that the mail then goes, is only tested.
 
 Several changes in a row can do what one can't, and the history shows each. An engineer can reopen the problem of a left-over measure that they recorded, and then withdraw the measure. They can also shed a colleague's open problem, by closing, unlinking and reopening it, or by folding their own measure into another and unlinking it there.
 
@@ -70,6 +70,7 @@ No proof says that anyone gets a mail, even a Stop. Who is mailed, that the othe
 - That a valid change is accepted, including an edit that leaves a measure's start alone. src/story.tests plays generated stories of two engineers, the lead and support, who close, reopen, link, unlink, edit, decide, hand over, fold and add notes, from fresh screens and old ones. It compares each answer, the board and support's lists with the plain model in src/model.tests.
 - Who gets which mail, and what's in it, in what order. The same stories move engineers to support and back, hold the mail up and let Mondays pass, and compare each mail with src/mail_model.tests.
 - That mail is tried for three days, through outages, refusals and crashes, and that one person's holds up nobody else's. Each is written again just before its last line goes to the relay, and is abandoned for a fresh try if that differs.
+- That each Monday has one mail after the clock has been wrong. src/mondays.tests sets it ahead and behind, by minutes or years, with restarts.
 - That missed Mondays make one mail, and that a store from the last release opens (src/upgrade.tests).
 - That disabling or demoting a lead cancels their unused invitations, and no others. src/staffing.tests compares generated stories with a model. Every save also checks that no unused invitation's recorded sender has stopped being a lead.
 - That no mutation copies a secret to support. src/access.tests varies every text that they may not read, including a notice's earlier versions, on measures of each standing, and adds a measure that shoppers don't notice.

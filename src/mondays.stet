@@ -1,4 +1,5 @@
 // When the Monday mail goes. letters.stet says what's in it.
+import tasks
 import server/backend { Tx }
 import server/jobs
 import server/rules
@@ -8,9 +9,30 @@ import ./state { database, Engineer, State }
 
 const only_row = "next"
 
-// Call this at each start. It only does something at the first, which mails nobody.
-pub fn plan_first() {
-  if database.state().mondays.has(only_row) { return }
+// A clock that's set back by up to this much repeats no mail, so that covers an hour that's typed
+// in by hand. One that goes back further is taken to have been wrong, and its Mondays not to have
+// come.
+const small_step = 90m
+
+// Call this at each start. It mails nobody, and plans the first mail or mends a wrong clock's plan.
+pub fn plan() {
+  next = database.state().mondays.get(only_row) else return plan_from_now()
+  if is_set_back(next - 168h, Clock.now()) { plan_from_now() }
+}
+
+// Nothing announces that the clock has been put right, so this looks until the server stops.
+pub fn follow_clock() {
+  var last_look = Clock.now()
+  while tasks.sleep(1s) is :woke {
+    now = Clock.now()
+    if is_set_back(last_look, now) { plan_from_now() } else { plan() }
+    last_look = now
+  }
+}
+
+fn is_set_back(reached: Moment, now: Moment) -> Bool { reached - now > small_step }
+
+fn plan_from_now() {
   database.change(rules.no_caller(), (db, tx) => {
     db.mondays.put(only_row, dates.next_monday_at_nine(tx.now))
   })

@@ -257,6 +257,36 @@ test "setting the clock back an hour doesn't repeat a week's mail" with scenario
   })
 }
 
+test "a stray mail doesn't stand for a Monday's that's half an hour away" with scenarios {
+  play(() => {
+    _ = left_over_by_then(signed_in("lead"), "A", days(26) - 3h)
+    move_to(first_monday - 30m)
+    set_clock_for_a_minute(each(2h, days(1), days(7), days(365)))
+    var mail = watch_mail()
+    wait(30m)
+    expect mail.read() == ["lead, Monday: A (25 days)"]
+  })
+}
+
+test "mail that's waiting for the relay still goes after the clock was wrong" with scenarios {
+  play(() => {
+    team = cast()
+    problem = open_problem(team.ann, "Timeouts")
+    _ = record_measure(team.ann, "A", [problem])
+    var mail = watch_mail()
+    set_peer("smtp", :down)
+    close_problem(team.bo, problem)
+    move_to(first_monday)
+    wait(1h)
+    set_clock_for_a_minute(each(days(365), days(3)))
+    if each(false, true) { start([]) }
+
+    set_peer("smtp", :ok)
+    wait(15m)
+    expect mail.read().sorted() == ["ann, Left over: A (7 days)", "ann, Monday: A (7 days)"]
+  })
+}
+
 table Unit | length: Duration {
   minutes  | 1m
   hours    | 1h
@@ -285,9 +315,9 @@ fn expect_mondays_after(upsets: [Upset]) {
     }
   }
 
-  // In the hour before a Monday's mail, one that went early may stand for it, as tested above.
+  // Just before a Monday's mail, one that went early may stand for it, as tested above.
   right_time = Clock.now() - wrong_by
-  if dates.next_monday_at_nine(right_time) - right_time <= 1h { wait(1h) }
+  if dates.next_monday_at_nine(right_time) - right_time <= 90m { wait(90m) }
   move_clock(-wrong_by)
   wait(1m)
 

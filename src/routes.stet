@@ -44,6 +44,7 @@ pub fn add(edit router: backend.Router) {
   router.background(() => account_mail.send_links(database))
   router.background(() => outbox.send_all())
   router.background(() => mondays.run())
+  router.background(() => mondays.follow_clock())
 }
 
 // Says who sent each request.
