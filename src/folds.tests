@@ -464,6 +464,45 @@ test "a fold is stopped if either measure changes while its dialog is open"
   })
 }
 
+test "a fold is stopped if the kept measure was edited eleven minutes ago"
+    with scenarios, test_tabs {
+  set_time_limit(2m)
+  play(() => {
+    team = cast()
+    Coupons { a, b, .. } = record_twice(team)
+    tab = team.bo.open_tab("/measures/{b}")
+    tab.click("Fold into another")
+    tab.click(role(:option))
+    edit_measure(team.ann, a, it => it.undo_steps = "Ask finance first.")
+    wait(11m)
+    tab.click("Fold it in")
+    expect summary(team.bo, b).standing is :needed
+  })
+}
+
+test "searching for the measure to keep brings no warning of unsaved text"
+    with scenarios, test_tabs {
+  set_time_limit(2m)
+  play(() => {
+    team = cast()
+    Coupons { a, b, .. } = record_twice(team)
+    edit_measure(team.ann, a, it => it.title = "Hid the coupon box")
+    tab = team.bo.open_tab("/measures/{b}")
+    tab.click("Fold into another")
+    tab.type("The measure to keep", "coupon")
+    tab.click(role(:option))
+    expect not tab.screen().contains("saved")
+    tab.click(each("Fold it in", "Cancel"))
+    for pause in [0s, 1m] {
+      wait(pause)
+      expect not tab.screen().contains("saved")
+    }
+
+    tab.visit("/measures/{a}")
+    expect not tab.screen().contains("saved")
+  })
+}
+
 test "the dialog says so if the measure that was picked leaves the board"
     with scenarios, test_tabs {
   set_time_limit(2m)
