@@ -453,7 +453,7 @@ test "a fold is stopped if either measure changes while its dialog is open"
     tab.click("Fold into another")
     tab.click(role(:option))
     hand_over(team.marta, each(a, b), team.id("Kim"))
-    wait(each(0s, 1m))
+    wait(each(0s, 1m, 2h))
     tab.click("Fold it in")
     expect tab.screen().contains("has changed since you")
     expect summary(team.bo, b).standing is :needed
@@ -477,6 +477,59 @@ test "a fold is stopped if the kept measure was edited eleven minutes ago"
     wait(11m)
     tab.click("Fold it in")
     expect summary(team.bo, b).standing is :needed
+  })
+}
+
+type Meanwhile = edited | handed_over | marked_ready | noted
+
+test "the first press folds only if the kept measure is as it was picked, however long ago"
+    with scenarios, test_tabs {
+  set_time_limit(2m)
+  play(() => {
+    team = cast()
+    Coupons { a, b, .. } = record_twice(team)
+    tab = team.bo.open_tab("/measures/{b}")
+    tab.click("Fold into another")
+    tab.click(role(:option))
+    change = each(Meanwhile.all)
+    match change {
+      :edited => edit_measure(team.ann, a, it => it.undo_steps = "Ask finance first.")
+      :handed_over => hand_over(team.ann, a, team.id("Kim"))
+      :marked_ready => decide(team.ann, a, :mark_ready)
+      :noted => team.ann.send(Server.history.add_note(a, "Still off."))
+    }
+
+    wait(each(1m, 11m, 2h))
+    if change is not :noted {
+      before = all_records(team)
+      tab.click("Fold it in")
+      expect all_records(team) == before
+      expect tab.has_text(css("dialog"), "“A” has changed since you picked it.")
+    }
+
+    tab.click("Fold it in")
+    expect summary(team.bo, b).standing is :withdrawn
+  })
+}
+
+test "a refusal doesn't cover a later change to the kept measure" with scenarios, test_tabs {
+  set_time_limit(2m)
+  play(() => {
+    team = cast()
+    Coupons { a, b, .. } = record_twice(team)
+    tab = team.bo.open_tab("/measures/{b}")
+    tab.click("Fold into another")
+    tab.click(role(:option))
+    if each(false, true) { hand_over(team.ann, b, team.id("Kim")) }
+    for steps in ["Ask finance first.", "Ask legal too."] {
+      edit_measure(team.ann, a, it => it.undo_steps = steps)
+      wait(11m)
+      tab.click("Fold it in")
+      expect summary(team.bo, b).standing is :needed
+    }
+
+    tab.click("Fold it in")
+    expect summary(team.bo, b).standing is :withdrawn
   })
 }
 

@@ -155,7 +155,7 @@ test "a handover is refused if a colleague's lands while its dialog is open"
     tab.click("Hand over")
     tab.type(css("dialog select"), "Kim")
     hand_over(team.marta, a, team.id("Bo"))
-    wait(each(0s, 1m))
+    wait(each(0s, 1m, 2h))
     tab.click("Hand it over")
     expect tab.screen().contains("because this has changed since you")
     expect summary(team.kim, a).owner.name == "Bo"

@@ -1,6 +1,7 @@
 // Both search boxes have to find a row by the words that it shows, however those are typed.
-import test_tabs { css }
+import test_tabs { css, role, wait }
 import server/scenarios
+import ./measures
 import ./main { play }
 import ./problems
 import ./sample { busy_team }
@@ -17,6 +18,7 @@ fn ways_to_type(shown: Str) -> List<Text> {
 
 test "support finds each notice, and no other, by its heading or its advice"
     with scenarios, test_tabs {
+  set_time_limit(2m)
   play(() => {
     tab = busy_team().support.open_tab("/shoppers")
     (headings, parts) = (css("h3, .back-on li div"), css("h3, .back-on li div, .advice p"))
@@ -39,5 +41,44 @@ test "an engineer finds each problem, and no other, by its title and its ticket"
         expect ana.send(Server.problems.search(typed, [])).map(it => it.title) == [problem.title]
       }
     }
+  })
+}
+
+// `opener` is any button that shows the field, and `clicks` are made after typing in it.
+data Errand { address: Text, opener: Text? = none, field: Text = "Search", clicks: List<Text> }
+
+test "no search is taken for unsaved text, wherever it's typed" with scenarios, test_tabs {
+  set_time_limit(2m)
+  play(() => {
+    lead = busy_team().lead
+    page: Text = "/measures/{lead.send(Server.measures.list())[0].id}"
+    (to_keep, to_link, pick) = ("The measure to keep", "Problems that need it", role(:option))
+    errand = each(
+      Errand {
+        address: page,
+        opener: "Fold into another",
+        field: to_keep,
+        clicks: [pick, "Fold it in"],
+      },
+      Errand { address: page, opener: "Fold into another", field: to_keep, clicks: ["Cancel"] },
+      Errand { address: page, opener: "Link a problem", field: to_link, clicks: [pick, "Link it"] },
+      Errand { address: page, opener: "Link a problem", field: to_link, clicks: [pick, "Cancel"] },
+      Errand { address: "/measures/new", field: to_link, clicks: [pick, "Cancel"] },
+      Errand { address: "/measures", clicks: [css(".row-link")] },
+      Errand { address: "/problems", clicks: [css(".row-link")] },
+      Errand { address: "/shoppers", clicks: ["Board"] },
+    )
+    tab = lead.open_tab(errand.address)
+    if errand.opener is some(button) { tab.click(button) }
+    tab.type(errand.field, "coupon")
+    wait(1s)
+    for target in errand.clicks {
+      tab.click(target)
+      wait(2s)
+      expect not tab.screen().contains("been saved")
+    }
+
+    tab.visit(errand.address)
+    expect not tab.screen().contains("been saved")
   })
 }
