@@ -53,6 +53,7 @@ A measure that was recorded twice is cleaned up by folding the *extra* into the 
 - A fold withdraws the extra, so only someone who may withdraw it folds it: a lead, or its recorder while it's still needed.
 - After a fold, the kept measure has every problem that either had. It gains those that it lacked just as if whoever folded had linked them, and the only mail is what that linking would send. Its owner and all that's written on it stay as they are.
 - A fold happens whole or not at all. Each one's history shows it and names the other, even if no problem was gained.
+- Nobody's first press folds a measure into one that has changed since they picked it, however long ago. Their next press does, unless it has changed again.
 - A fold is refused, with a message that says why, if:
   - either measure has changed since it was shown, or has left the board;
   - they're the same measure;

@@ -61,7 +61,7 @@ No proof says that anyone gets a mail, even a Stop. Who is mailed, that the othe
 
 **Linking and deciding:**
 - If recording or linking a measure is accepted, the measure has every existing problem that the page sent.
-- A step or a handover is refused if its measure has changed since the version that the page sends. So is a fold if either measure has, and a closing or a reopening if its problem has. That the person saw that version isn't proved, and for a fold's kept measure it can be untrue (REVIEWS.md).
+- A step or a handover is refused if its measure has changed since the version that the page sends. So is a fold if either measure has, and a closing or a reopening if its problem has. That the page sends the version that the person saw, or picked, is only tested.
 - A step, a closing or a handover that's accepted saves the status, the time or the owner that was asked for.
 - A fold that's accepted folds the measure that was named into the one that was picked. If either was still needed, the kept one then is, and isn't marked ready.
 - The table of who may take each step (src/steps.stet) lets any engineer mark a left-over measure ready and put it back, and lets a lead make it permanent, or return any measure to the board. It lets a lead withdraw any measure on the board, and a recorder their own while it's needed.

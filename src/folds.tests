@@ -543,9 +543,14 @@ test "searching for the measure to keep brings no warning of unsaved text"
     tab = team.bo.open_tab("/measures/{b}")
     tab.click("Fold into another")
     tab.type("The measure to keep", "coupon")
-    tab.click(role(:option))
+    if each(true, false) { tab.click(role(:option)) } else { tab.press("enter") }
     expect not tab.screen().contains("saved")
-    tab.click(each("Fold it in", "Cancel"))
+    if each(none, some("Fold it in"), some("Cancel")) is some(button) {
+      tab.click(button)
+    } else {
+      tab.press("escape")
+    }
+
     for pause in [0s, 1m] {
       wait(pause)
       expect not tab.screen().contains("saved")

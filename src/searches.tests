@@ -1,5 +1,5 @@
 // Both search boxes have to find a row by the words that it shows, however those are typed.
-import test_tabs { css, role, wait }
+import test_tabs { css, wait }
 import server/scenarios
 import ./measures
 import ./main { play }
@@ -52,7 +52,8 @@ test "no search is taken for unsaved text, wherever it's typed" with scenarios, 
   play(() => {
     lead = busy_team().lead
     page: Text = "/measures/{lead.send(Server.measures.list())[0].id}"
-    (to_keep, to_link, pick) = ("The measure to keep", "Problems that need it", role(:option))
+    (to_keep, to_link, pick) =
+      ("The measure to keep", "Problems that need it", css("[role=option]"))
     errand = each(
       Errand {
         address: page,

@@ -9,6 +9,7 @@ import ../../share/searching
 import ../../src/board
 import ../../src/folds
 import ../../src/history { Version }
+import ../../src/measures
 import ../../src/summaries { Owner, Summary }
 import ./badges { StandingBadge }
 import ./forms { FormButtons, FormDialog }
@@ -40,9 +41,14 @@ view FoldDialog(extra: Summary, seen: Seen<Version>, active: [Owner], on.close) 
   live others = @latest.map(it => (it.left_over + it.needed).filter(other => other.id != extra.id))
 
   <FormDialog title="Fold this into another measure" on.close={on.close()}>
+    // If a pick removed the field, the page would warn that its text may not have been saved.
+    <div hidden={@picked is not none}>
+      <Picker others={@others} active={active} on.pick={@picked = value}/>
+    </div>
     if @picked is some(kept) {
       // If it leaves the board, it stays here as it was picked, and the server's refusal says so.
       <Confirmation
+        key={kept.id}
         extra={extra}
         seen={seen}
         kept={@others?.first_where(other => other.id == kept.id) else kept}
@@ -50,7 +56,6 @@ view FoldDialog(extra: Summary, seen: Seen<Version>, active: [Owner], on.close) 
         on.close={on.close()}
       />
     } else {
-      <Picker others={@others} active={active} on.pick={@picked = value}/>
       <footer><button type="button" on.click={on.close()}>"Cancel"</button></footer>
     }
   </FormDialog>
@@ -95,18 +100,29 @@ view Candidate(measure: Summary, active: [Owner]) {
 }
 
 view Confirmation(extra: Summary, seen: Seen<Version>, kept: Summary, active: [Owner], on.close) {
-  live decision = calls.deciding_on(kept.version)
+  // `calls.deciding_on` forgets an old change when a call also decides on something else, as this
+  // does on the extra. So the version that was picked is sent, until a press is refused as stale.
+  var kept_version = kept.version
   live gained = extra.reasons.filter(reason => not kept.reasons.any(it => it.id == reason.id))
 
   <form
     on.submit={
       done: Text = "Folded into: {kept.title}"
-      await Server.folds.fold(seen, @decision.seen)
+      // allow(unchecked-edit): no refresh changes `kept_version`.
+      await Server.folds.fold(seen, Seen.of(@kept_version)) catch error {
+        if error.code == "changed_elsewhere" {
+          page = await Server.measures.one(kept.id)
+          @kept_version = page.summary.version
+        }
+
+        fail error
+      }
+
       toasts.show(done, kind: :success)
       on.close()
     }
   >
-    // The picker has gone. With the focus here and not on a button, a second Enter folds nothing.
+    // The picker is hidden. With the focus here and not on a button, a second Enter folds nothing.
     <p tabindex="-1" autofocus>"“{extra.title}” will be withdrawn. This is the measure to keep:"</p>
     <Candidate measure={kept} active={active}/>
     <p class="outcome">
