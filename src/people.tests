@@ -130,6 +130,42 @@ test "each lead that ADMIN_EMAIL adds has a name of their own" with scenarios {
   })
 }
 
+test "a name that could pass for another, or shows nothing, is refused wherever it's given"
+    with scenarios {
+  play(() => {
+    ((bo, _), (marta, _)) = (invited("Bo", :engineer), invited("Marta", :lead))
+    (blank, taken) = ("Enter a name of up to 100 characters.", "Someone else goes by that name.")
+    for (name, why) in [
+      ("\u{202e}atraM\u{202c}", "A name can't have a character that sets the direction of text."),
+      ("B\no", "A name can't have a control character, such as a line break or a tab."),
+      ("Marta\u{2800}", taken),
+      ("Mar\u{fffc}ta", taken),
+      ("\u{2800}", blank),
+      ("\u{3164}\u{ad}", blank),
+    ] {
+      expect bo.send(Server.account.rename(Edit.of("Bo", name))) fails e and e.message == why
+      expect marta.send(Server.people.invite(name, "cy@example.com", :engineer)) fails f
+        and f.message == why
+    }
+
+    expect names_listed_for(marta).sorted() == ["Bo", "Lead", "Marta"]
+  })
+}
+
+test "a name in any script is welcome" with scenarios {
+  play(() => {
+    ((bo, _), lead) = (invited("Bo", :engineer), signed_in("lead"))
+    name = each("Zoë", "דנה", "علی\u{200c}رضا", "李明", "श्\u{200d}री")
+    if each(true, false) {
+      _ = bo.send(Server.account.rename(Edit.of("Bo", name)))
+    } else {
+      lead.send(Server.people.invite(name, "cy@example.com", :engineer))
+    }
+
+    expect names_listed_for(lead).has(name)
+  })
+}
+
 test "an invisible character doesn't let an engineer take the lead's name" with scenarios {
   play(() => {
     (ann, _) = invited("ann", :engineer)
