@@ -6,3 +6,16 @@ pub fn key(typed: Str) -> Text {
   visible = unicode.split_where(typed, unicode.is_default_ignorable).join("")
   unicode.name_key(unicode.words(visible).join(" "))
 }
+
+// Why a text can't be trusted to read as its letters do.
+pub type Flaw = blank | control | direction
+
+pub fn flaw_in(typed: Str) -> Flaw? {
+  if key(typed).is_empty() { return :blank }
+  for c in typed.chars {
+    if unicode.category(c) is :control | :line_separator | :paragraph_separator { return :control }
+    if Int(c) is 0x61c | 0x200e | 0x200f | 0x202a..=0x202e | 0x2066..=0x2069 { return :direction }
+  }
+
+  none
+}

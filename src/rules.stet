@@ -23,6 +23,12 @@ pub State is saved_state.Stored {
     )
     proved require kept_apart
 
+    kept_plain = tx.keeps_rule(
+      "nobody is given a name that shows nothing, or has a control or direction character",
+      names.all_new_values(before.names, name => name, name => reading.flaw_in(name) is none),
+    )
+    proved require kept_plain
+
     only_own_invitations =
       invited_by.all_new_values(before.invited_by, sender => sender, sender => sender == tx.user_id)
     kept_senders = tx.keeps_rule("an invitation is sent in one's own name", only_own_invitations)

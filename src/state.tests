@@ -95,8 +95,20 @@ test "only the lead sets someone else's name" {
 test "nobody is given a name that reads like someone else's" (disguises: Disguises) {
   expect broken_rule(:lead, db => db.names.put("ann", disguised("Cy Lee", disguises)))
     == "nobody is given a name that reads like someone else's"
-  expect broken_rule(:lead, db => db.names.put("ann", disguised("Cy Leeds", disguises))) == ""
-  expect broken_rule(:lead, db => db.names.put("cy", disguised("Cy Lee", disguises))) == ""
+  for (id, original) in [("ann", "Cy Leeds"), ("cy", "Cy Lee")] {
+    name = disguised(original, disguises)
+    is_plain = not ["\t", "\n", "\u{200e}"].any(it => name.contains(it))
+    expect broken_rule(:lead, db => db.names.put(id, name))
+      == if is_plain { "" } else { plain_rule }
+  }
+}
+
+const plain_rule =
+  "nobody is given a name that shows nothing, or has a control or direction character"
+
+test "nobody is given a name that could show as other than its letters" {
+  name = each("\u{202e}eeL yC", "B\no", "\u{2800}", "\u{ad}")
+  expect broken_rule(:lead, db => db.names.put("ann", name)) == plain_rule
 }
 
 test "an invitation is sent in one's own name" {
