@@ -66,7 +66,8 @@ A measure that was recorded twice is cleaned up by folding the *extra* into the 
 - No problem or measure is ever deleted.
 - Every change to one goes in its history, under the name of whoever made it, and history is never rewritten.
 - Nothing written on a problem or a measure is lost by an edit, and support never sees an earlier version.
-- Nobody is given a name that reads like someone else's. Case, extra spaces and invisible characters don't count.
+- Nobody is given a name that reads like someone else's. Case, extra spaces and invisible characters don't count, and U+2800 counts as a space.
+- Nobody is given a name with a control character, a line break of any kind, or a character that sets the direction of text, and the refusal says which. One with nothing that shows is refused as blank. Names that were already saved stay as they are.
 
 ## Other rules that someone would notice
 - A problem's beginning and end, and the time that a measure was taken, can be entered afterward, back to the year 2000. A problem can't end before it began. To correct a closing's time, reopen the problem and close it again.
@@ -82,7 +83,7 @@ A measure that was recorded twice is cleaned up by folding the *extra* into the 
 - A step is refused if its measure has changed since it was shown, and a closing or a reopening if its problem has. A new note doesn't count as a change, and a change to a problem doesn't count as one to its measures.
 - Support sees permanent measures under "Not coming back". They see one that was put back for a week, unless its wording is still off. Case, extra spaces and invisible characters don't count. They never see a folded measure, even once the kept one is put back.
 - "Switched back on in the last week" has the last to be put back first. Support's other lists have the last taken first.
-- Anyone can change their own name, and history shows people's present names. A lead whom ADMIN_EMAIL adds starts out as "Lead", or "Lead 2" and so on if that's taken. Letters of different alphabets count as different, even if they look alike.
+- Anyone can change their own name, and history shows people's present names. A lead whom ADMIN_EMAIL adds starts out as "Lead", or "Lead 2" and so on if that's taken.
 - A handover is refused if its measure has changed since it was shown, or its owner has stopped or started being active. Otherwise handing a measure to its owner does nothing. A handover counts as a change to the measure.
 - "Fold into another" is on a measure's page for whoever may withdraw it. It lists the others on the board by title, and finds those whose title has all the typed words.
 - A folded measure's page says which measure it was folded into, and links to it. Returning it to the board undoes the fold, and then only its history tells of it. The kept one's problems stay until someone unlinks them.

@@ -6,6 +6,8 @@ A checkout team's board of temporary workarounds. Engineers record each measure 
 
 Open http://127.0.0.1:8081, and sign in with those as the lead. Invite the others from People. `stet run` prints their mail, and needs Node 22.15 or later. A lead can demote or disable any other lead, which cancels that lead's unused invitations.
 
+Names may be in any script. Letters of different alphabets count as different even if they look alike, so `Mаrta` with a Cyrillic а is accepted beside `Marta`, and reads the same in a history. People shows the address that goes with each name. Names that were saved before the present checks stay as they are, so look there for any that pass for someone else's.
+
 Invitations that were sent before the app recorded their senders are left alone, and stay good for their week. So if a lead leaves soon after this upgrade, cancel theirs by hand on People. Sending one again makes it the sender's. Likewise, edits from before the history kept both versions read only "edited it".
 
 Measures that were saved before there were owners belong to their recorders. The upgrade mails nobody, and the first Monday mail goes at the next Monday 09:00 UTC. **Take a backup first,** since once this release has started, an earlier one won't start on its data. Likewise, once a measure has been folded, a release from before folds won't start.
@@ -16,7 +18,7 @@ Measures that were saved before there were owners belong to their recorders. The
 **No single change can break these,** even by a feature that's added later (src/rules.stet). Each is also checked on every save.
 - Only a lead makes a measure permanent, changes one that is, withdraws one that someone else recorded, or sets someone else's name. Support changes nothing on the board.
 - A left-over measure, marked ready or not, leaves the board only by being put back, or by a lead's decision.
-- Nobody is given a name that matches someone else's. Which texts match is only tested.
+- Nobody is given a name that matches someone else's, shows nothing, or has a control character or one that sets the direction of text. Which texts match or show nothing, and which characters those are, is only tested.
 - A problem or a measure is recorded in one's own name, and its recorder never changes. Each new link and each decision is in one's own name too.
 - A measure isn't marked ready, put back or made permanent while one of its problems is open, and one that's marked ready never has an open problem.
 - A measure is marked ready before it's put back. Making it permanent, or withdrawing it other than by a fold, takes a reason.
@@ -76,7 +78,7 @@ No proof says that anyone gets a mail, even a Stop. Who is mailed, that the othe
 - That no mutation copies a secret to support. src/access.tests varies every text that they may not read, including a notice's earlier versions, on measures of each standing, and adds a measure that shoppers don't notice.
 - That visitors and people who have left are refused, and support too outside their page. That test finds each route by itself, so it covers new ones.
 - The days in the Measures table and on a problem's page, and unlinking or editing from an out-of-date screen.
-- That names and wordings match when they differ only in case, spacing or invisible characters, and not otherwise. The proofs and the code share src/reading.stet for this.
+- That names and wordings match when they differ only in case, spacing or invisible characters, and not otherwise, and that the characters which a name can't have are those in Unicode's lists. The proofs and the code share src/reading.stet for this.
 - That a fold brings the kept measure no other problems, and that a folded measure's page links to the kept one.
 - That a newly named problem is linked, that the page sends the problems and the version that it showed, and that a search finds what's shown.
 - The problems, buttons and wording for shoppers that are sent with each measure on the board.

@@ -31,11 +31,24 @@ export mutation rename(user: User, edit db: State, change: Edit<UserName>) -> Us
 
 // Histories go by name, so taking a colleague's would pass one's own changes off as theirs.
 pub fn set_name(edit db: State, user_id: Str, name: UserName) {
+  check_plain(name)
   if is_someone_elses(db, user_id, name) {
     fail error.bad_request("Someone else goes by that name.")
   }
 
   db.names.put(user_id, name)
+}
+
+// This isn't part of UserName, since the names that were saved earlier still have to be read.
+fn check_plain(name: Str) {
+  claim succeeds == (reading.flaw_in(name) is none)
+
+  flaw = reading.flaw_in(name) else return
+  fail error.bad_request(match flaw {
+    :blank => "Enter a name of up to 100 characters."
+    :control => "A name can't have a control character, such as a line break or a tab."
+    :direction => "A name can't have a character that sets the direction of text."
+  })
 }
 
 pub fn is_someone_elses(db: State, user_id: Str, name: Str) -> Bool {

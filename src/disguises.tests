@@ -6,7 +6,7 @@ table Space | text: Str {
   new_line  | "\n"
   no_break  | "\u{a0}"
   narrow    | "\u{202f}"
-  braille | "\u{2800}"
+  braille   | "\u{2800}"
 }
 
 table Invisible    | text: Str {
@@ -15,8 +15,8 @@ table Invisible    | text: Str {
   direction_mark   | "\u{200e}"
   word_joiner      | "\u{2060}"
   byte_order_mark  | "\u{feff}"
-  annotation | "\u{fff9}"
-  missing_object | "\u{fffc}"
+  annotation       | "\u{fff9}"
+  missing_object   | "\u{fffc}"
 }
 
 pub type Disguise =

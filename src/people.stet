@@ -9,6 +9,7 @@ import server/password_reset
 import ./account
 import ./account { UserName }
 import ./account_mail
+import ./reading
 import ./roles
 import ./roles { Role }
 import ./state { database, State }
@@ -27,10 +28,11 @@ pub fn add_first_lead() {
   )
 }
 
-// Gives "Lead", or if that's taken "Lead 2", and so on.
+// Gives "Lead", or if that's taken "Lead 2", and so on. None of those has a flaw, but the
+// proof of State.rules only knows that from the test.
 fn free_lead_name(db: State, user_id: Str) -> UserName {
   var name: UserName = "Lead", number = 1
-  while account.is_someone_elses(db, user_id, name) {
+  while account.is_someone_elses(db, user_id, name) or reading.flaw_in(name) is not none {
     number += 1
     name = "Lead {number}"
   }

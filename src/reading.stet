@@ -3,9 +3,15 @@ import unicode
 
 // Texts have the same key if they differ only in case, spacing or invisible characters.
 pub fn key(typed: Str) -> Text {
-  visible = unicode.split_where(typed, unicode.is_default_ignorable).join("")
+  visible = unicode.split_where(typed, is_invisible).join("").replace(blank_braille, " ")
   unicode.name_key(unicode.words(visible).join(" "))
 }
+
+// Unicode counts this as a symbol, but it shows as a space.
+const blank_braille = "\u{2800}"
+
+// Nor does a browser draw the marks for an annotation or a missing object.
+fn is_invisible(c: Char) -> Bool { unicode.is_default_ignorable(c) or Int(c) is 0xfff9..=0xfffc }
 
 // Why a text can't be trusted to read as its letters do.
 pub type Flaw = blank | control | direction
