@@ -1,6 +1,7 @@
 // Both search boxes have to find a row by the words that it shows, however those are typed.
-import test_tabs { css, wait }
+import test_tabs { BrowserTab, css, wait }
 import server/scenarios
+import ./helpers { close_problem, engineer, open_problem, record_measure }
 import ./measures
 import ./main { play }
 import ./problems
@@ -81,5 +82,28 @@ test "no search is taken for unsaved text, wherever it's typed" with scenarios, 
 
     tab.visit(errand.address)
     expect not tab.screen().contains("been saved")
+  })
+}
+
+fn rows_found(tab: BrowserTab, typed: Str) -> List<Text> {
+  tab.type("Search", typed)
+  wait(1s)
+  tab.texts(css(".row-link"))
+}
+
+test "the tables find a measure by what shoppers can't do, and a problem by its status"
+    with scenarios, test_tabs {
+  set_time_limit(2m)
+  play(() => {
+    ann = engineer("ann")
+    (leak, testing) = (open_problem(ann, "Leaked code"), open_problem(ann, "Card testing"))
+    _ = record_measure(ann, "A", [leak], shoppers_cannot: "enter a coupon code")
+    _ = record_measure(ann, "B", [testing], shoppers_cannot: "use coupons")
+    close_problem(ann, leak)
+    tab = ann.open_tab("/measures")
+    expect ["Shoppers can't use coupons", "can’t use", "left over"].map(it => rows_found(tab, it))
+      == [["B"], ["B"], ["A"]]
+    tab.visit("/problems")
+    expect ["open", "closed"].map(it => rows_found(tab, it)) == [["Card testing"], ["Leaked code"]]
   })
 }
