@@ -1,10 +1,13 @@
-// Both search boxes have to find a row by the words that it shows, however those are typed.
+// Each search box has to find a row by the words that it shows, however those are typed.
+import calls { Edit }
 import test_tabs { BrowserTab, css, wait }
 import server/scenarios
-import ./helpers { close_problem, engineer, open_problem, record_measure }
+import ./account
+import ./helpers { close_problem, decide, engineer, open_problem, record_measure }
 import ./measures
 import ./main { play }
-import ./problems
+import ./people { invited }
+import ./problems { ProblemDetails }
 import ./sample { busy_team }
 
 fn ways_to_type(shown: Str) -> List<Text> {
@@ -14,6 +17,7 @@ fn ways_to_type(shown: Str) -> List<Text> {
     shown.words().list().reversed().join("  "),
     "{shown.replace(" ", "\u{a0}")}\u{a0}",  // pasted from a chat
     shown.replace("'", "’"),                 // typed on a phone
+    shown.replace("’", "'"),
   ]
 }
 
@@ -105,5 +109,38 @@ test "the tables find a measure by what shoppers can't do, and a problem by its 
       == [["B"], ["B"], ["A"]]
     tab.visit("/problems")
     expect ["open", "closed"].map(it => rows_found(tab, it)) == [["Card testing"], ["Leaked code"]]
+  })
+}
+
+const dates_and_counts = ["Taken", "Days left over", "Began", "Closed", "Measures on the board"]
+
+// This reads the cells from the page, so it covers any words that one is given later.
+test "each table finds each row by all the words that it shows" with scenarios, test_tabs {
+  set_time_limit(5m)
+  play(() => {
+    lead = busy_team().lead
+    ((leaver, leaver_id), (dara, _)) = (invited("Lee", :engineer), invited("Dara", :engineer))
+    _ = dara.send(Server.account.rename(Edit.of("Dara", "Dara O’Neill")))
+    ticketed = dara.send(Server.problems.record(ProblemDetails {
+      title: "Zoë's bank won’t answer",
+      ticket: "Q1’s-7",
+    }))
+
+    _ = record_measure(leaver, "Hid what’s new", [ticketed], shoppers_cannot: "see today’s deals")
+    decide(lead, record_measure(dara, "Hid Mother's Day", [ticketed]), :withdraw)
+    lead.send(Server.people.set_disabled(leaver_id, true))
+
+    tab = lead.open_tab(each("/measures", "/problems"))
+    (headers, titles) = (tab.texts(css("thead th")), tab.texts(css(".row-link")))
+    cells = tab.texts(css("tbody td"))
+    expect titles.size >= 6 and cells.size == titles.size * headers.size
+    for row, title in titles {
+      var shown = ""
+      for i, header in headers {
+        if not dates_and_counts.has(header) { shown.add("{cells[row * headers.size + i]} ") }
+      }
+
+      for typed in ways_to_type(shown) { expect rows_found(tab, typed) == [title] }
+    }
   })
 }
