@@ -6,6 +6,8 @@ A checkout team's board of temporary workarounds. Engineers record each measure 
 
 Open http://127.0.0.1:8081, and sign in with those as the lead. Invite the others from People. `stet run` prints their mail, and needs Node 22.15 or later. A lead can demote or disable any other lead, which cancels that lead's unused invitations.
 
+The search on Measures finds a row by its title, its "Shoppers can't…" line, its status, its owner and its part of checkout. On Problems it goes by the title, the status and the ticket. A row has to have all the words, in any order, with a straight or a curly apostrophe. Don't rely on either to find a date or a count.
+
 Names may be in any script. Letters of different alphabets count as different even if they look alike, so `Mаrta` with a Cyrillic а is accepted beside `Marta`, and reads the same in a history. People shows the address that goes with each name. Names that were saved before the present checks stay as they are, so look there for any that pass for someone else's.
 
 Invitations that were sent before the app recorded their senders are left alone, and stay good for their week. So if a lead leaves soon after this upgrade, cancel theirs by hand on People. Sending one again makes it the sender's. Likewise, edits from before the history kept both versions read only "edited it".
@@ -80,7 +82,7 @@ No proof says that anyone gets a mail, even a Stop. Who is mailed, that the othe
 - The days in the Measures table and on a problem's page, and unlinking or editing from an out-of-date screen.
 - That names and wordings match when they differ only in case, spacing or invisible characters, and not otherwise, and that the characters which a name can't have are those in Unicode's lists. The proofs and the code share src/reading.stet for this.
 - That a fold brings the kept measure no other problems, and that a folded measure's page links to the kept one.
-- That a newly named problem is linked, that the page sends the problems and the version that it showed, and that a search finds what's shown.
+- That a newly named problem is linked, that the page sends the problems and the version that it showed, and that each search finds the words that it should.
 - The problems, buttons and wording for shoppers that are sent with each measure on the board.
 - All that the page shows, the wording of refusals and of history, and accounts and invitations.
 - People acting at once, lost replies and crashes.

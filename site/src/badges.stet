@@ -5,10 +5,10 @@ pub view StandingBadge(standing: Standing) {
   <span class="badge {standing.tone}">{standing.label}</span>
 }
 
+pub fn problem_status(is_open: Bool) -> Text {
+  if is_open { "Open" } else { "Closed" }
+}
+
 pub view ProblemBadge(is_open: Bool) {
-  if is_open {
-    <span class="badge danger">"Open"</span>
-  } else {
-    <span class="badge">"Closed"</span>
-  }
+  <span class="badge" class.danger={is_open}>{problem_status(is_open)}</span>
 }

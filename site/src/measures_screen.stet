@@ -61,8 +61,8 @@ view MeasuresScreen(
       match field {
         "title" => <div>
           <a class="row-link" href="/measures/{measure.id}">{measure.title}</a>
-          if measure.shoppers_cannot is some(effect) {
-            <small class="under">"Shoppers can't {effect}"</small>
+          if measure.shoppers_cannot is some(sentence) {
+            <small class="under">{sentence}</small>
           }
         </div>
         "standing" => <StandingBadge standing={measure.standing}/>
@@ -73,8 +73,9 @@ view MeasuresScreen(
   </DataTable>
 }
 
-// The table searches and sorts by the row, so that has to say "No owner" itself.
+// The table searches and sorts by the row, so that has to have all the words that its cells show.
 fn as_shown(take measure: ListedMeasure, active: [Owner]) -> ListedMeasure {
   if is_ownerless(measure.owner, measure.standing, active) { measure.owner.name = "No owner" }
+  measure.shoppers_cannot = measure.shoppers_cannot.map(effect => "Shoppers can't {effect}")
   measure
 }
