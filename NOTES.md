@@ -1,10 +1,5 @@
 # Notes
 
-## Open questions
-Each says what the app does today.
-
-- **May an engineer fold a left-over measure that they recorded?** No. The ticket lets the recorder fold, but a fold withdraws the extra, and only a lead withdraws a left-over measure. So they ask a lead, or keep the left-over one and fold the other into it. Allowing it would let an engineer clear a left-over measure from the board by folding it into any other.
-
 ## Rules that always hold
 
 ### Who may see and do what
@@ -29,7 +24,7 @@ Someone is *active* if they're an engineer or a lead, have accepted their invita
 ### Mail about the board
 - It goes only to someone who is active when it's sent.
 - No mail calls a measure left over unless it is when the mail is sent.
-- Every left-over measure is in the Monday mail of its owner, or else of every active lead.
+- Every left-over measure is in the Monday mail of its owner, or else of every active lead. But a measure can miss one Monday's mail if its owner becomes active again while that mail is waiting.
 - Whatever the server's clock said before, each Monday's mail goes once it's right, with no restart. Setting the clock back an hour doesn't repeat a week's mail.
 - An action sends each person one mail at most, and none to whoever acted.
 - Mail that can't be sent never blocks or undoes a change, and one person's doesn't hold up another's. It's tried again for at least two days, through restarts. A crash may send one twice.
@@ -51,6 +46,7 @@ Someone is *active* if they're an engineer or a lead, have accepted their invita
 ### Folds
 A measure that was recorded twice is cleaned up by folding the *extra* into the one that's *kept*.
 - A fold withdraws the extra, so only someone who may withdraw it folds it: a lead, or its recorder while it's still needed.
+- An engineer may not fold a left-over measure, even one that they recorded.
 - After a fold, the kept measure has every problem that either had. It gains those that it lacked just as if whoever folded had linked them, and the only mail is what that linking would send. Its owner and all that's written on it stay as they are.
 - A fold happens whole or not at all. Each one's history shows it and names the other, even if no problem was gained.
 - Nobody's first press folds a measure into one that has changed since they picked it, however long ago. Their next press does, unless it has changed again.
@@ -76,6 +72,7 @@ A measure that was recorded twice is cleaned up by folding the *extra* into the 
 - Of measures that have the same last closing, the one that was recorded first is listed first.
 - Any engineer can take a ready mark off, unlink a closed problem other than the last, or return a measure that was put back or withdrawn to the board. The same engineer may mark a measure ready and confirm it.
 - Support's search and the problem picker find what has all the typed words, in any order. They use the first 700 bytes.
+- The problem picker offers only the first 20 matches. Open problems come first, and then those that were closed most recently.
 - A form is stopped while its problem picker has words that were typed but not picked.
 - Making a measure permanent, or withdrawing it other than by a fold, takes a reason. Withdrawing is for one that was recorded by mistake, or lifted while its problem was still open.
 - Someone who may not unlink an open problem isn't offered it, and the refusal names who linked it. An engineer isn't offered withdrawing a left-over measure, and the refusal says to put it back or ask the lead.

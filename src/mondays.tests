@@ -143,6 +143,24 @@ test "the active leads stand in for an owner who isn't active, until they're bac
   })
 }
 
+test "a measure misses one Monday if its owner is back while the mail waits" with scenarios {
+  play(() => {
+    team = cast()
+    _ = left_over_by_then(team.ann, "A", days(10))
+    team.set_absent("Ann", :moved_to_support, true)
+    var mail = watch_mail()
+    set_peer("smtp", :down)
+    move_to(first_monday)
+    expect mail.read() == []
+    team.set_absent("Ann", :moved_to_support, false)
+    set_peer("smtp", :ok)
+    wait(10m)
+    expect mail.read() == []
+    move_to(first_monday + days(7))
+    expect mail.read().has("ann, Monday: A (17 days)")
+  })
+}
+
 test "Mondays that the server missed make one mail, and the next comes on time" with scenarios {
   play(() => {
     _ = left_over_by_then(signed_in("lead"), "A", days(10))

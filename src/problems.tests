@@ -1,6 +1,6 @@
 import test_tabs { css }
 import server/scenarios { anonymous, kill, move_clock, start }
-import ./helpers { close_problem, engineer, open_problem, reopen_problem }
+import ./helpers { close_problem, days, engineer, open_problem, reopen_problem }
 import ./main { play }
 import ./sample { busy_team }
 
@@ -147,5 +147,13 @@ test "a search that's far longer than any title is refused" with scenarios {
 
     body: Text = "\{\"typed\": \"{"É".repeat(10_000)}\", \"linked\": []}"
     expect ann.post("/_calls/problems/search", body).status() == 400
+  })
+}
+
+test "the picker is offered only the first 20 matches" with scenarios {
+  play(() => {
+    ann = engineer("ann")
+    ids = List.filled_by(21, age => open_problem(ann, "Timeouts", ago: days(age + 1)))
+    expect ann.send(Server.problems.search("timeouts", [])).map(it => it.id) == ids[..20]
   })
 }
