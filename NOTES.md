@@ -98,4 +98,4 @@ The subject begins with the kind. Each measure comes with its title, a link to i
   2. Their measures on the board with an open problem that began 30 days ago or more. Each names its oldest open problem, and the oldest comes first, or in a tie the measure that was recorded first.
   3. For leads, everyone else's measures that have been left over for 14 days or more, with their owners, in the board's order.
 - A Monday mail describes the board as it is when it's sent. If the server was down, it goes once when it's back, however many Mondays were missed, and one that's still waiting gives way to the next. The first goes at the first Monday 09:00 UTC after the server first starts with this feature.
-- A clock that jumps ahead past a Monday 09:00 sends a stray Monday mail, even if it's only coming back from being behind. One that's set back by over 90 minutes is taken to have been wrong, so the mail goes at its next Monday 09:00, even if that week has had one. If the server was down as the clock was set back, a mail that has gone for a Monday at most 90 minutes away stands for it.
+- A clock that jumps ahead past a Monday 09:00 sends a stray Monday mail, even if it's only coming back from being behind, and that one doesn't give way to the next if it has to wait. A clock that's set back by over 90 minutes is taken to have been wrong, so the mail goes at its next Monday 09:00, even if that week has had one. If the server was down as the clock was set back, a mail that has gone for a Monday at most 90 minutes away stands for it.

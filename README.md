@@ -81,6 +81,7 @@ No proof says that anyone gets a mail, even a Stop. Who is mailed, that the othe
 - That visitors and people who have left are refused, and support too outside their page. That test finds each route by itself, so it covers new ones.
 - The days in the Measures table and on a problem's page, and unlinking or editing from an out-of-date screen.
 - That names and wordings match when they differ only in case, spacing or invisible characters, and not otherwise, and that the characters which a name can't have are those in Unicode's lists. The proofs and the code share src/reading.stet for this.
+- That the fold's dialog stops the first press after a change of any age, and that no search is taken for unsaved text.
 - That a fold brings the kept measure no other problems, and that a folded measure's page links to the kept one.
 - That a newly named problem is linked, that the page sends the problems and the version that it showed, and that each search finds the words that it should.
 - The problems, buttons and wording for shoppers that are sent with each measure on the board.

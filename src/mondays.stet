@@ -9,9 +9,8 @@ import ./state { database, Engineer, State }
 
 const only_row = "next"
 
-// A clock that's set back by up to this much repeats no mail, so that covers an hour that's typed
-// in by hand. One that goes back further is taken to have been wrong, and its Mondays not to have
-// come.
+// Setting the clock back by up to this much repeats no mail. It's over an hour, since that may be
+// done by hand. A clock that goes back further was wrong, so its Mondays haven't really come.
 const small_step = 90m
 
 // Call this at each start. It mails nobody, and plans the first mail or mends a wrong clock's plan.

@@ -9,7 +9,7 @@ import ./people { send_invitation }
 // That's 2027-03-08 at 09:00 UTC. A scene starts just after the one before.
 const first_monday = Moment.from_seconds(1_804_496_400)
 
-// This moves only the server's clock, and not the one that the helpers read.
+// This moves the server's clock, and `Clock.now()` here with it, without letting any time pass.
 fn move_to(time: Moment) { move_clock(time - Moment.from_ms(checkpoint().at)) }
 
 // Returns a measure that will have been left over for this long on the first Monday.

@@ -65,6 +65,7 @@ pub spec fn State.is_off_after(self, id: Str, folds: Folds) -> Bool {
   }
 }
 
+// `wording` is a `reading.key`.
 pub spec fn State.is_wording_off(self, wording: Str) -> Bool {
   any (id, measure) in @saved_measures() {
     @is_off(id)
