@@ -90,6 +90,14 @@ No proof says that anyone gets a mail, even a Stop. Who is mailed, that the othe
 
 Run them with `stet test --thorough --scripts`, which needs Chromium. The app can't see the store itself, so it takes an engineer's word that something was put back.
 
+## Limits that you may meet
+- Nothing warns you that the problem under "Record a measure for it" is closed, so the new measure is left over at once. Nor are you warned that a problem you name is already recorded.
+- A fold leaves the extra measure's undo steps and advice on its own page, so copy what you need to the kept one. It also drops any Stop mail about the extra that's still waiting to be sent.
+- Whoever marked a measure ready isn't mailed if it's then made permanent, or if someone takes the mark off.
+- Punctuation counts in support's search and in matching wordings. So `coupons?` doesn't find "Can't use coupons", and "use coupons." can be listed as back while "use coupons" is off.
+- Sending an invitation again starts at the role support, so choose the role each time.
+- Escape discards what you've typed in a dialog, without asking.
+
 ## Finding your way
 - src/ is the server. Start with rows.stet for the data, steps.stet and folds.stet for a measure's life, rules.stet, and access.stet. For the board's mail, outbox.stet has whom to tell and the sending, letters.stet what's listed, wording.stet the words and mondays.stet the schedule. After changing a saved type, run `stet accept`.
 - site/src/ is the page, with a file for each screen. share/ has what both sides use.
