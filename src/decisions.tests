@@ -5,8 +5,8 @@ import test_tabs { css, role, wait }
 import server/scenarios { TestClient }
 import ./account { signed_in }
 import ./helpers {
-  close_problem, days, decide, deciding, engineer, left_over_measure, open_problem, record_measure,
-  reopen_problem, summary,
+  close_problem, days, decide, deciding, edit_measure, engineer, left_over_measure, open_problem,
+  record_measure, reopen_problem, summary,
 }
 import ./main { play }
 import ./measures { MeasureDetails }
@@ -270,12 +270,6 @@ test "someone who is about to confirm is stopped when a problem is reopened"
   })
 }
 
-fn reword(who: TestClient, id: Str, shoppers_cannot: Str) {
-  details = who.send(Server.measures.one(id)).details
-  reworded = MeasureDetails { ..details, notice: Notice { shoppers_cannot } }
-  _ = who.send(Server.measures.update(id, Edit.of(details, reworded)))
-}
-
 test "the lead doesn't make permanent a change that came in just before they chose to"
     with scenarios, test_tabs {
   play(() => {
@@ -283,7 +277,7 @@ test "the lead doesn't make permanent a change that came in just before they cho
     id = left_over_measure(ann, "Hid PayPal", shoppers_cannot: "use PayPal Credit")
     tab = signed_in("lead").open_tab("/board")
     tab.click("More for Hid PayPal")
-    reword(ann, id, "pay with PayPal at all")
+    edit_measure(ann, id, it => it.notice = Notice { shoppers_cannot: "pay with PayPal at all" })
     wait(2s)
     tab.click("Make permanent")
     tab.type("Why is it staying?", "Nobody used Credit.")
@@ -307,12 +301,18 @@ test "each step's dialog stops once for a colleague's change, from before it ope
     decide(lead, id, first_step)
     tab = lead.open_tab("/measures/{id}")
 
-    if changes_before { reword(ann, id, "pay with PayPal") }
+    if changes_before {
+      edit_measure(ann, id, it => it.notice = Notice { shoppers_cannot: "pay with PayPal" })
+    }
+
     wait(2s)
     if not tab.is_visible(button) { tab.click("More for It") }
     tab.click(button)
     tab.type(css("dialog textarea"), "Because.")
-    if changes_after { reword(ann, id, "pay at all") }
+    if changes_after {
+      edit_measure(ann, id, it => it.notice = Notice { shoppers_cannot: "pay at all" })
+    }
+
     wait(2s)
 
     tab.click(accept)

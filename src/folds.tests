@@ -25,13 +25,6 @@ fn record_twice(team: Cast) -> Coupons {
   Coupons { a, b, card_testing }
 }
 
-fn left_over_for(who: TestClient, title: Str, count: Int) -> Text {
-  problem = open_problem(who, "{title}'s problem")
-  id = record_measure(who, title, [problem])
-  close_problem(who, problem, ago: days(count))
-  id
-}
-
 fn links_of(team: Cast, id: Str) -> List<Text> {
   summary(team.marta, id).reasons.map(it => Text("{it.title}, by {it.linked_by}"))
 }
@@ -126,7 +119,8 @@ test "a fold that brings no problem is still in both histories, and is a change"
 test "a lead folds a left-over measure, and the days count from the later closing" with scenarios {
   play(() => {
     (team, is_ready) = (cast(), each(false, true))
-    (a, b) = (left_over_for(team.ann, "A", 20), left_over_for(team.bo, "B", 5))
+    a = left_over_measure(team.ann, "A", since: Clock.now() - days(20))
+    b = left_over_measure(team.bo, "B", since: Clock.now() - days(5))
     if is_ready { decide(team.ann, a, :mark_ready) }
     var mail = watch_mail()
     fold(team.marta, b, a)
@@ -140,7 +134,8 @@ test "a lead folds a left-over measure, and the days count from the later closin
 test "a measure that's marked ready isn't folded" with scenarios {
   play(() => {
     team = cast()
-    (a, b) = (left_over_for(team.ann, "A", 20), left_over_for(team.bo, "B", 5))
+    a = left_over_measure(team.ann, "A", since: Clock.now() - days(20))
+    b = left_over_measure(team.bo, "B", since: Clock.now() - days(5))
     decide(team.bo, b, :mark_ready)
     expect refusal_of(team, team.marta, folding(team.marta, b, a))
       == "“B” is marked ready to undo, so someone may be putting it back."

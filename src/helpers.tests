@@ -14,6 +14,8 @@ import ./folds
 
 pub fn engineer(name: Str) -> TestClient { invited(name, :engineer).0 }
 
+// ## Problems and measures
+
 pub fn days(count: Int) -> Duration { 24h * count }
 
 // Returns the problem's id. It began long enough ago that a scene can close it in the past.
@@ -42,11 +44,19 @@ pub fn record_measure(
   who.send(Server.measures.record(details, Choice { problem_ids }))
 }
 
-// Records a measure whose only problem was closed three days ago, and returns its id.
-pub fn left_over_measure(who: TestClient, title: Str, shoppers_cannot: Str = "") -> Text {
+// Records a measure, closes its only problem, and returns the measure's id. Unless you say
+// otherwise, its recorder does the closing, and it has been left over for three days.
+pub fn left_over_measure(
+  who: TestClient,
+  title: Str,
+  shoppers_cannot: Str = "",
+  since: Moment? = none,
+  closed_by: TestClient? = none,
+) -> Text {
   problem = open_problem(who, "An old problem")
   id = record_measure(who, title, [problem], shoppers_cannot: shoppers_cannot)
-  close_problem(who, problem, ago: days(3))
+  ago = if since is some(closing) { Clock.now() - closing } else { days(3) }
+  close_problem(closed_by else who, problem, ago: ago)
   id
 }
 
@@ -63,7 +73,10 @@ pub fn history_of(who: TestClient, id: Str) -> List<Text> {
   who.send(Server.measures.one(id)).history.map(line => Text("{line.who} {line.what}"))
 }
 
-// Makes the call without sending it, so that a scene can let it go out of date.
+// ## Changing a measure
+// `deciding` makes the call without sending it, so that a scene can let it go out of date or race
+// it against another, and `decide` sends it at once. The other pairs do the same.
+
 pub fn deciding(who: TestClient, id: Str, step: Step, note: Str = "Because.") -> ExportCall<()> {
   Server.decisions.take_step(Seen.of(summary(who, id).version), step, note)
 }
@@ -77,7 +90,6 @@ pub fn put_back(who: TestClient, id: Str) {
   decide(who, id, :put_back)
 }
 
-// Makes the call without sending it, as `deciding` does.
 pub fn handing(who: TestClient, id: Str, to_id: Str) -> ExportCall<()> {
   measure = summary(who, id)
   is_active = who.send(Server.owners.active()).has(measure.owner)
@@ -86,7 +98,6 @@ pub fn handing(who: TestClient, id: Str, to_id: Str) -> ExportCall<()> {
 
 pub fn hand_over(who: TestClient, id: Str, to_id: Str) { who.send(handing(who, id, to_id)) }
 
-// Makes the call without sending it, as `deciding` does.
 pub fn folding(who: TestClient, extra_id: Str, kept_id: Str) -> ExportCall<()> {
   Server.folds.fold(Seen.of(summary(who, extra_id).version), Seen.of(summary(who, kept_id).version))
 }
@@ -95,12 +106,18 @@ pub fn fold(who: TestClient, extra_id: Str, kept_id: Str) {
   who.send(folding(who, extra_id, kept_id))
 }
 
-pub fn link(who: TestClient, id: Str, problem_id: Str) {
-  who.send(Server.links.add(id, Choice { problem_ids: [problem_id] }))
+pub fn linking(id: Str, problem_id: Str) -> ExportCall<()> {
+  Server.links.add(id, Choice { problem_ids: [problem_id] })
+}
+
+pub fn link(who: TestClient, id: Str, problem_id: Str) { who.send(linking(id, problem_id)) }
+
+pub fn unlinking(who: TestClient, id: Str, problem_id: Str) -> ExportCall<()> {
+  measure = summary(who, id)
+  is_open = measure.reasons.any(reason => reason.id == problem_id and reason.closed_at is none)
+  Server.links.remove(Seen.of(ShownLink { measure: measure.version, problem_id, is_open }))
 }
 
 pub fn unlink(who: TestClient, id: Str, problem_id: Str) {
-  is_open = who.send(Server.problems.one(problem_id)).closed_at is none
-  shown = ShownLink { measure: summary(who, id).version, problem_id, is_open }
-  who.send(Server.links.remove(Seen.of(shown)))
+  who.send(unlinking(who, id, problem_id))
 }

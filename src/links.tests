@@ -3,23 +3,13 @@ import test_tabs { css, role, wait }
 import server/scenarios { TestClient }
 import ./account { signed_in }
 import ./helpers {
-  close_problem, days, decide, deciding, engineer, left_over_measure, open_problem, put_back,
-  record_measure, reopen_problem, summary,
+  close_problem, days, decide, deciding, engineer, left_over_measure, link, linking, open_problem,
+  put_back, record_measure, reopen_problem, summary, unlink, unlinking,
 }
 import ./main { play }
 import ./measures
 import ./rows { Step }
 import ./board
-
-fn linking(id: Str, problem_id: Text) -> calls.ExportCall<()> {
-  Server.links.add(id, Choice { problem_ids: [problem_id] })
-}
-
-fn unlinking(who: TestClient, id: Str, problem_id: Str) -> calls.ExportCall<()> {
-  measure = summary(who, id)
-  is_open = measure.reasons.any(reason => reason.id == problem_id and reason.closed_at is none)
-  Server.links.remove(Seen.of(ShownLink { measure: measure.version, problem_id, is_open }))
-}
 
 test "marking it ready is refused if a colleague has since linked an open problem"
     with scenarios, test_tabs {
@@ -29,7 +19,7 @@ test "marking it ready is refused if a colleague has since linked an open proble
     tab = ann.open_tab("/board")
     tab.set_network(:late_request(5s), only: "/_calls/decisions/take_step")
     tab.click("Mark ready to undo: Hid PayPal")
-    bo.send(linking(id, open_problem(bo, "Refunds are stuck")))
+    link(bo, id, open_problem(bo, "Refunds are stuck"))
     wait(10s)
     refusal = "“Hid PayPal” is still needed. bo linked it to “Refunds are stuck”, which is open."
     expect tab.has_text(css("body"), refusal)
@@ -133,7 +123,7 @@ test "a wrong link is removed, but never the last one" with scenarios, test_tabs
     tab.click("Unlink it")
     expect tab.has_text(css(".verdict"), "Left over for 5 days.")
     expect not tab.is_visible("Unlink PayPal is down")
-    expect ann.send(unlinking(ann, id, paypal)) fails e and e.message.contains("only problem")
+    expect unlink(ann, id, paypal) fails e and e.message.contains("only problem")
   })
 }
 
@@ -143,7 +133,7 @@ fn needed_because_of_bo(ann: TestClient, bo: TestClient) -> (Text, Text) {
   (timeouts, testing) = (open_problem(ann, "Gateway timeouts"), open_problem(ann, "Card testing"))
   close_problem(ann, timeouts, ago: days(10))
   id = record_measure(ann, "Hid PayPal", [timeouts])
-  bo.send(linking(id, testing))
+  link(bo, id, testing)
   (id, testing)
 }
 
@@ -155,13 +145,11 @@ test "a measure's recorder can't unlink a colleague's open problem, even after l
     ann = engineer("ann")
     (id, testing) = needed_because_of_bo(ann, engineer("bo"))
     before = ann.send(Server.measures.one(id))
-    ann.send(linking(id, testing))
+    link(ann, id, testing)
 
     tab = ann.open_tab("/measures/{id}")
     expect tab.is_visible("Unlink Gateway timeouts") and not tab.is_visible("Unlink Card testing")
-    expect ann.send(unlinking(ann, id, testing)) fails e
-      and e.kind is :forbidden
-      and e.message == bos_link
+    expect unlink(ann, id, testing) fails e and e.kind is :forbidden and e.message == bos_link
     expect decide(ann, id, :mark_ready) fails f and f.message.contains("is still needed")
     after = ann.send(Server.measures.one(id))
     expect after.summary == before.summary and after.history == before.history
@@ -205,7 +193,7 @@ test "a problem that has been reopened isn't unlinked unseen" with scenarios {
   play(() => {
     ann = engineer("ann")
     (id, problem) = (left_over_measure(ann, "Hid PayPal"), open_problem(ann, "Refunds are stuck"))
-    ann.send(linking(id, problem))
+    link(ann, id, problem)
     close_problem(ann, problem)
     late = unlinking(ann, id, problem)
     reopen_problem(engineer("bo"), problem)
@@ -219,15 +207,14 @@ test "once a measure has left the board, even the lead can't link or unlink a pr
     (ann, lead) = (engineer("ann"), signed_in("lead"))
     (id, problem) = (left_over_measure(ann, "Hid PayPal"), open_problem(ann, "Refunds are stuck"))
     close_problem(ann, problem)
-    ann.send(linking(id, problem))
+    link(ann, id, problem)
     decide(ann, id, :mark_ready)
     decide(lead, id, each(Step.put_back, Step.make_permanent, Step.withdraw))
 
     for who in [ann, lead] {
-      expect who.send(linking(id, open_problem(who, "It's down again"))) fails e
+      expect link(who, id, open_problem(who, "It's down again")) fails e
         and e.message.contains("has left the board")
-      expect who.send(unlinking(who, id, problem)) fails f
-        and f.message.contains("has left the board")
+      expect unlink(who, id, problem) fails f and f.message.contains("has left the board")
     }
   })
 }

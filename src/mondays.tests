@@ -1,7 +1,9 @@
 import server/scenarios { TestClient, checkpoint, kill, move_clock, set_peer, start, wait }
 import ./account { signed_in }
 import ./cast { Absence, cast }
-import ./helpers { close_problem, days, decide, hand_over, open_problem, record_measure }
+import ./helpers {
+  close_problem, days, decide, hand_over, left_over_measure, open_problem, record_measure,
+}
 import ./inboxes { watch_mail }
 import ./main { play }
 import ./people { send_invitation }
@@ -12,14 +14,6 @@ const first_monday = Moment.from_seconds(1_804_496_400)
 // This moves the server's clock, and `Clock.now()` here with it, without letting any time pass.
 fn move_to(time: Moment) { move_clock(time - Moment.from_ms(checkpoint().at)) }
 
-// Returns a measure that will have been left over for this long on the first Monday.
-fn left_over_by_then(who: TestClient, title: Str, length: Duration) -> Text {
-  problem = open_problem(who, "An old problem")
-  id = record_measure(who, title, [problem])
-  close_problem(who, problem, ago: Clock.now() - (first_monday - length))
-  id
-}
-
 fn open_by_then(who: TestClient, title: Str, length: Duration) -> Text {
   open_problem(who, title, ago: Clock.now() - (first_monday - length))
 }
@@ -27,13 +21,13 @@ fn open_by_then(who: TestClient, title: Str, length: Duration) -> Text {
 test "each person is sent their own measures, and the leads what has lingered" with scenarios {
   play(() => {
     team = cast()
-    c = left_over_by_then(team.ann, "C", days(14) - 1h)
-    b = left_over_by_then(team.ann, "B", days(14))
-    a = left_over_by_then(team.ann, "A", days(20))
+    c = left_over_measure(team.ann, "C", since: first_monday - days(14) + 1h)
+    b = left_over_measure(team.ann, "B", since: first_monday - days(14))
+    a = left_over_measure(team.ann, "A", since: first_monday - days(20))
     decide(team.ann, a, :mark_ready)
     d = record_measure(team.ann, "D", [open_by_then(team.ann, "Timeouts", days(30))])
     _ = record_measure(team.ann, "E", [open_by_then(team.ann, "Fraud", days(29))])
-    f = left_over_by_then(team.marta, "F", days(16))
+    f = left_over_measure(team.marta, "F", since: first_monday - days(16))
 
     var mail = watch_mail()
     move_to(first_monday - 6s)
@@ -146,7 +140,7 @@ test "the active leads stand in for an owner who isn't active, until they're bac
 test "a measure misses one Monday if its owner is back while the mail waits" with scenarios {
   play(() => {
     team = cast()
-    _ = left_over_by_then(team.ann, "A", days(10))
+    _ = left_over_measure(team.ann, "A", since: first_monday - days(10))
     team.set_absent("Ann", :moved_to_support, true)
     var mail = watch_mail()
     set_peer("smtp", :down)
@@ -163,7 +157,7 @@ test "a measure misses one Monday if its owner is back while the mail waits" wit
 
 test "Mondays that the server missed make one mail, and the next comes on time" with scenarios {
   play(() => {
-    _ = left_over_by_then(signed_in("lead"), "A", days(10))
+    _ = left_over_measure(signed_in("lead"), "A", since: first_monday - days(10))
     var mail = watch_mail()
     move_to(first_monday - days(1))
     expect mail.read() == []
@@ -182,7 +176,7 @@ test "Mondays that the server missed make one mail, and the next comes on time" 
 
 test "a Monday mail that's still waiting gives way to the next" with scenarios {
   play(() => {
-    _ = left_over_by_then(signed_in("lead"), "A", days(10))
+    _ = left_over_measure(signed_in("lead"), "A", since: first_monday - days(10))
     var mail = watch_mail()
     set_peer("smtp", :down, optional: true)
     move_to(first_monday)
@@ -199,7 +193,7 @@ test "a Monday mail that's still waiting gives way to the next" with scenarios {
 // The days are counted as the mail goes, so the measure is hours from a whole day, in case the
 // clock is moved just then.
 fn expect_mail_despite_faults(replay: Str = "") {
-  _ = left_over_by_then(signed_in("lead"), "A", days(10) + 12h)
+  _ = left_over_measure(signed_in("lead"), "A", since: first_monday - days(10) - 12h)
   var mail = watch_mail()
   move_to(first_monday - 3s)
   simulate(replay: replay, () => wait(5s))
@@ -225,7 +219,7 @@ fn set_clock_for_a_minute(ahead_by: Duration) {
 
 test "the mail goes each Monday after the clock was a year ahead for a minute" with scenarios {
   play(() => {
-    _ = left_over_by_then(signed_in("lead"), "A", days(26) - 3h)
+    _ = left_over_measure(signed_in("lead"), "A", since: first_monday - days(26) + 3h)
     move_to(first_monday - days(7) + 1h)
     set_clock_for_a_minute(days(365))
     if each(false, true) { start([]) }
@@ -242,7 +236,7 @@ test "the mail goes each Monday after the clock was a year ahead for a minute" w
 
 test "a server that starts with its Monday a year away mails on the next one" with scenarios {
   play(() => {
-    _ = left_over_by_then(signed_in("lead"), "A", days(26) - 3h)
+    _ = left_over_measure(signed_in("lead"), "A", since: first_monday - days(26) + 3h)
     move_clock(days(365))
     var mail = watch_mail()
     kill()
@@ -260,7 +254,7 @@ test "a server that starts with its Monday a year away mails on the next one" wi
 
 test "setting the clock back an hour doesn't repeat a week's mail" with scenarios {
   play(() => {
-    _ = left_over_by_then(signed_in("lead"), "A", days(26) - 3h)
+    _ = left_over_measure(signed_in("lead"), "A", since: first_monday - days(26) + 3h)
     var mail = watch_mail()
     move_to(first_monday)
     expect mail.read() == ["lead, Monday: A (25 days)"]
@@ -277,7 +271,7 @@ test "setting the clock back an hour doesn't repeat a week's mail" with scenario
 
 test "a stray mail doesn't stand for a Monday's that's half an hour away" with scenarios {
   play(() => {
-    _ = left_over_by_then(signed_in("lead"), "A", days(26) - 3h)
+    _ = left_over_measure(signed_in("lead"), "A", since: first_monday - days(26) + 3h)
     move_to(first_monday - 30m)
     set_clock_for_a_minute(each(2h, days(1), days(7), days(365)))
     var mail = watch_mail()
@@ -319,7 +313,7 @@ type Upset = set_wrong(Count, Unit) | pass(Hours) | restart
 type Upsets = List<Upset> where it.size <= 5
 
 fn expect_mondays_after(upsets: [Upset]) {
-  _ = left_over_by_then(signed_in("lead"), "A", days(10))
+  _ = left_over_measure(signed_in("lead"), "A", since: first_monday - days(10))
   var wrong_by = 0s
   for upset in upsets {
     match upset {

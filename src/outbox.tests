@@ -23,14 +23,6 @@ fn happen(team: Cast, id: Str, meanwhile: Meanwhile) {
   }
 }
 
-// Has Bo close the only problem of a measure of Ann's, and returns the measure's id.
-fn leave_over(team: Cast) -> Text {
-  problem = open_problem(team.ann, "Timeouts")
-  id = record_measure(team.ann, "A", [problem])
-  close_problem(team.bo, problem)
-  id
-}
-
 test "mail outlasts an outage and a restart, and leaves out what's no longer true" with scenarios {
   set_time_limit(2m)
   play(() => {
@@ -98,7 +90,7 @@ test "mail that goes out of date while the relay is slow to take it isn't sent" 
     (team, meanwhile) = (cast(), each(Meanwhile.all))
     listen_at("relay", 2525)
     start(["SMTP=127.0.0.1:2525"])
-    a = leave_over(team)
+    a = left_over_measure(team.ann, "A", since: Clock.now(), closed_by: team.bo)
     expect relay_says("220 relay").starts_with("EHLO")
     expect relay_says("250 relay").starts_with("MAIL FROM")
     expect relay_says("250 ok").starts_with("RCPT TO:<ann@example.com>")
@@ -120,7 +112,7 @@ test "mail is still tried after three days, even if the relay has refused it out
   play(() => {
     team = cast()
     set_peer("smtp", each(:down, :status(451), :status(550)))
-    _ = leave_over(team)
+    _ = left_over_measure(team.ann, "A", since: Clock.now(), closed_by: team.bo)
     wait(days(3), jumps: 500)
     var mail = watch_mail()
     set_peer("smtp", :ok)
@@ -133,7 +125,10 @@ test "mail that hangs holds up nobody else's" with scenarios {
   play(() => {
     team = cast()
     set_peer("smtp", :stall)
-    for _ in 0..20 { _ = leave_over(team) }
+    for _ in 0..20 {
+      _ = left_over_measure(team.ann, "A", since: Clock.now(), closed_by: team.bo)
+    }
+
     var mail = watch_mail()
     set_peer("smtp", :ok)
     problem = open_problem(team.kim, "Fraud")
@@ -148,7 +143,7 @@ test "mail waits for a start that has its settings" with scenarios {
     team = cast()
     start(["MAIL_FROM="])
     var mail = watch_mail()
-    _ = leave_over(team)
+    _ = left_over_measure(team.ann, "A", since: Clock.now(), closed_by: team.bo)
     expect mail.read() == []
     start(["MAIL_FROM=app@example.com"])
     expect mail.read() == ["ann, Left over: A (0 days)"]
