@@ -2,15 +2,15 @@ import calls { Edit, Seen }
 import server/access_test { Customer }
 import server/scenarios { Reply, TestClient, anonymous }
 import server/two_worlds
-import ./account { signed_in }
+import ./account
 import ./helpers {
-  close_problem, decide, edit_measure, engineer, fold, folding, handing, left_over_measure,
-  open_problem, reopen_problem,
+  close_problem, decide, edit_measure, engineer, fold, folding, handing, invited, left_over_measure,
+  open_problem, reopen_problem, signed_in,
 }
 import ./links { Choice }
 import ./main { play }
 import ./measures { MeasureDetails }
-import ./people { invited }
+import ./people
 import ./rows { Notice, ProblemDetails, Step }
 import ./board
 import ./owners

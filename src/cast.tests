@@ -1,6 +1,7 @@
 // The people in the scenes about owners and mail.
 import server/scenarios { TestClient }
-import ./people { id_of, invited }
+import ./helpers { id_of, invited }
+import ./people
 import ./roles { Role }
 
 // Ann and Bo are engineers, Marta and Kim are the only active leads, and Sam is in support.

@@ -3,14 +3,13 @@ import calls { Edit }
 import tasks
 import test_tabs { css, role, wait }
 import server/scenarios { TestClient }
-import ./account { signed_in }
 import ./helpers {
-  close_problem, days, decide, deciding, edit_measure, engineer, left_over_measure, open_problem,
-  record_measure, reopen_problem, summary,
+  close_problem, days, decide, deciding, edit_measure, engineer, invited, left_over_measure,
+  open_problem, record_measure, reopen_problem, signed_in, summary,
 }
 import ./main { play }
 import ./measures { MeasureDetails }
-import ./people { invited }
+import ./people
 import ./board
 import ./problems
 import ./rows { Notice }

@@ -1,10 +1,9 @@
 import test_tabs { BrowserTab, css }
 import server/scenarios { TestClient, kill, start }
-import ./helpers { edit_measure, engineer, open_problem }
+import ./helpers { edit_measure, engineer, invited, open_problem }
 import ./links { Choice }
 import ./main { play }
 import ./measures
-import ./people { invited }
 import ./rows { Notice }
 import ./shoppers
 

@@ -1,18 +1,76 @@
 // What the scenes share. Each of these makes the calls that the page would, from an up-to-date
 // screen.
+//
+// `Server.FILE.NAME(…)` makes such a call. A client's `send` sends it and returns the result, or
+// fails as it would on the page. `post_call` returns the whole reply.
 import calls { Edit, ExportCall, Seen }
-import server/scenarios { TestClient }
+import test_tabs { BrowserTab }
+import server/scenarios {
+  Checkpoint, TestClient, anonymous, as_user, becomes_true, checkpoint, last_as_reply,
+}
+import ./account
 import ./decisions { Step }
+import ./folds
 import ./links { Choice, ShownLink }
 import ./measures { MeasureDetails }
 import ./owners { ShownOwner }
-import ./people { invited }
+import ./people
 import ./problems { ProblemDetails }
+import ./reset
+import ./roles { Role }
 import ./rows { Notice }
 import ./summaries { Summary }
-import ./folds
+
+// ## People
+// Everyone's address is their name at example.com, and everyone has the same password.
+
+// The settings in `play` add a lead, who is `signed_in("lead")`.
+pub fn signed_in(name: Str) -> TestClient {
+  as_user(name)
+    .with_login(anonymous().post_call(Server.account.sign_in(address_of(name), "a-password")))
+}
+
+pub fn sign_in_by_form(tab: BrowserTab, name: Str, password: Str) {
+  tab.type("Email", address_of(name))
+  tab.type("Password", password)
+  tab.click("Sign in")
+}
+
+// Returns someone who has accepted the lead's invitation and signed in, and their account's id.
+pub fn invited(name: Str, role: Role = :support) -> (TestClient, Text) {
+  lead = signed_in("lead")
+  accept(send_invitation(lead, name, role))
+  (signed_in(name), id_of(lead, name))
+}
 
 pub fn engineer(name: Str) -> TestClient { invited(name, :engineer).0 }
+
+// Returns the code in their link.
+pub fn send_invitation(lead: TestClient, name: Str, role: Role) -> Text {
+  since = checkpoint()
+  lead.send(Server.people.invite(name, address_of(name), role))
+  mailed_code(name, since)
+}
+
+// Follows a mailed link, and chooses the password.
+pub fn accept(code: Str) {
+  anonymous().send(Server.reset.set_password(code, "a-password"))
+}
+
+// Returns the code in the newest mail to them, which starts with a link that ends in it.
+pub fn mailed_code(name: Str, since: Checkpoint) -> Text {
+  to_them: Text = "MAIL {address_of(name)}"
+  expect becomes_true(20s, () => not since.outgoing_calls(to_them).is_empty())
+  line = copy last_as_reply(since.outgoing_calls(to_them)).body.lines()[0]
+  Text(line.cut('#').1 else line)
+}
+
+pub fn id_of(lead: TestClient, name: Str) -> Text {
+  everyone = lead.send(Server.people.list())
+  copy (everyone.first_where(it => it.email == address_of(name)) else panic("not listed")).id
+}
+
+fn address_of(name: Str) -> Text { "{name.lower_ascii()}@example.com" }
 
 // ## Problems and measures
 

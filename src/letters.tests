@@ -1,12 +1,11 @@
 // Who is mailed about what, while the mail works.
 import test_tabs { css }
 import server/scenarios { TestClient }
-import ./account { signed_in }
 import ./cast { Absence, cast }
 import ./decisions { Step }
 import ./helpers {
   close_problem, days, decide, hand_over, left_over_measure, link, open_problem, record_measure,
-  reopen_problem, summary, unlink,
+  reopen_problem, signed_in, summary, unlink,
 }
 import ./inboxes { watch_mail }
 import ./links { Choice }

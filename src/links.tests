@@ -1,10 +1,9 @@
 import tasks
 import test_tabs { css, role, wait }
 import server/scenarios { TestClient }
-import ./account { signed_in }
 import ./helpers {
   close_problem, days, decide, deciding, engineer, left_over_measure, link, linking, open_problem,
-  put_back, record_measure, reopen_problem, summary, unlink, unlinking,
+  put_back, record_measure, reopen_problem, signed_in, summary, unlink, unlinking,
 }
 import ./main { play }
 import ./measures

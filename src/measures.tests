@@ -1,9 +1,8 @@
 import test_tabs { css, role, wait }
 import server/scenarios { move_clock }
-import ./account { signed_in }
 import ./helpers {
-  close_problem, days, decide, engineer, left_over_measure, open_problem, put_back, record_measure,
-  summary, edit_measure,
+  close_problem, days, decide, edit_measure, engineer, left_over_measure, open_problem, put_back,
+  record_measure, signed_in, summary,
 }
 import ./links { Choice }
 import ./main { play }

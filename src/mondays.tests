@@ -1,12 +1,11 @@
 import server/scenarios { TestClient, checkpoint, kill, move_clock, set_peer, start, wait }
-import ./account { signed_in }
 import ./cast { Absence, cast }
 import ./helpers {
   close_problem, days, decide, hand_over, left_over_measure, open_problem, record_measure,
+  send_invitation, signed_in,
 }
 import ./inboxes { watch_mail }
 import ./main { play }
-import ./people { send_invitation }
 
 // That's 2027-03-08 at 09:00 UTC. A scene starts just after the one before.
 const first_monday = Moment.from_seconds(1_804_496_400)

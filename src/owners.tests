@@ -5,12 +5,11 @@ import ./cast { Absence, cast }
 import ./decisions { Step }
 import ./helpers {
   close_problem, days, decide, hand_over, handing, history_of, left_over_measure, open_problem,
-  put_back, record_measure, summary, unlink,
+  put_back, record_measure, send_invitation, summary, unlink,
 }
 import ./inboxes { watch_mail }
 import ./main { play }
 import ./measures
-import ./people { send_invitation }
 import ./shoppers
 
 test "a handover is in the history, and leaves the days and the ready mark alone" with scenarios {

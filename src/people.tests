@@ -2,28 +2,15 @@ import calls { Edit }
 import tasks
 import test_tabs { open_tab, wait }
 import server/scenarios { TestClient, anonymous, checkpoint, consistently, kill, start }
-import ./account { mailed_code, signed_in }
-import ./helpers { deciding, left_over_measure }
+import ./account
+import ./helpers {
+  accept, deciding, id_of, invited, left_over_measure, mailed_code, send_invitation, signed_in,
+}
 import ./main { play }
 import ./people
-import ./reset
 import ./roles { Role }
 import ./problems
 import ./measures
-
-// Returns someone whom the lead has invited, and their account's id.
-pub fn invited(name: Str, role: Role = :support) -> (TestClient, Text) {
-  (lead, since) = (signed_in("lead"), checkpoint())
-  lead.send(Server.people.invite(name, "{name.lower_ascii()}@example.com", role))
-  anonymous().send(Server.reset.set_password(mailed_code(name, since), "a-password"))
-  (signed_in(name), id_of(lead, name))
-}
-
-pub fn id_of(lead: TestClient, name: Str) -> Text {
-  everyone = lead.send(Server.people.list())
-  copy (everyone.first_where(it => it.email == "{name.lower_ascii()}@example.com")
-    else panic("not listed")).id
-}
 
 test "the lead invites an engineer, moves them to support, and disables them"
     with scenarios, test_tabs {
@@ -34,7 +21,7 @@ test "the lead invites an engineer, moves them to support, and disables them"
     office.type("Their email", "ann@example.com")
     office.type("Their role", "engineer")
     office.click("Invite")
-    anonymous().send(Server.reset.set_password(mailed_code("ann", since), "a-password"))
+    accept(mailed_code("ann", since))
 
     ann = signed_in("ann")
     expect ann.send(Server.problems.list()).is_empty()
@@ -85,11 +72,10 @@ test "a lead can disable another, even the first, but not themselves" with scena
 test "an invitation is canceled, but not once it's accepted, so history keeps its names"
     with scenarios {
   play(() => {
-    ((ann, ann_id), lead, since) = (invited("ann", :engineer), signed_in("lead"), checkpoint())
-    lead.send(Server.people.invite("bo", "bo@example.com", :engineer))
-    code = mailed_code("bo", since)
+    ((ann, ann_id), lead) = (invited("ann", :engineer), signed_in("lead"))
+    code = send_invitation(lead, "bo", :engineer)
     lead.send(Server.people.withdraw(id_of(lead, "bo")))
-    expect anonymous().send(Server.reset.set_password(code, "a-password")) fails _
+    expect accept(code) fails _
 
     id = left_over_measure(ann, "Hid PayPal")
     expect lead.send(Server.people.withdraw(ann_id)) fails _
@@ -98,7 +84,7 @@ test "an invitation is canceled, but not once it's accepted, so history keeps it
   })
 }
 
-pub fn names_listed_for(lead: TestClient) -> List<Text> {
+fn names_listed_for(lead: TestClient) -> List<Text> {
   lead.send(Server.people.list()).map(person => person.name)
 }
 
@@ -172,17 +158,6 @@ test "an invisible character doesn't let an engineer take the lead's name" with 
     expect ann.send(Server.account.rename(Edit.of("ann", "Lead\u{200b}"))) fails e
       and e.message == "Someone else goes by that name."
   })
-}
-
-// Returns the code in their link.
-pub fn send_invitation(lead: TestClient, name: Str, role: Role) -> Text {
-  since = checkpoint()
-  lead.send(Server.people.invite(name, "{name}@example.com", role))
-  mailed_code(name, since)
-}
-
-pub fn accept(code: Str) {
-  anonymous().send(Server.reset.set_password(code, "a-password"))
 }
 
 test "disabling or demoting a lead cancels the unused invitations that they sent last"

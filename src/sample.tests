@@ -2,10 +2,9 @@
 // `stet eval src/main.stet`.
 import server/scenarios { TestClient }
 import ../share/areas { Area }
-import ./helpers { close_problem, days, decide, engineer, put_back }
+import ./helpers { close_problem, days, decide, engineer, invited, put_back }
 import ./links { Choice }
 import ./measures { MeasureDetails }
-import ./people { invited }
 import ./problems { ProblemDetails }
 import ./rows { Notice }
 

@@ -3,10 +3,10 @@ import calls { Edit }
 import test_tabs { BrowserTab, css, wait }
 import server/scenarios
 import ./account
-import ./helpers { close_problem, decide, engineer, open_problem, record_measure }
+import ./helpers { close_problem, decide, engineer, invited, open_problem, record_measure }
 import ./measures
 import ./main { play }
-import ./people { invited }
+import ./people
 import ./problems { ProblemDetails }
 import ./sample { busy_team }
 

@@ -1,13 +1,12 @@
 import test_tabs { css, wait }
 import server/scenarios
-import ./account { signed_in }
 import ./helpers {
-  close_problem, days, decide, engineer, left_over_measure, open_problem, put_back, record_measure,
+  close_problem, days, decide, engineer, invited, left_over_measure, open_problem, put_back,
+  record_measure, signed_in,
 }
 import ./links { Choice }
 import ./main { play }
 import ./measures { MeasureDetails }
-import ./people { invited }
 import ./rows { Notice }
 
 test "support sees what's off now, what's back and what's gone for good" with scenarios, test_tabs {

@@ -1,9 +1,9 @@
 // Plays generated stories of leads who invite, promote, demote and disable people, and compares who
 // is listed and whose link works with a plain model.
 import server/scenarios { kill, start }
-import ./account { signed_in }
+import ./helpers { accept, id_of, send_invitation, signed_in }
 import ./main { play }
-import ./people { accept, id_of, send_invitation }
+import ./people
 import ./roles { Role }
 
 table Name {

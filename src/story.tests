@@ -4,12 +4,13 @@ import calls { Edit, ExportCall, Seen }
 import test_tabs { wait }
 import server/scenarios { TestClient, kill, start }
 import ../share/standing { Standing }
-import ./account { signed_in }
 import ./board
 import ./decisions
 import ./edits
 import ./folds
-import ./helpers { days, engineer, open_problem, record_measure, summary }
+import ./helpers {
+  days, engineer, id_of, invited, open_problem, record_measure, signed_in, summary,
+}
 import ./history
 import ./inboxes { Inboxes, watch_mail }
 import ./links { Choice, ShownLink }
@@ -18,7 +19,7 @@ import ./main { play }
 import ./measures { MeasureDetails, MeasurePage }
 import ./model { Model, ModelMeasure, ModelProblem, Who, Wording, problem_ages }
 import ./owners { ShownOwner }
-import ./people { id_of, invited }
+import ./people
 import ./problems { ProblemPage }
 import ./roles { Role }
 import ./rows { Notice, Step }

@@ -2,8 +2,8 @@
 // problem ended on the 1st, and the lead recorded B, whose problem is still open.
 import test_tabs
 import server/scenarios { TestClient, anonymous, checkpoint, kill, move_clock, start }
-import ./account { mailed_code, signed_in }
-import ./helpers { days, left_over_measure }
+import ./account
+import ./helpers { accept, days, left_over_measure, mailed_code, signed_in }
 import ./inboxes { watch_mail }
 import ./main { play }
 import ./measures
@@ -18,7 +18,7 @@ const old_name = embed "old_name/"
 fn signed_in_afresh(name: Str) -> TestClient {
   since = checkpoint()
   anonymous().send(Server.reset.send_link("{name}@example.com"))
-  anonymous().send(Server.reset.set_password(mailed_code(name, since), "a-password"))
+  accept(mailed_code(name, since))
   signed_in(name)
 }
 
