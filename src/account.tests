@@ -1,6 +1,7 @@
-import test_tabs { open_tab }
+import test_tabs { css, open_tab }
 import server/scenarios { Reply, TestClient, anonymous, as_user, checkpoint, consistently }
 import ./helpers { invited, mailed_code, sign_in_by_form, signed_in }
+import ./inboxes { watch_mail }
 import ./main { play }
 import ./reset
 
@@ -37,6 +38,20 @@ test "nobody joins without an invitation" with scenarios {
     anonymous().send(Server.reset.send_link("bo@example.com"))
     expect consistently(1m, () => since.outgoing_calls("MAIL bo@example.com").is_empty())
     expect anonymous().send(Server.account.sign_in("bo@example.com", "a-password")) fails _
+  })
+}
+
+test "a visitor is told to ask for an invitation, and a call to join mails nobody"
+    with scenarios, test_tabs {
+  play(() => {
+    var mail = watch_mail()
+    tab = open_tab("/")
+    expect tab.is_visible("New here? Ask the checkout team's lead for an invitation.")
+    expect tab.texts(css("button, a")) == ["Sign in", "Forgot your password?"]
+
+    reply = post_join("Cy", none)
+    expect reply.status() == 403 and reply.contains("You need an invitation to join.")
+    expect mail.read() == []
   })
 }
 

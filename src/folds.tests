@@ -11,6 +11,7 @@ import ./helpers {
 import ./inboxes { watch_mail }
 import ./main { play }
 import ./measures
+import ./rows { Notice }
 import ./shoppers
 
 // Ann's A has been left over for 18 days, and Bo's B is needed for card testing.
@@ -252,6 +253,39 @@ test "a folded measure's wording follows the kept measure into another" with sce
     // The switch is still off, whether or not the kept measure tells support so.
     edit_measure(team.marta, c, it => it.notice = none)
     expect told(tab) == []
+  })
+}
+
+// Folds B into A, an hour after an older measure with B's wording was put back. Returns B's id.
+fn fold_after_coupons_are_back(team: Cast) -> Text {
+  put_back(team.ann, left_over_measure(team.ann, "Older", shoppers_cannot: "use coupons"))
+  wait(1h)
+  Coupons { a, b, .. } = record_twice(team)
+  fold(team.bo, b, a)
+  b
+}
+
+test "a measure that's returned and then withdrawn no longer follows its old fold"
+    with scenarios, test_tabs {
+  play(() => {
+    team = cast()
+    b = fold_after_coupons_are_back(team)
+    tab = team.sam.open_tab("/shoppers")
+    decide(team.ann, b, :reinstate)
+    expect told(tab) == ["Can't use coupons", "Can't enter a coupon code"]
+    decide(team.bo, b, :withdraw)
+    expect told(tab) == ["Can't enter a coupon code", "Shoppers can use coupons again"]
+  })
+}
+
+test "a folded measure holds back only the wording that it has now" with scenarios, test_tabs {
+  play(() => {
+    team = cast()
+    b = fold_after_coupons_are_back(team)
+    edit_measure(team.bo, b, it => it.notice = Notice { shoppers_cannot: "use vouchers" })
+    tab = team.sam.open_tab("/shoppers")
+    expect told(tab) == ["Can't enter a coupon code", "Shoppers can use coupons again"]
+    expect not tab.screen().contains("vouchers")
   })
 }
 

@@ -131,6 +131,25 @@ test "the table has every measure, with its status and days, and can be narrowed
   })
 }
 
+// The address names the row's fields, so renaming one would break people's bookmarks.
+test "a link to the table keeps its order and its filters" with scenarios, test_tabs {
+  play(() => {
+    tab = busy_team().engineer.open_tab("/measures")
+    (paypal, coupons, delivery) =
+      ("Hid the PayPal button", "Turned off coupon codes", "Removed next-day delivery")
+    links: List<(Text, List<Text>)> = [
+      ("filter=standing:left_over", [delivery, coupons, paypal]),
+      ("filter=standing:left_over&sort=taken", [paypal, coupons, delivery]),
+      ("filter=standing:left_over&sort=-owner.name,-days", [coupons, delivery, paypal]),
+      ("filter=area:payments&sort=standing", [paypal, "Dropped PayPal Credit"]),
+    ]
+    for (query, titles) in links {
+      tab.visit("/measures?{query}")
+      expect tab.texts(css("tbody a")) == titles
+    }
+  })
+}
+
 // The drawing starts 100 days ago, so a day is one percent of it.
 test "the timeline shows each problem, and the measure lingering from the last closing"
     with scenarios, test_tabs {

@@ -268,6 +268,24 @@ test "setting the clock back an hour doesn't repeat a week's mail" with scenario
   })
 }
 
+test "a week's mail is repeated only if the clock is set back by over 90 minutes" with scenarios {
+  play(() => {
+    _ = left_over_measure(signed_in("lead"), "A", since: first_monday - days(26) + 3h)
+    var mail = watch_mail()
+    move_to(first_monday)
+    expect mail.read() == ["lead, Monday: A (25 days)"]
+    wait(30m)
+    (step, is_repeated) = each((80m, false), (2h, true))
+    move_clock(-step)
+
+    wait(first_monday - 6s - Clock.now())
+    expect mail.read() == []
+    expect mail.read() == if is_repeated { ["lead, Monday: A (25 days)"] } else { [] }
+    wait(days(7))
+    expect mail.read() == ["lead, Monday: A (32 days)"]
+  })
+}
+
 test "a stray mail doesn't stand for a Monday's that's half an hour away" with scenarios {
   play(() => {
     _ = left_over_measure(signed_in("lead"), "A", since: first_monday - days(26) + 3h)

@@ -44,6 +44,21 @@ test "mail outlasts an outage and a restart, and leaves out what's no longer tru
   })
 }
 
+test "mail that's waiting when the server is killed goes once it's started again" with scenarios {
+  play(() => {
+    team = cast()
+    var mail = watch_mail()
+    set_peer("smtp", :down)
+    _ = left_over_measure(team.bo, "B", since: Clock.now(), closed_by: team.ann)
+    expect mail.read() == []
+    kill()
+    set_peer("smtp", :ok)
+    start([])
+    wait(10m)
+    expect mail.read() == ["bo, Left over: B (0 days)"]
+  })
+}
+
 test "a Stop mail that has waited reaches only those whom it still concerns" with scenarios {
   play(() => {
     team = cast()

@@ -3,6 +3,7 @@ import tasks
 import test_tabs { open_tab, wait }
 import server/scenarios { TestClient, anonymous, checkpoint, consistently, kill, start }
 import ./account
+import ./cast { cast }
 import ./helpers {
   accept, deciding, id_of, invited, left_over_measure, mailed_code, send_invitation, signed_in,
 }
@@ -116,17 +117,31 @@ test "each lead that ADMIN_EMAIL adds has a name of their own" with scenarios {
   })
 }
 
+test "a new lead's name doesn't read like a disabled lead's or an engineer's" with scenarios {
+  play(() => {
+    _ = cast().bo.send(Server.account.rename(Edit.of("Bo", "lead 2")))
+    kill()
+    start(["ADMIN_EMAIL=new@example.com"])
+    expect signed_in("new").send(Server.account.me()).name == "Lead 3"
+  })
+}
+
 test "a name that could pass for another, or shows nothing, is refused wherever it's given"
     with scenarios {
   play(() => {
     ((bo, _), (marta, _)) = (invited("Bo", :engineer), invited("Marta", :lead))
     (blank, taken) = ("Enter a name of up to 100 characters.", "Someone else goes by that name.")
+    direction = "A name can't have a character that sets the direction of text."
+    control = "A name can't have a control character, such as a line break or a tab."
     for (name, why) in [
-      ("\u{202e}atraM\u{202c}", "A name can't have a character that sets the direction of text."),
-      ("B\no", "A name can't have a control character, such as a line break or a tab."),
+      ("\u{202e}atraM\u{202c}", direction),
+      ("B\u{200f}o", direction),
+      ("B\no", control),
+      ("B\u{2028}o", control),
       ("Marta\u{2800}", taken),
       ("Mar\u{fffc}ta", taken),
       ("\u{2800}", blank),
+      ("\u{202e}", blank),
       ("\u{3164}\u{ad}", blank),
     ] {
       expect bo.send(Server.account.rename(Edit.of("Bo", name))) fails e and e.message == why

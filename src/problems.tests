@@ -1,4 +1,4 @@
-import test_tabs { css }
+import test_tabs { css, role }
 import server/scenarios { anonymous, kill, move_clock, start }
 import ./helpers { close_problem, days, engineer, open_problem, reopen_problem }
 import ./main { play }
@@ -155,5 +155,21 @@ test "the picker is offered only the first 20 matches" with scenarios {
     ann = engineer("ann")
     ids = List.filled_by(21, age => open_problem(ann, "Timeouts", ago: days(age + 1)))
     expect ann.send(Server.problems.search("timeouts", [])).map(it => it.id) == ids[..20]
+  })
+}
+
+test "the table is sorted and narrowed by the status that it shows" with scenarios, test_tabs {
+  play(() => {
+    ann = engineer("ann")
+    close_problem(ann, open_problem(ann, "Leaked code"))
+    _ = open_problem(ann, "Card testing")
+    tab = ann.open_tab("/problems")
+    tab.click("Status")
+    expect tab.texts(css("tbody .badge")) == ["Closed", "Open"]
+
+    (status, title) = each(("Open", "Card testing"), ("Closed", "Leaked code"))
+    tab.click("Filter by Status")
+    tab.click(role(:checkbox, status))
+    expect tab.texts(css("tbody a")) == [title]
   })
 }

@@ -3,7 +3,10 @@ import calls { Edit }
 import test_tabs { BrowserTab, css, wait }
 import server/scenarios
 import ./account
-import ./helpers { close_problem, decide, engineer, invited, open_problem, record_measure }
+import ./cast { cast }
+import ./helpers {
+  close_problem, decide, engineer, invited, left_over_measure, open_problem, record_measure,
+}
 import ./measures
 import ./main { play }
 import ./people
@@ -109,6 +112,25 @@ test "the tables find a measure by what shoppers can't do, and a problem by its 
       == [["B"], ["B"], ["A"]]
     tab.visit("/problems")
     expect ["open", "closed"].map(it => rows_found(tab, it)) == [["Card testing"], ["Leaked code"]]
+  })
+}
+
+test "the tables find a row by the owner and the status that it shows, and by no other"
+    with scenarios, test_tabs {
+  set_time_limit(2m)
+  play(() => {
+    team = cast()
+    _ = left_over_measure(team.ann, "A", shoppers_cannot: "enter a coupon code")
+    testing = open_problem(team.bo, "Card testing")
+    _ = record_measure(team.bo, "B", [testing], shoppers_cannot: "use coupons")
+    decide(team.bo, record_measure(team.bo, "C", [testing]), :withdraw)
+    team.set_disabled("Bo", true)
+
+    tab = team.marta.open_tab("/measures")
+    expect ["no owner", "Bo", "shoppers"].map(it => rows_found(tab, it))
+      == [["B"], ["C"], ["B", "A"]]
+    tab.visit("/problems")
+    expect ["open card", "closed card"].map(it => rows_found(tab, it)) == [["Card testing"], []]
   })
 }
 
