@@ -17,7 +17,7 @@ Measures that were saved before there were owners belong to their recorders. The
 ## What's proved
 `stet prove` shows all of these. It takes Stet's store and sign-in on trust, and says nothing of a call that panics. The proofs are about the server. What the page shows and sends is only tested, and so is that a valid change is accepted.
 
-**No single change can break these,** even by a feature that's added later (src/rules.stet). Each is also checked on every save.
+**No single change can break these,** even by a feature that's added later (src/rules.stet and src/rules/). Each is also checked on every save.
 - Only a lead makes a measure permanent, changes one that is, withdraws one that someone else recorded, or sets someone else's name. Support changes nothing on the board.
 - A left-over measure, marked ready or not, leaves the board only by being put back, or by a lead's decision.
 - Nobody is given a name that matches someone else's, shows nothing, or has a control character or one that sets the direction of text. Which texts match or show nothing, and which characters those are, is only tested.

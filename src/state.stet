@@ -2,6 +2,8 @@
 // the reply is sent. rules.stet has what every change has to follow, and access.stet says who may
 // see and do what.
 part access, left_over, notices, rules, saving
+part rules/closings, rules/folds, rules/links, rules/mondays, rules/owners, rules/people
+part rules/record, rules/status
 
 import calls
 import server/backend { Tx, User }
