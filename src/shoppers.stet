@@ -24,14 +24,15 @@ export query limits(user: User, db: State, now: Now) -> Limits {
       known.filter(it => it.outlook is :problem_open | :cause_over),
     )
     and is_permutation(result.permanent, known.filter(it => it.outlook is :permanent))
-  claim succeeds and is_permutation(result.back_on, known.filter(it => is_news(it, now)))
+  claim succeeds
+    and is_permutation(result.back_on, known.filter(it => was_put_back_within_a_week(it, now)))
   claim succeeds
     and is_newest_first(result.off_now)
     and is_newest_first(result.permanent)
     and is_newest_first(result.back_on)
 
   notices = db.notices(user).sorted_by(notice => notice.since).reversed()
-  proof filter_same(notices, it => is_recent(it, now), it => is_news(it, now))
+  proof filter_same(notices, it => is_recent(it, now), it => was_put_back_within_a_week(it, now))
   Limits {
     off_now: notices.filter(notice => notice.outlook is :problem_open | :cause_over),
     permanent: notices.filter(notice => notice.outlook is :permanent),
@@ -62,13 +63,11 @@ spec fn shown_time(notice: ShownNotice) -> Moment {
   if notice.outlook is :back_on(at) { at } else { notice.since }
 }
 
-// Whether it was put back less than a week ago.
-spec fn is_news(notice: ShownNotice, now: Moment) -> Bool {
+spec fn was_put_back_within_a_week(notice: ShownNotice, now: Moment) -> Bool {
   notice.outlook is :back_on(at) and now.micros() - at.micros() < 7 * 86_400_000_000
 }
 
-// However long ago a measure was taken, support can answer a shopper who meets it, and is never
-// told that what it took away is back.
+// However long ago a measure was taken, support can answer a shopper who meets it.
 pub proof fn support_hears_of_each_measure(
   user: User,
   db: State,
@@ -85,28 +84,29 @@ pub proof fn support_hears_of_each_measure(
     shown.shoppers_cannot == written.shoppers_cannot and shown.advice == written.advice
   }
 
-  claim every back in sent.back_on { back.shoppers_cannot != written.shoppers_cannot }
-
   prove db.known_of(measure) is some(shown) and db.known_to_support().has(shown)
-  prove db.is_off_after(id, state.Folds { count: 0 })
-  nothing_is_back_while_it_is_off(user, db, now, id, written)
 }
 
-// The harm to avoid is that support has a shopper try something that's still switched off.
+// The harm to avoid is that support has a shopper try something that's still switched off. A
+// measure that's in place or permanent is named outright, so that it's covered even if
+// `is_in_effect` is wrong.
 pub proof fn nothing_is_back_while_it_is_off(
   user: User,
   db: State,
   now: Now,
   id: Str,
+  measure: Measure,
   written: Notice,
 ) {
-  require db.saved_measure(id)?.details.notice == written and db.is_off(id)
+  require db.saved_measure(id) == measure and measure.details.notice == written
+  require measure.status is not :put_back | :withdrawn or db.is_in_effect(id)
   claim every back in limits(user, db, now).back_on {
     reading.key(back.shoppers_cannot) != reading.key(written.shoppers_cannot)
   }
 
-  prove db.is_wording_off(reading.key(written.shoppers_cannot))
+  prove db.reaches_live_measure(id, state.Folds { count: 0 }) or db.is_in_effect(id)
+  prove db.shoppers_still_cannot(reading.key(written.shoppers_cannot))
   prove every back in limits(user, db, now).back_on {
-    db.known_to_support().has(back) and is_news(back, now)
+    db.known_to_support().has(back) and was_put_back_within_a_week(back, now)
   }
 }

@@ -1,7 +1,7 @@
 // What the server saves. Rows are held in memory, and each change is synced to a log on disk before
 // the reply is sent. rules.stet has what every change has to follow, and access.stet says who may
 // see and do what.
-part access, left_over, notices, rules, saving
+part access, in_effect, left_over, notices, rules, saving
 part rules/closings, rules/folds, rules/links, rules/mondays, rules/owners, rules/people
 part rules/record, rules/status
 

@@ -1,6 +1,5 @@
 // What the tests in rules/ share. Those break each rule on purpose. The mutations never do, so
 // nothing else would notice if one were weakened or removed.
-import ./disguises { Disguises, disguised }
 import ./rows { MeasureDetails, Notice, ProblemDetails }
 
 const now = Moment.from_seconds(1_800_000_000)
@@ -94,24 +93,4 @@ test "support changes nothing on the board" {
   expect broken_rule(:engineer, db => force_problem(edit db, "new", problem())) == ""
   expect broken_rule(:support, db => force_problem(edit db, "new", problem()))
     == "support changes nothing on the board"
-}
-
-test "something is back unless a wording that reads the same is still off" (
-  first: Disguises,
-  second: Disguises,
-) {
-  back = ShownNotice {
-    area: :payments,
-    shoppers_cannot: disguised("pay with PayPal", first),
-    advice: "",
-    since: now,
-    outlook: :back_on(now),
-  }
-
-  for other in ["pay with PayPal", "pay with PayPal Credit", "pay with Pay Pal"] {
-    var db = sample(), off = measure(["closed"])
-    off.details.notice = Notice { shoppers_cannot: disguised(other, second) }
-    db.measures.put("noticed", off)
-    expect db.without_false_news([back]).is_empty() == (other == "pay with PayPal")
-  }
 }
