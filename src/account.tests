@@ -1,16 +1,9 @@
 import test_tabs { css, open_tab }
-import server/scenarios { Reply, TestClient, anonymous, as_user, checkpoint, consistently }
-import ./helpers { invited, mailed_code, sign_in_by_form, signed_in }
+import server/scenarios { Reply, anonymous, checkpoint, consistently }
+import ./helpers { invited, sign_in_by_form, signed_in }
 import ./inboxes { watch_mail }
 import ./main { play }
 import ./reset
-
-pub fn joined(name: Str) -> TestClient {
-  if not anyone_may_join { return invited(name).0 }
-  since = checkpoint()
-  _ = post_join(name, none)
-  as_user(name).with_login(post_join(name, mailed_code(name, since)))
-}
 
 fn post_join(name: Str, code: Text?) -> Reply {
   anonymous().post_call(Server.account.join(name, "{name}@example.com", "a-password", code))
@@ -18,7 +11,7 @@ fn post_join(name: Str, code: Text?) -> Reply {
 
 test "signing in takes the right password, which its owner can change" with scenarios, test_tabs {
   play(() => {
-    (_, tab) = (joined("ann"), open_tab("/"))
+    (_, tab) = (invited("ann"), open_tab("/"))
     sign_in_by_form(tab, "ann", "a-wrong-one")
     expect tab.is_visible("Those details don't match an account.")
     sign_in_by_form(tab, "ann", "a-password")
@@ -30,7 +23,6 @@ test "signing in takes the right password, which its owner can change" with scen
   })
 }
 
-// This doesn't follow `anyone_may_join`, so that it fails if that's switched on.
 test "nobody joins without an invitation" with scenarios {
   play(() => {
     since = checkpoint()
@@ -49,7 +41,8 @@ test "a visitor is told to ask for an invitation, and a call to join mails nobod
     expect tab.is_visible("New here? Ask the checkout team's lead for an invitation.")
     expect tab.texts(css("button, a")) == ["Sign in", "Forgot your password?"]
 
-    reply = post_join("Cy", none)
+    body = `{"name": "Cy", "email": "cy@example.com", "password": "a-password"}`
+    reply = anonymous().post("/_calls/account/join", body)
     expect reply.status() == 403 and reply.contains("You need an invitation to join.")
     expect mail.read() == []
   })

@@ -62,7 +62,7 @@ pub fn mailed_code(name: Str, since: Checkpoint) -> Text {
   to_them: Text = "MAIL {address_of(name)}"
   expect becomes_true(20s, () => not since.outgoing_calls(to_them).is_empty())
   line = copy last_as_reply(since.outgoing_calls(to_them)).body.lines()[0]
-  Text(line.cut('#').1 else line)
+  Text(line.cut('#').1 else panic("it has no link"))
 }
 
 pub fn id_of(lead: TestClient, name: Str) -> Text {

@@ -14,7 +14,7 @@ import ./roles
 import ./roles { Role }
 import ./state { database, State }
 
-// If the role went to whoever joined first, a stranger could take over a new server. If no lead can
+// The first lead has nobody to invite them, so they come from the server's settings. If no lead can
 // sign in, a new ADMIN_EMAIL adds another, who can then disable the old ones.
 pub fn add_first_lead() {
   members.add_admin_from_env_with(
