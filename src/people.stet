@@ -9,7 +9,6 @@ import server/password_reset
 import ./account
 import ./account { UserName }
 import ./account_mail
-import ./reading
 import ./roles
 import ./roles { Role }
 import ./state { database, State }
@@ -23,16 +22,15 @@ pub fn add_first_lead() {
     database,
     Role.lead.rank(),
     (draft, lead) => {
-      draft.state.names.insert(lead.id, free_lead_name(draft.state, lead.id))
+      account.set_name(edit draft.state, lead.id, free_lead_name(draft.state, lead.id))
     },
   )
 }
 
-// Gives "Lead", or if that's taken "Lead 2", and so on. None of those has a flaw, but the
-// proof of State.rules only knows that from the test.
+// Gives "Lead", or if that's taken "Lead 2", and so on.
 fn free_lead_name(db: State, user_id: Str) -> UserName {
   var name: UserName = "Lead", number = 1
-  while account.is_someone_elses(db, user_id, name) or reading.flaw_in(name) is not none {
+  while account.is_someone_elses(db, user_id, name) {
     number += 1
     name = "Lead {number}"
   }
