@@ -1,6 +1,5 @@
 // Recording measures, and looking them up.
 import calls { Edit }
-import fields
 import server/backend { Now, Tx, User }
 import ../share/areas { Area }
 import ../share/standing { Standing }
@@ -24,8 +23,6 @@ pub data ListedMeasure {
   taken: Moment,
   days: Int?,
 }
-
-pub ListedMeasure is fields.Fields
 
 export query list(user: User, db: State, now: Now) -> List<ListedMeasure> {
   engineer = Engineer.reading(user)

@@ -1,6 +1,5 @@
 // The problems that justify measures.
 import calls { Edit, Seen }
-import fields
 import server/backend { Now, Tx, User }
 import ../share/searching { Search }
 import ./dates
@@ -22,8 +21,6 @@ pub data ListedProblem {
   closed_at: Moment?,
   in_place: Int,
 }
-
-pub ListedProblem is fields.Fields
 
 export query list(user: User, db: State) -> List<ListedProblem> {
   open_first(db, Engineer.reading(user))

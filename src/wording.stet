@@ -1,6 +1,7 @@
 // The words of the mail about the board.
 import unicode
 import server/members { Members }
+import ../share/phrases { no_owner }
 import ./account { name_of }
 import ./dates
 import ./letters { Heading, Section, Topic }
@@ -93,7 +94,7 @@ fn facts(accounts: Members, measure: Summary) -> List<Text> {
     lines.push("Left over for {lingering.days.with_noun("day", "days")}{mark}")
   }
 
-  if Engineer.if_active(accounts, measure.owner.id) is none { lines.push("No owner") }
+  if Engineer.if_active(accounts, measure.owner.id) is none { lines.push(no_owner) }
   lines
 }
 

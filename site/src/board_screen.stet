@@ -1,6 +1,7 @@
 // The board, which ranks the measures that are left over, above those that are still needed.
 import icons { Icon }
 import locale
+import ../../share/phrases { notice_sentence }
 import ../../src/board { Board }
 import ../../src/owners
 import ../../src/summaries { Lingering, Owner, Summary }
@@ -135,7 +136,7 @@ view Heading(measure: Summary, active: [Owner]) {
   <p class="effect">
     <span class="muted">"{measure.area.label} · "</span>
     if measure.shoppers_cannot is some(effect) {
-      "Shoppers can't {effect}"
+      {notice_sentence(effect)}
     } else {
       <span class="muted">"Shoppers don't notice"</span>
     }

@@ -5,6 +5,7 @@ import locale
 import text_search
 import widgets/combobox { Combobox }
 import widgets/toasts
+import ../../share/phrases { notice_sentence }
 import ../../share/searching
 import ../../src/board
 import ../../src/folds
@@ -132,7 +133,7 @@ view Confirmation(extra: Summary, seen: Seen<Version>, kept: Summary, active: [O
         "It will be linked to {@gained.map(reason => Text("“{reason.title}”")).join(" and ")}."
       }
       if kept.shoppers_cannot is some(cannot) {
-        " Support will see only its notice: “Shoppers can't {cannot}”."
+        " Support will see only its notice: “{notice_sentence(cannot)}”."
       }
     </p>
     if kept.standing is :ready and @gained.any(reason => reason.closed_at is none) {

@@ -1,6 +1,7 @@
 // One measure: why it's there, what shoppers see, and how to put it back.
 import icons { Icon }
 import locale
+import ../../share/phrases { notice_sentence }
 import ../../src/measures { Kept, MeasureDetails }
 import ../../src/owners
 import ../../src/summaries { Summary }
@@ -103,7 +104,7 @@ view Details(details: MeasureDetails) {
   <section class="stack">
     <h2>"What it means for shoppers"</h2>
     if details.notice is some(notice) {
-      <p class="prose"><strong>"Shoppers can't {notice.shoppers_cannot}"</strong></p>
+      <p class="prose"><strong>{notice_sentence(notice.shoppers_cannot)}</strong></p>
       if not notice.advice.is_blank() { <p class="prose">{notice.advice}</p> }
     } else {
       <p class="muted">"Shoppers don't notice it, so support isn't told."</p>

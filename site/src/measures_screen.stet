@@ -1,8 +1,10 @@
 // Every measure that has ever been recorded.
+import fields
 import icons { Icon }
 import locale
 import extra/data_table { DataTable, FilterOption, Query }
 import ../../share/areas { Area }
+import ../../share/phrases { no_owner, notice_sentence }
 import ../../share/standing { Standing }
 import ../../src/measures { ListedMeasure }
 import ../../src/owners
@@ -11,6 +13,37 @@ import ./badges { StandingBadge }
 import ./owner_parts { is_ownerless }
 import ./shell { Shell }
 
+// The table searches and sorts by the row, so that has all the words that its cells show. A
+// column's field is also its name in the address, so renaming one would break people's bookmarks.
+data Row {
+  id: Text,
+  title: Text,
+  notice: Text?,
+  standing: Standing,
+  owner: OwnerCell,
+  area: Area,
+  taken: Moment,
+  days: Int?,
+}
+
+Row is fields.Fields
+
+data OwnerCell { name: Text }
+
+fn row_for(measure: ListedMeasure, active: [Owner]) -> Row {
+  has_no_owner = is_ownerless(measure.owner, measure.standing, active)
+  Row {
+    id: measure.id,
+    title: measure.title,
+    notice: measure.shoppers_cannot.map(effect => notice_sentence(effect)),
+    standing: measure.standing,
+    owner: OwnerCell { name: if has_no_owner { no_owner } else { measure.owner.name } },
+    area: measure.area,
+    taken: measure.taken,
+    days: measure.days,
+  }
+}
+
 view MeasuresScreen(
   edit search: Text = "",
   edit filter: Text = "",
@@ -18,13 +51,13 @@ view MeasuresScreen(
   edit page: Int = 1,
   edit page_size: Int = 25,
 ) at "/measures" in Shell {
-  live all = await Server.measures.list()
+  live listed = await Server.measures.list()
   live active = await Server.owners.active()
-  live listed = @all.map(measure => as_shown(measure, @active))
+  live rows = @listed.map(measure => row_for(measure, @active))
   live standings = Standing.all.map(it => FilterOption { value: it.name, label: it.label })
   live parts = Area.all.map(it => FilterOption { value: it.name, label: it.label })
   live columns = [
-    data_table.column("title", "Measure", cell_class: "wrap", also_shows: ["shoppers_cannot"]),
+    data_table.column("title", "Measure", cell_class: "wrap", also_shows: ["notice"]),
     data_table.column("standing", "Status", options: @standings),
     data_table.column("owner.name", "Owner", cell_class: "wrap"),
     data_table.column("area", "Part of checkout", options: @parts),
@@ -40,8 +73,8 @@ view MeasuresScreen(
   }
 
   live table = data_table.table(
-    @listed,
-    measure => measure.id,
+    @rows,
+    row => row.id,
     @columns,
     @query,
     default_sort: "-taken",
@@ -57,25 +90,18 @@ view MeasuresScreen(
     <a class="button primary" href="/measures/new"><Icon name={icons.plus}/>"Record a measure"</a>
   </header>
   <DataTable table={@table} label="Measures" empty="No measures have been recorded.">
-    view cell(measure, field) {
+    view cell(row, field) {
       match field {
         "title" => <div>
-          <a class="row-link" href="/measures/{measure.id}">{measure.title}</a>
-          if measure.shoppers_cannot is some(sentence) {
+          <a class="row-link" href="/measures/{row.id}">{row.title}</a>
+          if row.notice is some(sentence) {
             <small class="under">{sentence}</small>
           }
         </div>
-        "standing" => <StandingBadge standing={measure.standing}/>
-        "taken" => "{locale.moment_date(measure.taken)}"
-        else => "{@table.cell_text(measure, field)}"
+        "standing" => <StandingBadge standing={row.standing}/>
+        "taken" => "{locale.moment_date(row.taken)}"
+        else => "{@table.cell_text(row, field)}"
       }
     }
   </DataTable>
-}
-
-// The table searches and sorts by the row, so that has to have all the words that its cells show.
-fn as_shown(take measure: ListedMeasure, active: [Owner]) -> ListedMeasure {
-  if is_ownerless(measure.owner, measure.standing, active) { measure.owner.name = "No owner" }
-  measure.shoppers_cannot = measure.shoppers_cannot.map(effect => "Shoppers can't {effect}")
-  measure
 }

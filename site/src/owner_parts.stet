@@ -1,6 +1,7 @@
 // Showing a measure's owner, and handing it to another.
 import calls
 import icons { Icon }
+import ../../share/phrases { no_owner }
 import ../../share/standing { Standing }
 import ../../src/owners { ShownOwner }
 import ../../src/summaries { Owner, Summary }
@@ -13,7 +14,7 @@ pub fn is_ownerless(owner: Owner, standing: Standing, active: [Owner]) -> Bool {
 
 pub view OwnerName(measure: Summary, active: [Owner]) {
   if is_ownerless(measure.owner, measure.standing, active) {
-    <span class="owner badge danger">"No owner"</span>
+    <span class="owner badge danger">{no_owner}</span>
   } else {
     <span class="owner muted">"Owner: {measure.owner.name}"</span>
   }

@@ -8,25 +8,50 @@ import ./badges { ProblemBadge, problem_status }
 import ./problem_forms { NewProblemDialog }
 import ./shell { Shell }
 
-// The table searches by the row, so that has to have all the words that its cells show.
-data Row { problem: ListedProblem, status: Text }
+// The table searches and sorts by the row, so that has all the words that its cells show.
+data Row {
+  id: Text,
+  title: Text,
+  is_open: Bool,
+  status: Text,
+  ticket: Text,
+  began: Moment,
+  closed_at: Moment?,
+  in_place: Int,
+}
+
 Row is fields.Fields
+
+fn row_for(problem: ListedProblem) -> Row {
+  Row {
+    id: problem.id,
+    title: problem.title,
+    is_open: problem.is_open,
+    status: problem_status(problem.is_open),
+    ticket: problem.ticket,
+    began: problem.began,
+    closed_at: problem.closed_at,
+    in_place: problem.in_place,
+  }
+}
 
 view ProblemsScreen() at "/problems" in Shell {
   live listed = await Server.problems.list()
-  live rows = @listed.map(problem => Row { problem, status: problem_status(problem.is_open) })
+  live rows = @listed.map(problem => row_for(problem))
+  live statuses = [true, false].map(is_open => {
+    status = problem_status(is_open)
+    FilterOption { value: status, label: status }
+  })
+
   live columns = [
-    data_table.column("problem.title", "Problem", cell_class: "wrap"),
-    data_table.column("status", "Status", options: [
-      FilterOption { value: "Open", label: "Open" },
-      FilterOption { value: "Closed", label: "Closed" },
-    ]),
-    data_table.column("problem.ticket", "Ticket"),
-    data_table.column("problem.began", "Began"),
-    data_table.column("problem.closed_at", "Closed"),
-    data_table.column("problem.in_place", "Measures on the board"),
+    data_table.column("title", "Problem", cell_class: "wrap"),
+    data_table.column("status", "Status", options: @statuses),
+    data_table.column("ticket", "Ticket"),
+    data_table.column("began", "Began"),
+    data_table.column("closed_at", "Closed"),
+    data_table.column("in_place", "Measures on the board"),
   ]
-  live table = data_table.table(@rows, row => row.problem.id, @columns)
+  live table = data_table.table(@rows, row => row.id, @columns)
   var is_recording = false
 
   <title>"Problems"</title>
@@ -41,12 +66,11 @@ view ProblemsScreen() at "/problems" in Shell {
   </header>
   <DataTable table={@table} label="Problems" empty="No problems have been recorded.">
     view cell(row, field) {
-      problem = row.problem
       match field {
-        "problem.title" => <a class="row-link" href="/problems/{problem.id}">{problem.title}</a>
-        "status" => <ProblemBadge is_open={problem.is_open}/>
-        "problem.began" => "{locale.moment_date(problem.began)}"
-        "problem.closed_at" => if problem.closed_at is some(at) { {locale.moment_date(at)} }
+        "title" => <a class="row-link" href="/problems/{row.id}">{row.title}</a>
+        "status" => <ProblemBadge is_open={row.is_open}/>
+        "began" => "{locale.moment_date(row.began)}"
+        "closed_at" => if row.closed_at is some(at) { {locale.moment_date(at)} }
         else => "{@table.cell_text(row, field)}"
       }
     }
