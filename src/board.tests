@@ -1,6 +1,8 @@
-import test_tabs { css, wait }
+import test_tabs { css, open_tab, wait }
 import server/scenarios
-import ./helpers { close_problem, days, engineer, open_problem, record_measure, reopen_problem }
+import ./helpers {
+  close_problem, days, engineer, open_problem, record_measure, reopen_problem, sign_in_by_form,
+}
 import ./main { play }
 import ./sample { busy_team }
 
@@ -89,5 +91,34 @@ test "a measure that's permanent or put back isn't on the board" with scenarios,
     tab.click("Confirm put back: Cut stock checks to one retry")
     expect tab.has_text(css("dialog"), "Turn the flag back on")
     expect not tab.has_text(css("dialog"), "Support will be told")
+  })
+}
+
+test "README.md's example goes as it says" with scenarios, test_tabs {
+  play(() => {
+    tab = open_tab("/")
+    sign_in_by_form(tab, "lead", "a-password")
+    tab.click("Record a measure")
+    tab.type("What did you change?", "Hid the PayPal button")
+    tab.type("Part of checkout", "Payments")
+    tab.type("Or a problem that isn't recorded yet", "PayPal is down")
+    tab.type("Shoppers can't…", "pay with PayPal")
+    tab.click("Record it")
+    expect tab.is_visible("Still needed.")
+    tab.click("Shoppers")
+    expect tab.texts(css("h3")) == ["Can't pay with PayPal"]
+
+    for target in ["Problems", "PayPal is down", "Close problem", "Close it", "Board"] {
+      tab.click(target)
+    }
+
+    expect tab.texts(css(".left-over .days, .left-over .title"))
+      == ["0 days", "Hid the PayPal button"]
+    tab.click("Mark ready to undo: Hid the PayPal button")
+    tab.click("Confirm put back: Hid the PayPal button")
+    tab.click("Yes, it's back")
+    expect tab.is_visible("Nothing has outlived its reasons.")
+    tab.click("Shoppers")
+    expect tab.texts(css("h3, .back-on li div")) == ["Shoppers can pay with PayPal again"]
   })
 }
