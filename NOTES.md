@@ -19,13 +19,14 @@
 ### Measures
 - Every measure is linked to at least one problem, and that problem exists. It only loses one when someone unlinks it.
 - A measure is left over only when it's still in place and all of its problems are closed. Its days are counted from the last of those closings, and the one that has lingered longest is listed first. A day is a whole 24 hours, in any time zone.
-- Nobody, not even a lead, marks a measure ready to undo, confirms it put back or makes it permanent while one of its problems is open. Linking or reopening one takes a ready mark off, and someone has to mark it again once that's closed.
+- Nobody, not even a lead, marks a measure ready to undo, confirms it put back or makes it permanent while one of its problems is open. Linking or reopening one takes a ready mark off, so a measure that's marked ready never has an open problem. Someone has to mark it again once that's closed.
 - A measure is only confirmed put back after it was marked ready. One that's withdrawn never counts as put back.
 - Making a measure permanent, or withdrawing it other than by a fold, takes a reason.
 - Once a measure has left the board, its links are fixed, and reopening one of its problems doesn't bring it back.
 
 ### Screens that are out of date
-- Marking, confirming or otherwise deciding on a measure, handing it over or folding it is refused if it has changed since it was shown, however long ago. So is a fold if the measure to keep has changed since it was picked, a handover if the owner has stopped or started being active, and a closing or a reopening if the problem has changed. The next press goes by what's there now.
+- A step such as marking ready or putting back, a handover or a fold is refused with a message if its measure has changed since it was shown. So is a handover if the owner has stopped or started being active, and a closing or a reopening if its problem has changed.
+- That includes the measure to keep, so nobody's first press folds into one that has changed since they picked it, however long ago. Their next press does, unless it has changed again.
 - A handover counts as a change to its measure, and a fold as one to both, even if no problem is gained. A new note doesn't count, and a change to a problem doesn't count as one to its measures.
 
 ### What support is told
